@@ -3,5 +3,8 @@
 pub module
 
 import ./math/fraction
+import ./math/range
 
 pub type Fraction = fraction.Fraction
+pub type Range = range.Range
+pub type Bound = range.Bound

@@ -1,0 +1,102 @@
+// Ranges of exact numbers, whose ends may be open, closed or missing.
+
+import ./fraction { Fraction }
+
+pub type Bound = unbounded | including(Fraction) | excluding(Fraction)
+
+// `Range {}` has every number.
+pub data Range { low: Bound = :unbounded, high: Bound = :unbounded }
+
+pub fn Bound.limit(self) -> read Fraction? {
+  match self {
+    :unbounded => none
+    :including(limit) | :excluding(limit) => limit
+  }
+}
+
+// Returns the range from `low` to `high`, with both in it.
+pub fn Range.between(low: Fraction, high: Fraction) -> Range {
+  Range { low: :including(low), high: :including(high) }
+}
+
+// The direction in which a bound lets numbers lie.
+type Side = above | below
+
+// Returns 1 if `value` is on that side of `limit`, 0 if it's at it, and otherwise -1.
+fn Side.compare(self, value: Fraction, limit: Fraction) -> Int {
+  match self {
+    :above => value.compare(limit)
+    :below => limit.compare(value)
+  }
+}
+
+fn Bound.allows(self, side: Side, value: Fraction) -> Bool {
+  match self {
+    :unbounded => true
+    :including(limit) => side.compare(value, limit) >= 0
+    :excluding(limit) => side.compare(value, limit) > 0
+  }
+}
+
+fn Bound.tighter(self, side: Side, other: Bound) -> Bound {
+  limit = other.limit() else return self
+  if @allows(side, limit) { other } else { self }
+}
+
+pub fn Range.has(self, value: Fraction) -> Bool {
+  @low.allows(:above, value) and @high.allows(:below, value)
+}
+
+pub fn Range.is_empty(self) -> Bool {
+  low = @low.limit() else return false
+  high = @high.limit() else return false
+  not (@low.allows(:above, high) and @high.allows(:below, low))
+}
+
+pub fn Range.intersection(self, other: Range) -> Range {
+  Range { low: @low.tighter(:above, other.low), high: @high.tighter(:below, other.high) }
+}
+
+// Says whether the range has exactly one number.
+pub fn Range.is_single(self) -> Bool {
+  @low is :including(low) and @high is :including(high) and low.compare(high) == 0
+}
+
+// Returns some number in the range, or none if it's empty.
+pub fn Range.example(self) -> Fraction? {
+  if @is_empty() { return none }
+  match (@low, @high) {
+    (:including(end), _) | (_, :including(end)) => end
+    (:excluding(low), :excluding(high)) => low.add(high).div(Fraction.from_int(2))
+    (:excluding(low), :unbounded) => low.add(Fraction.from_int(1))
+    (:unbounded, :excluding(high)) => high.sub(Fraction.from_int(1))
+    (:unbounded, :unbounded) => Fraction.from_int(0)
+  }
+}
+
+// Writes the range as a condition on `name`, such as "100 <= cart < 1000/9".
+pub fn Range.describe(self, name: Str) -> Text {
+  match (@low, @high) {
+    (:unbounded, :unbounded) => "any {name}"
+    (:including(value), _) if @is_single() => "{name} = {value}"
+    (:including(low), :unbounded) => "{name} >= {low}"
+    (:excluding(low), :unbounded) => "{name} > {low}"
+    else => "{@low.written_before()}{name}{@high.written_after()}"
+  }
+}
+
+fn Bound.written_before(self) -> Text {
+  match self {
+    :unbounded => ""
+    :including(limit) => "{limit} <= "
+    :excluding(limit) => "{limit} < "
+  }
+}
+
+fn Bound.written_after(self) -> Text {
+  match self {
+    :unbounded => ""
+    :including(limit) => " <= {limit}"
+    :excluding(limit) => " < {limit}"
+  }
+}
