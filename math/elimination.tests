@@ -1,0 +1,78 @@
+import big { Integer }
+import ./fraction { Fraction }
+
+// The terms are a constant, and then the coefficients of x, y and so on.
+fn says(terms: [Int], relation: Relation) -> Constraint {
+  Constraint { terms: terms.map(term => Integer.from_int(term)), relation }
+}
+
+fn summary(system: [Constraint]) -> Text {
+  match solve(system, 3) {
+    :impossible => "impossible"
+    :one(point) => "x = {point.value(1)}, y = {point.value(2)}"
+    :many(_) => "many"
+  }
+}
+
+test "equations have one solution, none or many" {
+  sum_is_1 = says([-1, 1, 1], :zero)
+  expect summary([sum_is_1, says([0, 2, -1], :zero)]) == "x = 1/3, y = 2/3"
+  expect summary([sum_is_1, says([-3, 2, 2], :zero)]) == "impossible"
+  expect summary([sum_is_1, says([-2, 2, 2], :zero)]) == "many"
+  expect summary([]) == "many"
+}
+
+test "inequalities can leave one point, which a strict one takes away" {
+  quadrant: List<Constraint> = [says([0, 1, 0], :at_least_zero), says([0, 0, 1], :at_least_zero)]
+  expect summary(quadrant + [says([0, -1, -1], :at_least_zero)]) == "x = 0, y = 0"
+  expect summary(quadrant + [says([0, -1, -1], :above_zero)]) == "impossible"
+  expect summary(quadrant + [says([1, -1, -1], :above_zero)]) == "many"
+}
+
+test "a variable's range keeps open ends open" {
+  triangle = [
+    says([0, 1, 0], :above_zero),
+    says([0, 0, 1], :at_least_zero),
+    says([1, -3, -2], :at_least_zero),
+  ]
+
+  expect range_of(triangle, 3, 1)?.describe("x") == "0 < x <= 1/3"
+  expect range_of(triangle, 3, 2)?.describe("y") == "0 <= y < 0.5"
+}
+
+type Unit = Int where -1 <= it <= 1
+data Line { terms: [Unit; 3], relation: Relation }
+
+fn Line.allows(self, x_twelfths: Int, y_twelfths: Int) -> Bool {
+  sum = @terms[0] * 12 + @terms[1] * x_twelfths + @terms[2] * y_twelfths
+  if sum == 0 { @relation != :above_zero } else { sum > 0 and @relation != :zero }
+}
+
+// These lines cross at halves between -2 and 2, so every region that they make has points on a grid
+// of twelfths, and more than one unless it's a single point.
+test "the solver agrees with trying every point of a fine grid" (lines: List<Line>) {
+  for count in 0..=min(lines.size, 6) {
+    var found = 0, xs = Set<Int>()
+    for x in -48..=48 {
+      for y in -72..=72 {
+        if lines[..count].all(line => line.allows(x, y)) {
+          found += 1
+          _ = xs.add(x)
+        }
+      }
+    }
+
+    system = lines[..count].map(line => says(line.terms.map(term => Int(term)), line.relation))
+    expect min(found, 2) == match solve(system, 3) {
+      :impossible => 0
+      :one(_) => 1
+      :many(_) => 2
+    }
+
+    range = range_of(system, 3, 1)
+    for x in -48..=48 by 3 {
+      value = ratio(Integer.from_int(x), Integer.from_int(12))
+      expect xs.has(x) == (range is some(known) and known.has(value))
+    }
+  }
+}
