@@ -1,0 +1,162 @@
+// Reads the formulas, conditions and adjustments that rules are written in.
+
+import scan { Scanner }
+import /math/formula { Comparison, Formula, compare }
+import /math/fraction { Fraction }
+import /math/linear { Constraint }
+
+// The column of each input and quantity. These run from 1 up, with no holes.
+pub type Columns = Map<Text, Size>
+
+// One comparison. The constraint decides it, and the rest is for explaining that it failed.
+pub data Condition { text: Text, left: Formula, right: Formula, constraint: Constraint }
+
+pub data Adjustment { column: Size, amount: Formula }
+
+const name_bytes = ascii_set_where(c => c is 'a'..='z' | 'A'..='Z' | '0'..='9' | '_')
+const number_bytes = ascii_set("0123456789.")
+
+pub fn is_name(text: Str) -> Bool {
+  first = text.get(0) else return false
+  not first.is_digit() and text.bytes.all(byte => name_bytes.has(byte)) and text != "and"
+}
+
+// Reads a formula such as "cart - 10% * (cart + 5)".
+pub fn parse_formula(text: Str, columns: Columns) -> Formula {
+  var input = scan.new(text)
+  formula = read_formula(edit input, columns)
+  expect_end(edit input, "+, -, * or /")
+  formula
+}
+
+// Reads conditions such as "1 < weight <= 2 and cart >= 50", of which that has three.
+pub fn parse_conditions(text: Str, columns: Columns) -> List<Condition> {
+  var input = scan.new(text), conditions = List<Condition>()
+  if text.is_blank() { return conditions }
+  conditions.append(read_chain(edit input, columns))
+  while input.eat_keyword("and", name_bytes) { conditions.append(read_chain(edit input, columns)) }
+  expect_end(edit input, "`and` before another condition")
+  conditions
+}
+
+// Reads adjustments such as "total -= 5, weight += 0.2".
+pub fn parse_adjustments(text: Str, columns: Columns) -> List<Adjustment> {
+  var input = scan.new(text), adjustments = List<Adjustment>()
+  if text.is_blank() { return adjustments }
+  adjustments.push(read_adjustment(edit input, columns))
+  while input.eat_token(",") { adjustments.push(read_adjustment(edit input, columns)) }
+  expect_end(edit input, "a comma before another adjustment")
+  adjustments
+}
+
+fn expect_end(edit input: Scanner, instead: Str) {
+  if input.skip_to_token() is not none { fail input.error("expected {instead}") }
+}
+
+fn read_chain(edit input: Scanner, columns: Columns) -> List<Condition> {
+  var conditions = List<Condition>(), start = input.offset()
+  var left = read_formula(edit input, columns)
+  while read_comparison(edit input) is some(comparison) {
+    right_start = input.offset()
+    right = read_formula(edit input, columns)
+    constraint = compare(left, comparison, right)
+    conditions.push(Condition { text: input.text_since(start).trim(), left, right, constraint })
+    start = right_start
+    left = right
+  }
+
+  if conditions.is_empty() { fail input.error("expected <, <=, =, >= or >") }
+  conditions
+}
+
+fn read_comparison(edit input: Scanner) -> Comparison? {
+  if input.eat_token("==") { return :equal }
+  for comparison in Comparison.all {
+    if input.eat_token(comparison.sign) { return comparison }
+  }
+
+  none
+}
+
+fn read_adjustment(edit input: Scanner, columns: Columns) -> Adjustment {
+  column = read_name(edit input, columns)
+  if input.eat_token("+=") {
+    return Adjustment { column, amount: read_formula(edit input, columns) }
+  }
+
+  if not input.eat_token("-=") { fail input.error("expected += or -=") }
+  Adjustment { column, amount: read_formula(edit input, columns).negated() }
+}
+
+fn read_name(edit input: Scanner, columns: Columns) -> Size {
+  name = input.eat_word(name_bytes)
+  if name.is_empty() {
+    fail input.error("expected the name of an input or a quantity")
+  }
+
+  columns.get(name) else fail input.error("{name} isn't an input or a quantity")
+}
+
+fn read_formula(edit input: Scanner, columns: Columns) -> Formula {
+  read_sum(edit input, columns) catch TooDeep(_) {
+    fail input.error("parentheses may only nest 100 deep")
+  }
+}
+
+fn read_sum(edit input: Scanner, columns: Columns) -> Formula {
+  max_depth 101  // The stack has to have room for this, even in a browser.
+
+  var sum = read_product(edit input, columns)
+  loop {
+    if input.eat_token("+") {
+      sum = sum.plus(read_product(edit input, columns))
+    } else if input.eat_token("-") {
+      sum = sum.plus(read_product(edit input, columns).negated())
+    } else {
+      return sum
+    }
+  }
+}
+
+fn read_product(edit input: Scanner, columns: Columns) -> Formula {
+  var product = read_factor(edit input, columns)
+  loop {
+    if input.eat_token("*") {
+      product = multiply(product, read_factor(edit input, columns))
+        else fail input.error("one side of * has to be a number, or the formula isn't linear")
+    } else if input.eat_token("/") {
+      divisor = read_factor(edit input, columns).as_constant()
+        else fail input.error("a divisor has to be a number, or the formula isn't linear")
+      inverse = Fraction.from_int(1).div(divisor) else fail input.error("can't divide by 0")
+      product = product.times(inverse)
+    } else {
+      return product
+    }
+  }
+}
+
+fn multiply(a: Formula, b: Formula) -> Formula? {
+  if a.as_constant() is some(factor) { b.times(factor) } else { a.times(try b.as_constant()) }
+}
+
+fn read_factor(edit input: Scanner, columns: Columns) -> Formula {
+  is_negated = input.eat_token("-")
+  next = input.skip_to_token() else fail input.error("expected a number or a name")
+  factor = if input.eat_token("(") {
+    inner = read_sum(edit input, columns)
+    input.expect_token(")")
+    inner
+  } else if number_bytes.has(next) {
+    Formula.constant(columns.size + 1, read_number(edit input))
+  } else {
+    Formula.variable(columns.size + 1, read_name(edit input, columns))
+  }
+
+  if is_negated { factor.negated() } else { factor }
+}
+
+fn read_number(edit input: Scanner) -> Fraction {
+  digits = input.eat_while(number_bytes)
+  written = if input.eat_token("%") { "{digits}/100" } else { "{digits}" }
+  Fraction.read(written) else fail input.error("{digits} isn't a number")
+}
