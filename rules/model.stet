@@ -1,0 +1,137 @@
+// Checks a definition, and gives the constraints for each combination of its rows.
+
+import /math/formula { Formula, compare }
+import /math/linear { Constraint }
+import ./definition { Definition, InvalidRules, Row, Table }
+import ./syntax { Adjustment, Columns, Condition }
+
+// The inputs have the first columns, and the quantities have the rest.
+pub type Model {
+  pub readonly inputs: List<Text>,
+  pub readonly quantities: List<ParsedQuantity>,
+  pub readonly tables: List<ParsedTable>,
+}
+
+pub data ParsedQuantity { name: Text, column: Size, start: Formula }
+pub data ParsedTable { name: Text, rows: List<ParsedRow> }
+pub data ParsedRow { name: Text, conditions: List<Condition>, adjustments: List<Adjustment> }
+
+// The position of one row in each table.
+pub type Combination = List<Size>
+
+pub fn Model.new(definition: Definition) -> Model fails InvalidRules {
+  var columns = Columns()
+  for name in definition.inputs { _ = declare(edit columns, "input", name) }
+  declared = definition.quantities.map(quantity => declare(edit columns, "quantity", quantity.name))
+
+  var quantities = List<ParsedQuantity>()
+  for at, quantity in definition.quantities {
+    start = syntax.parse_formula(quantity.start, columns) catch e {
+      fail InvalidRules { place: "quantity {quantity.name}", problem: e.message }
+    }
+
+    quantities.push(ParsedQuantity { name: quantity.name, column: declared[at], start })
+  }
+
+  check_names("table", definition.tables.map(table => table.name))
+  tables = definition.tables.map(table => parse_table(table, columns, definition.inputs))
+  Model { inputs: definition.inputs, quantities, tables }
+}
+
+// Gives a name the next column.
+fn declare(edit columns: Columns, kind: Str, name: Str) -> Size {
+  place = "{kind} {name}"
+  if columns.has(name) {
+    fail InvalidRules { place, problem: "that name is already in use" }
+  }
+
+  if not syntax.is_name(name) {
+    problem =
+      "a name has only ASCII letters, digits and _, doesn't start with a digit, and isn't `and`"
+    fail InvalidRules { place, problem }
+  }
+
+  column = columns.size + 1
+  columns[name] = column
+  column
+}
+
+// An answer identifies tables and rows by name, so two with the same one couldn't be told apart.
+fn check_names(kind: Str, names: [Text]) {
+  var seen = Set<Text>()
+  for at, name in names {
+    if name.is_blank() {
+      fail InvalidRules { place: "{kind} {at + 1}", problem: "it needs a name" }
+    }
+
+    if not seen.add(name) {
+      fail InvalidRules { place: "{kind} {name}", problem: "that name is already in use" }
+    }
+  }
+}
+
+fn parse_table(table: Table, columns: Columns, inputs: [Text]) -> ParsedTable {
+  place = "table {table.name}"
+  if table.rows.is_empty() { fail InvalidRules { place, problem: "it has no rows" } }
+  check_names("{place}, row", table.rows.map(row => row.name))
+  rows = table.rows.map(row => parse_row("{place}, row {row.name}", row, columns, inputs))
+  ParsedTable { name: table.name, rows }
+}
+
+fn parse_row(place: Str, row: Row, columns: Columns, inputs: [Text]) -> ParsedRow {
+  conditions = syntax.parse_conditions(row.conditions, columns) catch e {
+    fail InvalidRules { place: "{place}, conditions", problem: e.message }
+  }
+
+  adjustments = syntax.parse_adjustments(row.adjustments, columns) catch e {
+    fail InvalidRules { place: "{place}, adjustments", problem: e.message }
+  }
+
+  for adjustment in adjustments {
+    if inputs.get(adjustment.column - 1) is some(input) {
+      problem = "{input} is an input, so adjust a quantity that starts as {input} instead"
+      fail InvalidRules { place: "{place}, adjustments", problem }
+    }
+  }
+
+  ParsedRow { name: row.name, conditions, adjustments }
+}
+
+// The number of columns, with column 0.
+pub fn Model.width(self) -> Size { 1 + @inputs.size + @quantities.size }
+
+// Lists every combination, with the first table's row changing most slowly.
+pub fn Model.combinations(self) -> List<Combination> {
+  var all: List<Combination> = [[]]
+  for table in @tables {
+    all = all.flat_map(earlier => List.filled_by(table.rows.size, row => earlier + [row]))
+  }
+
+  all
+}
+
+// Returns an equation for each quantity: it equals its start plus these rows' adjustments.
+pub fn Model.equations(self, combination: [Size]) -> List<Constraint> {
+  @quantities.map(quantity => {
+    var total = quantity.start
+    for at, table in @tables {
+      for adjustment in table.rows[combination[at]].adjustments {
+        if adjustment.column == quantity.column { total = total.plus(adjustment.amount) }
+      }
+    }
+
+    compare(Formula.variable(@width(), quantity.column), :equal, total)
+  })
+}
+
+// Returns the conditions of these rows, table by table.
+pub fn Model.conditions(self, combination: [Size]) -> List<Constraint> {
+  var constraints = List<Constraint>()
+  for at, table in @tables {
+    for condition in table.rows[combination[at]].conditions {
+      constraints.push(condition.constraint)
+    }
+  }
+
+  constraints
+}
