@@ -1,0 +1,55 @@
+// Reads a definition from text, which has one declaration or row on each line.
+//
+//     input cart
+//     quantity total = cart
+//     table discount
+//       bulk | total >= 100 | total -= 10% * cart  # A comment.
+//       none | total < 100
+
+import ./definition { Definition, InvalidRules, Quantity, Row, Table }
+
+type BadLine { problem: Text }
+
+pub fn parse(text: Str) -> Definition fails InvalidRules {
+  var definition = Definition {}
+  for index, line in text.trim_prefix("\u{feff}").lines() {
+    (content, _) = line.cut('#')
+    if content.is_blank() { continue }
+    add_line(edit definition, content) catch e {
+      fail InvalidRules { place: "line {index + 1}", problem: e.problem }
+    }
+  }
+
+  definition
+}
+
+fn add_line(edit definition: Definition, line: Str) {
+  if line.has('|') { return add_row(edit definition, line) }
+
+  (keyword, rest) = first_word(line)
+  match keyword {
+    "input" => for name in rest.split(',') { definition.inputs.push(name.trim()) }
+    "quantity" => {
+      (name, start) = rest.cut('=')
+      definition.quantities.push(Quantity { name: name.trim(), start: (start else "0").trim() })
+    }
+    "table" => definition.tables.push(Table { name: rest, rows: [] })
+    else => fail BadLine { problem: "expected input, quantity, table, or a row with a |" }
+  }
+}
+
+fn add_row(edit definition: Definition, line: Str) {
+  edit table = definition.tables.last() else fail BadLine { problem: "a row has to follow a table" }
+  table.rows.push(match line.split('|').map(cell => cell.trim())[..] {
+    [name, conditions] => Row { name, conditions }
+    [name, conditions, adjustments] => Row { name, conditions, adjustments }
+    else => fail BadLine { problem: "a row is written as name | conditions | adjustments" }
+  })
+}
+
+// Returns the first word of a text, and what follows it.
+fn first_word(text: Str) -> (Str, Str) {
+  trimmed = text.trim()
+  end = trimmed.find_in(ascii_set(" \t")) else trimmed.size
+  (trimmed[..end], trimmed[end..].trim())
+}
