@@ -1,8 +1,11 @@
 // Checks a definition, and gives the constraints for each combination of its rows.
 
-import /math/formula { Formula, compare }
+import /math/formula { Formula, compare, fixed_at }
+import /math/fraction { Fraction }
 import /math/linear { Constraint }
+import ./answer { InvalidInput, Rows }
 import ./definition { Definition, InvalidRules, Row, Table }
+import ./judge { Demands }
 import ./syntax { Adjustment, Columns, Condition }
 
 // The inputs have the first columns, and the quantities have the rest.
@@ -110,8 +113,40 @@ pub fn Model.combinations(self) -> List<Combination> {
   all
 }
 
+pub fn Model.row_names(self, combination: [Size]) -> Rows {
+  var names = Rows()
+  for at, table in @tables { names[table.name] = table.rows[combination[at]].name }
+  names
+}
+
+// Returns constraints that fix each input at its value.
+pub fn Model.given(self, values: [(Str, Fraction)]) -> List<Constraint> fails InvalidInput {
+  var seen = Set<Text>(), given = List<Constraint>()
+  for (name, value) in values {
+    given.push(fixed_at(@width(), @input_column(name), value))
+    if not seen.add(name) { fail :repeated(name) }
+  }
+
+  if @inputs.first_where(name => not seen.has(name)) is some(name) { fail :missing(name) }
+  given
+}
+
+fn Model.input_column(self, name: Str) -> Size fails InvalidInput {
+  position = @inputs.find_where(input => input == name) else fail :unknown(name)
+  position + 1
+}
+
+pub fn Model.demands(self, combination: [Size], given: [Constraint]) -> Demands {
+  Demands {
+    width: @width(),
+    given,
+    equations: @equations(combination),
+    conditions: @conditions(combination),
+  }
+}
+
 // Returns an equation for each quantity: it equals its start plus these rows' adjustments.
-pub fn Model.equations(self, combination: [Size]) -> List<Constraint> {
+fn Model.equations(self, combination: [Size]) -> List<Constraint> {
   @quantities.map(quantity => {
     var total = quantity.start
     for at, table in @tables {
@@ -125,7 +160,7 @@ pub fn Model.equations(self, combination: [Size]) -> List<Constraint> {
 }
 
 // Returns the conditions of these rows, table by table.
-pub fn Model.conditions(self, combination: [Size]) -> List<Constraint> {
+fn Model.conditions(self, combination: [Size]) -> List<Constraint> {
   var constraints = List<Constraint>()
   for at, table in @tables {
     for condition in table.rows[combination[at]].conditions {

@@ -1,0 +1,47 @@
+// What a caller is told, with tables, rows and quantities by name.
+
+import /math/fraction { Fraction }
+import /math/range { Range }
+
+// Every combination of rows is either an outcome in the verdict or one of the rejections.
+pub data Answer { verdict: Verdict, rejections: List<Rejection> }
+
+pub type Verdict = no_outcome | one(Outcome) | several(List<Outcome>)
+
+// The name of a row for each table's name.
+pub type Rows = Map<Text, Text>
+
+// A number for each name.
+pub type Values = Map<Text, Fraction>
+
+// `leeway` is usually empty. But circular formulas can let the same rows fit infinitely many
+// values, which counts as several outcomes. Then `values` is one example, and `leeway` has the
+// range of each quantity that can differ.
+pub data Outcome { rows: Rows, values: Values, leeway: Map<Text, Range> }
+
+pub data Rejection { rows: Rows, reason: Reason }
+
+pub type Reason =
+  // The adjustments lead to these values, which break each of these conditions.
+  | breaks(Values, List<Broken>)
+  // The adjustments allow many values, but none that meets all of these conditions.
+  | conflict(List<RowCondition>)
+  // The formulas of these quantities contradict each other, so there are no values to test.
+  | unsolvable(List<Text>)
+
+pub data RowCondition { table: Text, row: Text, text: Text }
+
+// `left` and `right` are what the two sides of the condition came to.
+pub data Broken { condition: RowCondition, left: Fraction, right: Fraction }
+
+pub type InvalidInput = missing(Text) | unknown(Text) | repeated(Text)
+
+pub InvalidInput is Shown {
+  fn text(self) -> Text {
+    match self {
+      :missing(name) => "the input {name} needs a value"
+      :unknown(name) => "the rules have no input named {name}"
+      :repeated(name) => "the input {name} is given twice"
+    }
+  }
+}

@@ -1,0 +1,92 @@
+// Judges every combination of rows, and puts names to what's found.
+
+import /math/elimination { range_of }
+import /math/linear { Constraint, Point }
+import /math/range { Range }
+import ./answer { Answer, Broken, Outcome, Reason, Rejection, RowCondition, Values, Verdict }
+import ./judge { Demands, Fit, Misfit, judge }
+import ./model { Combination, Model }
+import ./syntax { Condition }
+
+// A combination that's consistent.
+data Match { combination: Combination, demands: Demands, fit: Fit }
+
+pub fn solve(model: Model, given: [Constraint]) -> Answer {
+  var matches = List<Match>(), rejections = List<Rejection>()
+  for combination in model.combinations() {
+    demands = model.demands(combination, given)
+    match judge(demands) {
+      :fits(fit) => matches.push(Match { combination, demands, fit })
+      :misfits(misfit) => {
+        reason = explain(model, combination, misfit)
+        rejections.push(Rejection { rows: model.row_names(combination), reason })
+      }
+    }
+  }
+
+  Answer { verdict: verdict(model, matches), rejections }
+}
+
+fn verdict(model: Model, matches: [Match]) -> Verdict {
+  match matches {
+    [] => :no_outcome
+    [only] if only.fit.is_only => :one(outcome(model, only))
+    else => :several(matches.map(found => outcome(model, found)))
+  }
+}
+
+fn outcome(model: Model, found: Match) -> Outcome {
+  Outcome {
+    rows: model.row_names(found.combination),
+    values: values_at(model, found.fit.point),
+    leeway: if found.fit.is_only { Map() } else { leeway(model, found.demands.all()) },
+  }
+}
+
+fn values_at(model: Model, point: Point) -> Values {
+  Map.of(model.quantities, quantity => (quantity.name, point.value(quantity.column)))
+}
+
+fn leeway(model: Model, system: [Constraint]) -> Map<Text, Range> {
+  var ranges = Map<Text, Range>()
+  for quantity in model.quantities {
+    range = range_of(system, model.width(), quantity.column) else panic("a match has a solution")
+    if not range.is_single() { ranges[quantity.name] = range }
+  }
+
+  ranges
+}
+
+fn explain(model: Model, combination: [Size], misfit: Misfit) -> Reason {
+  match misfit {
+    :breaks(point, positions) => {
+      broken = positions.map(position => {
+        (condition, sides) = find_condition(model, combination, position)
+        Broken { condition, left: sides.left.value_at(point), right: sides.right.value_at(point) }
+      })
+
+      :breaks(values_at(model, point), broken)
+    }
+    :conflict(positions) => :conflict(positions.map(at => find_condition(model, combination, at).0))
+    :unsolvable(positions) => :unsolvable(positions.map(at => model.quantities[at].name))
+  }
+}
+
+// Finds a condition by its position among all of a combination's.
+fn find_condition(
+  model: Model,
+  combination: [Size],
+  position: Size,
+) -> (RowCondition, read Condition) {
+  var skipped = 0
+  for at, table in model.tables {
+    row = table.rows[combination[at]]
+    if row.conditions.get(position - skipped) is some(condition) {
+      return (RowCondition { table: table.name, row: row.name, text: condition.text }, condition)
+    }
+
+    skipped += row.conditions.size
+  }
+
+  panic("a misfit refers to its own combination's conditions")
+}

@@ -1,0 +1,46 @@
+// Rules and helpers that several tests share.
+
+import outcomes { Answer, Fraction, Outcome, Rules }
+
+// A discount can drop an order below the threshold that earned it.
+pub const shop = """
+  input cart
+  quantity total = cart
+  table discount
+    bulk | total >= 100 | total -= 10% * cart
+    none | total < 100
+  """
+
+// Packaging can push a parcel into another weight band.
+pub const post = """
+  input goods
+  quantity weight = goods
+  quantity price
+  table packaging
+    envelope | weight <= 2 | weight += 0.1, price += 1
+    box      | weight > 2  | weight += 0.5, price += 2
+  table band
+    light | weight <= 2.25 | price += 4
+    heavy | weight > 2.25  | price += 2 * weight
+  """
+
+// Each share is whatever the other leaves, so the formulas alone don't settle them.
+pub const shares = """
+  input pot
+  quantity mine = pot - yours
+  quantity yours = pot - mine
+  table split
+    fair | mine >= 3 and yours >= 7
+  """
+
+pub fn number(text: Str) -> Fraction { Fraction.read(text) else panic("not a number: {text}") }
+
+pub fn solve(rules: Str, input: Str, value: Str) -> Answer {
+  Rules.parse(rules).solve([(input, number(value))])
+}
+
+// For example, "box, light: 2.1, 6".
+pub fn brief(outcome: Outcome) -> Text {
+  values = outcome.values.map((_, value) => value.text())
+  "{outcome.rows.values().join(", ")}: {values.join(", ")}"
+}
