@@ -18,10 +18,12 @@ pub type Definition = definition.Definition
 pub type Quantity = definition.Quantity
 pub type Table = definition.Table
 pub type Row = definition.Row
+pub type Preference = definition.Preference
 pub type InvalidRules = definition.InvalidRules
 
 pub type Answer = answer.Answer
 pub type Verdict = answer.Verdict
+pub type Choice = answer.Choice
 pub type Outcome = answer.Outcome
 pub type Rows = answer.Rows
 pub type Values = answer.Values

@@ -43,6 +43,11 @@ fn Bound.tighter(self, side: Side, other: Bound) -> Bound {
   if @allows(side, limit) { other } else { self }
 }
 
+fn Bound.looser(self, side: Side, other: Bound) -> Bound {
+  limit = other.limit() else return other
+  if @allows(side, limit) { self } else { other }
+}
+
 pub fn Range.has(self, value: Fraction) -> Bool {
   @low.allows(:above, value) and @high.allows(:below, value)
 }
@@ -55,6 +60,11 @@ pub fn Range.is_empty(self) -> Bool {
 
 pub fn Range.intersection(self, other: Range) -> Range {
   Range { low: @low.tighter(:above, other.low), high: @high.tighter(:below, other.high) }
+}
+
+// Returns the smallest range that covers two, if neither is empty.
+pub fn Range.span(self, other: Range) -> Range {
+  Range { low: @low.looser(:above, other.low), high: @high.looser(:below, other.high) }
 }
 
 // Says whether the range has exactly one number.

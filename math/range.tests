@@ -25,6 +25,13 @@ test "an intersection has the numbers that are in both" {
   expect members(a.intersection(b)) == members(a).filter(n => members(b).has(n))
 }
 
+test "a span runs from the least number in either range to the greatest" {
+  (a, b) = (any_range(), any_range())
+  if a.is_empty() or b.is_empty() { return }
+  (both, spanned) = (members(a) + members(b), members(a.span(b)))
+  expect spanned.first() == both.min() and spanned.last() == both.max()
+}
+
 test "a range reads as a condition" {
   (one, two) = (whole(1), whole(2))
   expect Range {}.describe("x") == "any x"

@@ -6,7 +6,16 @@ import /math/range { Range }
 // Every combination of rows is either an outcome in the verdict or one of the rejections.
 pub data Answer { verdict: Verdict, rejections: List<Rejection> }
 
-pub type Verdict = no_outcome | one(Outcome) | several(List<Outcome>)
+// `several` has every consistent outcome, whatever the preferences choose.
+pub type Verdict = no_outcome | one(Outcome) | several(List<Outcome>, Choice)
+
+// What the declared preferences make of several outcomes.
+pub type Choice =
+  | preferred(Outcome)
+  | tied(List<Outcome>)
+  | no_preference
+  // Each outcome has another that's better, as when the lowest x is wanted and any x > 0 fits.
+  | no_best
 
 // The name of a row for each table's name.
 pub type Rows = Map<Text, Text>

@@ -5,6 +5,8 @@ pub data Definition {
   inputs: List<Text> = [],
   quantities: List<Quantity> = [],
   tables: List<Table> = [],
+  // Each preference only breaks the ties that the ones before it leave.
+  preferences: List<Preference> = [],
 }
 
 // A quantity ends up as its `start` formula plus the chosen rows' adjustments. In every formula and
@@ -17,6 +19,9 @@ pub data Table { name: Text, rows: List<Row> }
 // For example, conditions "1 < weight <= 2 and cart >= 50", and adjustments "total -= 5, weight +=
 // 1".
 pub data Row { name: Text, conditions: Text = "", adjustments: Text = "" }
+
+// `lowest` and `highest` name a quantity. `earliest` names a table, and likes the rows at its top.
+pub type Preference = lowest(Text) | highest(Text) | earliest(Text)
 
 pub data InvalidRules { place: Text, problem: Text }
 

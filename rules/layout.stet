@@ -5,8 +5,9 @@
 //     table discount
 //       bulk | total >= 100 | total -= 10% * cart  # A comment.
 //       none | total < 100
+//     prefer lowest total
 
-import ./definition { Definition, InvalidRules, Quantity, Row, Table }
+import ./definition { Definition, InvalidRules, Preference, Quantity, Row, Table }
 
 type BadLine { problem: Text }
 
@@ -34,7 +35,8 @@ fn add_line(edit definition: Definition, line: Str) {
       definition.quantities.push(Quantity { name: name.trim(), start: (start else "0").trim() })
     }
     "table" => definition.tables.push(Table { name: rest, rows: [] })
-    else => fail BadLine { problem: "expected input, quantity, table, or a row with a |" }
+    "prefer" => definition.preferences.push(parse_preference(rest))
+    else => fail BadLine { problem: "expected input, quantity, table, prefer, or a row with a |" }
   }
 }
 
@@ -45,6 +47,16 @@ fn add_row(edit definition: Definition, line: Str) {
     [name, conditions, adjustments] => Row { name, conditions, adjustments }
     else => fail BadLine { problem: "a row is written as name | conditions | adjustments" }
   })
+}
+
+fn parse_preference(text: Str) -> Preference {
+  (kind, name) = first_word(text)
+  match kind {
+    "lowest" => :lowest(name)
+    "highest" => :highest(name)
+    "earliest" => :earliest(name)
+    else => fail BadLine { problem: "expected lowest, highest or earliest after prefer" }
+  }
 }
 
 // Returns the first word of a text, and what follows it.

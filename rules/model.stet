@@ -4,7 +4,7 @@ import /math/formula { Formula, compare, fixed_at }
 import /math/fraction { Fraction }
 import /math/linear { Constraint }
 import ./answer { InvalidInput, Rows }
-import ./definition { Definition, InvalidRules, Row, Table }
+import ./definition { Definition, InvalidRules, Preference, Row, Table }
 import ./judge { Demands }
 import ./syntax { Adjustment, Columns, Condition }
 
@@ -13,11 +13,15 @@ pub type Model {
   pub readonly inputs: List<Text>,
   pub readonly quantities: List<ParsedQuantity>,
   pub readonly tables: List<ParsedTable>,
+  pub readonly preferences: List<ParsedPreference>,
 }
 
 pub data ParsedQuantity { name: Text, column: Size, start: Formula }
 pub data ParsedTable { name: Text, rows: List<ParsedRow> }
 pub data ParsedRow { name: Text, conditions: List<Condition>, adjustments: List<Adjustment> }
+
+// Each has a quantity's column, or for `earliest`, a table's position.
+pub type ParsedPreference = lowest(Size) | highest(Size) | earliest(Size)
 
 // The position of one row in each table.
 pub type Combination = List<Size>
@@ -38,7 +42,8 @@ pub fn Model.new(definition: Definition) -> Model fails InvalidRules {
 
   check_names("table", definition.tables.map(table => table.name))
   tables = definition.tables.map(table => parse_table(table, columns, definition.inputs))
-  Model { inputs: definition.inputs, quantities, tables }
+  preferences = definition.preferences.map(wish => parse_preference(wish, quantities, tables))
+  Model { inputs: definition.inputs, quantities, tables, preferences }
 }
 
 // Gives a name the next column.
@@ -98,6 +103,27 @@ fn parse_row(place: Str, row: Row, columns: Columns, inputs: [Text]) -> ParsedRo
   }
 
   ParsedRow { name: row.name, conditions, adjustments }
+}
+
+fn parse_preference(
+  preference: Preference,
+  quantities: [ParsedQuantity],
+  tables: [ParsedTable],
+) -> ParsedPreference {
+  match preference {
+    :lowest(name) => :lowest(preferred_column(name, quantities))
+    :highest(name) => :highest(preferred_column(name, quantities))
+    :earliest(name) => {
+      position = tables.find_where(table => table.name == name)
+        else fail InvalidRules { place: "preference for {name}", problem: "that isn't a table" }
+      :earliest(position)
+    }
+  }
+}
+
+fn preferred_column(name: Str, quantities: [ParsedQuantity]) -> Size {
+  quantities.first_where(quantity => quantity.name == name)?.column
+    else fail InvalidRules { place: "preference for {name}", problem: "that isn't a quantity" }
 }
 
 // The number of columns, with column 0.

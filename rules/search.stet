@@ -1,15 +1,14 @@
 // Judges every combination of rows, and puts names to what's found.
 
-import /math/elimination { range_of }
 import /math/linear { Constraint, Point }
 import /math/range { Range }
-import ./answer { Answer, Broken, Outcome, Reason, Rejection, RowCondition, Values, Verdict }
-import ./judge { Demands, Fit, Misfit, judge }
-import ./model { Combination, Model }
+import ./answer {
+  Answer, Broken, Choice, Outcome, Reason, Rejection, RowCondition, Values, Verdict,
+}
+import ./judge { Misfit, judge }
+import ./model { Model }
+import ./preference { Match, best }
 import ./syntax { Condition }
-
-// A combination that's consistent.
-data Match { combination: Combination, demands: Demands, fit: Fit }
 
 pub fn solve(model: Model, given: [Constraint]) -> Answer {
   var matches = List<Match>(), rejections = List<Rejection>()
@@ -28,33 +27,37 @@ pub fn solve(model: Model, given: [Constraint]) -> Answer {
 }
 
 fn verdict(model: Model, matches: [Match]) -> Verdict {
-  match matches {
-    [] => :no_outcome
-    [only] if only.fit.is_only => :one(outcome(model, only))
-    else => :several(matches.map(found => outcome(model, found)))
-  }
+  if matches.is_empty() { return :no_outcome }
+  if is_one_outcome(matches) { return :one(outcome(model, matches[0])) }
+  :several(matches.map(found => outcome(model, found)), choose(model, matches))
+}
+
+fn is_one_outcome(matches: [Match]) -> Bool { matches is [only] and only.fit.is_only }
+
+fn choose(model: Model, matches: [Match]) -> Choice {
+  if model.preferences.is_empty() { return :no_preference }
+  var left = copy matches
+  for preference in model.preferences { left = best(left, preference) else return :no_best }
+  if is_one_outcome(left) { return :preferred(outcome(model, left[0])) }
+  :tied(left.map(found => outcome(model, found)))
 }
 
 fn outcome(model: Model, found: Match) -> Outcome {
+  var leeway = Map<Text, Range>()
+  for quantity in model.quantities {
+    range = found.range(quantity.column)
+    if not range.is_single() { leeway[quantity.name] = range }
+  }
+
   Outcome {
     rows: model.row_names(found.combination),
     values: values_at(model, found.fit.point),
-    leeway: if found.fit.is_only { Map() } else { leeway(model, found.demands.all()) },
+    leeway,
   }
 }
 
 fn values_at(model: Model, point: Point) -> Values {
   Map.of(model.quantities, quantity => (quantity.name, point.value(quantity.column)))
-}
-
-fn leeway(model: Model, system: [Constraint]) -> Map<Text, Range> {
-  var ranges = Map<Text, Range>()
-  for quantity in model.quantities {
-    range = range_of(system, model.width(), quantity.column) else panic("a match has a solution")
-    if not range.is_single() { ranges[quantity.name] = range }
-  }
-
-  ranges
 }
 
 fn explain(model: Model, combination: [Size], misfit: Misfit) -> Reason {

@@ -30,14 +30,14 @@ test "every broken condition is listed, under its own table" {
 
 test "several outcomes are all returned" {
   answer = solve(post, "goods", "1.8")
-  :several(found) = answer.verdict else panic("both kinds of packaging fit")
+  :several(found, :no_preference) = answer.verdict else panic("both kinds of packaging fit")
   expect found.map(brief) == ["envelope, light: 1.9, 5", "box, heavy: 2.3, 6.6"]
   expect answer.rejections.size == 2
 }
 
 test "rows with the same numbers are still several outcomes" {
   rules = "input x\ntable t\na | x >= 0\nb | x <= 0"
-  expect solve(rules, "x", "0").verdict is :several(found) and found.size == 2
+  expect solve(rules, "x", "0").verdict is :several(found, :no_preference) and found.size == 2
 }
 
 test "a formula reads final values" {
@@ -53,7 +53,8 @@ test "a formula reads final values" {
 }
 
 test "one combination with infinitely many values is several outcomes" {
-  :several(found) = solve(shares, "pot", "12").verdict else panic("2 is left to share")
+  :several(found, :no_preference) =
+    solve(shares, "pot", "12").verdict else panic("2 is left to share")
   expect found.map(brief) == ["fair: 3, 9"]
   expect found[0].leeway.map((name, range) => range.describe(name))
     == ["3 <= mine <= 5", "7 <= yours <= 9"]
