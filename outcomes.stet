@@ -7,6 +7,7 @@ import ./math/range
 import ./rules/answer
 import ./rules/definition
 import ./rules/layout
+import ./rules/mapping { Question }
 import ./rules/model { Model }
 import ./rules/search
 
@@ -31,6 +32,8 @@ pub type Rejection = answer.Rejection
 pub type Reason = answer.Reason
 pub type RowCondition = answer.RowCondition
 pub type Broken = answer.Broken
+pub type Stretch = answer.Stretch
+pub type Count = answer.Count
 pub type InvalidInput = answer.InvalidInput
 
 // Tables that have been checked, and can be solved for any inputs.
@@ -46,4 +49,28 @@ pub fn Rules.parse(text: Str) -> Rules fails InvalidRules { Rules.new(layout.par
 // Tries every combination of rows. Each input needs one value.
 pub fn Rules.solve(self, inputs: [(Str, Fraction)]) -> Answer fails InvalidInput {
   search.solve(@model, @model.given(inputs))
+}
+
+// Returns the ranges of one input that have no outcome, in order. Each other input needs one value.
+pub fn Rules.gaps(
+  self,
+  input: Str,
+  others: [(Str, Fraction)] = [],
+  within: Range = Range {},
+) -> List<Range> fails InvalidInput {
+  mapping.gaps(@model, @question(input, others, within))
+}
+
+// Divides the whole of `within` into stretches with no outcome, one or several, in order.
+pub fn Rules.map(
+  self,
+  input: Str,
+  others: [(Str, Fraction)] = [],
+  within: Range = Range {},
+) -> List<Stretch> fails InvalidInput {
+  mapping.map(@model, @question(input, others, within))
+}
+
+fn Rules.question(self, input: Str, others: [(Str, Fraction)], within: Range) -> Question {
+  Question { column: @model.input_column(input), given: @model.given(others, input), within }
 }

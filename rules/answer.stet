@@ -43,6 +43,12 @@ pub data RowCondition { table: Text, row: Text, text: Text }
 // `left` and `right` are what the two sides of the condition came to.
 pub data Broken { condition: RowCondition, left: Fraction, right: Fraction }
 
+// A range of one input, all through which the same combinations of rows are consistent.
+pub data Stretch { range: Range, count: Count, rows: List<Rows> }
+
+// This is the kind of verdict that solving gives.
+pub type Count = no_outcome | one | several
+
 pub type InvalidInput = missing(Text) | unknown(Text) | repeated(Text)
 
 pub InvalidInput is Shown {

@@ -145,9 +145,11 @@ pub fn Model.row_names(self, combination: [Size]) -> Rows {
   names
 }
 
-// Returns constraints that fix each input at its value.
-pub fn Model.given(self, values: [(Str, Fraction)]) -> List<Constraint> fails InvalidInput {
+// Returns constraints that fix each input at its value, apart from one that's to be varied.
+pub fn Model.given(self, values: [(Str, Fraction)], varied: Str? = none) -> List<Constraint>
+    fails InvalidInput {
   var seen = Set<Text>(), given = List<Constraint>()
+  if varied is some(name) { _ = seen.add(name) }
   for (name, value) in values {
     given.push(fixed_at(@width(), @input_column(name), value))
     if not seen.add(name) { fail :repeated(name) }
@@ -157,7 +159,7 @@ pub fn Model.given(self, values: [(Str, Fraction)]) -> List<Constraint> fails In
   given
 }
 
-fn Model.input_column(self, name: Str) -> Size fails InvalidInput {
+pub fn Model.input_column(self, name: Str) -> Size fails InvalidInput {
   position = @inputs.find_where(input => input == name) else fail :unknown(name)
   position + 1
 }
