@@ -1,5 +1,7 @@
 // What a caller is told, with tables, rows and quantities by name.
 
+part wording
+
 import /math/fraction { Fraction }
 import /math/range { Range }
 
