@@ -59,7 +59,7 @@ fn broken_at(conditions: [Constraint], point: Point) -> List<Size> {
 fn find_conflict(facts: [Constraint], suspects: [Constraint], width: Size) -> List<Size> {
   var needed = List<Size>(), kept = copy facts
   for at, suspect in suspects {
-    if solve(kept + suspects[at + 1..], width) is not :impossible {
+    if solve((copy kept) + suspects[at + 1..], width) is not :impossible {
       needed.push(at)
       kept.push(suspect)
     }
