@@ -3,6 +3,7 @@
 // A variable that's in an equation is substituted away, as in Gaussian elimination. Otherwise each
 // of its lower bounds is paired with each upper one, as in Fourier-Motzkin elimination.
 
+import big { Integer }
 import ./fraction { ratio }
 import ./linear { Constraint, Point, Relation, reduced, sum_at, weighted_sum }
 import ./range { Bound, Range }
@@ -12,11 +13,11 @@ pub type Solutions = impossible | one(Point) | many(Point)
 
 pub fn solve(system: [Constraint], width: Size) -> Solutions {
   // bounds[column] limits that variable in terms of the ones before it.
-  var rest = copy system, bounds = List.filled(width, List<Constraint>())
-  for column in reverse 1..width { bounds[column] = eliminate(edit rest, column) }
+  var rest = Projection.new(system), bounds = List.filled(width, List<Fact>())
+  for column in reverse 1..width { bounds[column] = rest.eliminate(column) }
 
   var point = Point.origin(width), is_only = true
-  if not rest.all(constant => constant.holds_at(point)) { return :impossible }
+  if not rest.holds_at(point) { return :impossible }
   for column in 1..width {
     range = range_along(bounds[column], point, column)
     value = range.example() else panic("elimination leaves a value for each variable")
@@ -33,42 +34,75 @@ pub fn solve(system: [Constraint], width: Size) -> Solutions {
 
 // Returns the values that one variable has in the solutions, or none if there are no solutions.
 pub fn range_of(system: [Constraint], width: Size, column: Size) -> Range? {
-  var rest = copy system
+  var rest = Projection.new(system)
   for other in reverse 1..width {
-    if other != column { _ = eliminate(edit rest, other) }
+    if other != column { _ = rest.eliminate(other) }
   }
 
   origin = Point.origin(width)
-  range = range_along(eliminate(edit rest, column), origin, column)
-  if rest.all(constant => constant.holds_at(origin)) { range } else { none }
+  range = range_along(rest.eliminate(column), origin, column)
+  if rest.holds_at(origin) { range } else { none }
 }
 
-// Rewrites a system without one variable, so that it allows the same values of the others. Returns
-// the constraints that give that variable's range once the others are known.
-fn eliminate(edit system: List<Constraint>, column: Size) -> List<Constraint> {
-  var bounds = List<Constraint>()
-  for constraint in replace(edit system, []) {
-    if constraint.terms[column].is_zero() {
-      system.push(constraint)
-    } else {
-      bounds.push(constraint)
-    }
+// A system that some variables have been eliminated from, `pairings` of them by pairing bounds.
+type Projection { facts: List<Fact>, pairings: Int }
+
+// `sources` has a bit for each original inequality that went into the constraint.
+type Fact { constraint: Constraint, sources: Integer }
+
+fn Projection.new(system: [Constraint]) -> Projection {
+  facts = List.filled_by(system.size, at => {
+    Fact { constraint: system[at], sources: Integer.from_int(1).shl(at) }
+  })
+
+  Projection { facts, pairings: 0 }
+}
+
+fn Projection.holds_at(self, point: Point) -> Bool {
+  @facts.all(fact => fact.constraint.holds_at(point))
+}
+
+// Rewrites the system without one variable, so that it allows the same values of the others.
+// Returns the facts that give that variable's range once the others are known.
+fn Projection.eliminate(edit self, column: Size) -> List<Fact> {
+  var bounds = List<Fact>()
+  for fact in replace(edit @facts, []) {
+    if fact.constraint.terms[column].is_zero() { @facts.push(fact) } else { bounds.push(fact) }
   }
 
-  if bounds.find_where(bound => bound.relation == :zero) is some(at) {
+  if bounds.find_where(bound => bound.constraint.relation == :zero) is some(at) {
     equation = bounds.remove(at)
-    for bound in bounds { system.push(cancel(bound, equation, column)) }
+    for bound in bounds {
+      constraint = cancel(bound.constraint, equation.constraint, column)
+      @facts.push(Fact { constraint, sources: bound.sources })
+    }
+
     return [equation]
   }
 
+  @pairings += 1
+  @facts.append(pair_up(bounds, column, @pairings + 1))
+  bounds
+}
+
+// Pairs each lower bound of a variable with each upper one.
+//
+// Keeping every pair would square the system's size each time. But after n pairings, a fact with
+// more than n + 1 sources follows from the others (Chernikov's rule), and so does a second one with
+// the same sources.
+fn pair_up(bounds: [Fact], column: Size, max_sources: Int) -> List<Fact> {
+  var pairs = List<Fact>(), seen = Set<Integer>()
   for lower in bounds {
-    if lower.terms[column].negative { continue }
+    if lower.constraint.terms[column].negative { continue }
     for upper in bounds {
-      if upper.terms[column].negative { system.push(cancel(lower, upper, column)) }
+      if not upper.constraint.terms[column].negative { continue }
+      sources = lower.sources.bit_or(upper.sources)
+      if sources.magnitude.count_ones() > max_sources or not seen.add(sources) { continue }
+      pairs.push(Fact { constraint: cancel(lower.constraint, upper.constraint, column), sources })
     }
   }
 
-  bounds
+  pairs
 }
 
 // Adds a multiple of `pivot` to a positive multiple of `target`, so that a variable drops out.
@@ -83,9 +117,10 @@ fn cancel(target: Constraint, pivot: Constraint, column: Size) -> Constraint {
 
 // Returns the values of one variable that meet its bounds, with the other variables as they are at
 // `point`. That variable has to be 0 there.
-fn range_along(bounds: [Constraint], point: Point, column: Size) -> Range {
+fn range_along(bounds: [Fact], point: Point, column: Size) -> Range {
   var range = Range {}
-  for bound in bounds {
+  for fact in bounds {
+    bound = fact.constraint
     slope = bound.terms[column]
     limit = ratio(sum_at(bound.terms, point).neg(), slope.mul(point.coordinates[0]))
     range = range.intersection(match bound.relation {

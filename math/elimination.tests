@@ -1,4 +1,6 @@
 import big { Integer }
+import random
+import ./formula { fixed_at }
 import ./fraction { Fraction }
 
 // The terms are a constant, and then the coefficients of x, y and so on.
@@ -74,5 +76,34 @@ test "the solver agrees with trying every point of a fine grid" (lines: List<Lin
       value = ratio(Integer.from_int(x), Integer.from_int(12))
       expect xs.has(x) == (range is some(known) and known.has(value))
     }
+  }
+}
+
+test "six free variables under twenty inequalities don't swamp the solver" {
+  var rng = random.new(1)
+  system = List.filled_by(
+    20,
+    _ => says(List.filled_by(7, at => if at == 0 { 5 } else { rng.below(19) - 9 }), :above_zero),
+  )
+  expect solve(system, 7) is :many(_)
+}
+
+// Dropping a pair that's needed would make a range too wide, or leave `solve` without a value.
+test "every value in a range has a solution, with up to five variables" (seed: u32) {
+  var rng = random.new(seed)
+  width = 3 + rng.below(4)
+  system = List.filled_by(4 + rng.below(8), _ => {
+    relation = if rng.below(10) == 0 { Relation.zero } else { Relation.all[1 + rng.below(2)] }
+    says(List.filled_by(width, at => rng.below(if at == 0 { 5 } else { 3 }) - 1), relation)
+  })
+
+  column = 1 + rng.below(width - 1)
+  range = range_of(system, width, column)
+  expect (range is none) == (solve(system, width) is :impossible)
+  known = range else return
+  for end in [known.low.limit(), known.high.limit(), some(Fraction.from_int(rng.below(41) - 20))] {
+    value = end else continue
+    pinned = system + [fixed_at(width, column, value)]
+    expect known.has(value) == (solve(pinned, width) is not :impossible)
   }
 }
