@@ -8,7 +8,17 @@ pub type Fraction { pub readonly numerator: Integer, pub readonly denominator: I
 
 Fraction is Equal
 
+// Claims have no fractions, so they speak of a top and a bottom.
+pub spec fn Fraction.top(self) -> Int { @numerator.value() }
+pub spec fn Fraction.bottom(self) -> Int { @denominator.value() }
+
+pub spec fn Fraction.equals_ratio(self, top: Int, bottom: Int) -> Bool {
+  @top() * bottom == top * @bottom()
+}
+
 pub fn Fraction.from_int(n: Int) -> Fraction {
+  claim result.top() == n and result.bottom() == 1
+
   Fraction { numerator: Integer.from_int(n), denominator: Integer.from_int(1) }
 }
 
@@ -19,6 +29,7 @@ pub fn Fraction.from_decimal<D: Decimal>(amount: D) -> Fraction {
 // Returns numerator / denominator in lowest terms.
 pub fn ratio(numerator: Integer, denominator: Integer) -> Fraction {
   require not denominator.is_zero()
+  claim result.equals_ratio(numerator.value(), denominator.value())
 
   common = numerator.magnitude.gcd(denominator.magnitude)
   divisor = Integer.from_sign_and_magnitude(denominator.negative, common)
@@ -29,6 +40,8 @@ pub fn ratio(numerator: Integer, denominator: Integer) -> Fraction {
 }
 
 pub fn divide_exactly(multiple: Integer, divisor: Integer) -> Integer {
+  claim divisor.value() != 0 and result.value() * divisor.value() == multiple.value()
+
   division = multiple.div_rem_truncated(divisor) else panic("a common divisor isn't 0")
   if not division.remainder.is_zero() { panic("a common divisor leaves no remainder") }
   division.quotient
@@ -37,28 +50,51 @@ pub fn divide_exactly(multiple: Integer, divisor: Integer) -> Integer {
 fn power_of_ten(exponent: Size) -> Integer { Integer.from_int(10).pow(exponent) }
 
 pub fn Fraction.add(self, other: Fraction) -> Fraction {
+  claim result.equals_ratio(
+    @top() * other.bottom() + other.top() * @bottom(),
+    @bottom() * other.bottom(),
+  )
+
   sum = @numerator.mul(other.denominator).add(other.numerator.mul(@denominator))
   ratio(sum, @denominator.mul(other.denominator))
 }
 
-pub fn Fraction.sub(self, other: Fraction) -> Fraction { @add(other.neg()) }
+pub fn Fraction.sub(self, other: Fraction) -> Fraction {
+  claim result.equals_ratio(
+    @top() * other.bottom() - other.top() * @bottom(),
+    @bottom() * other.bottom(),
+  )
+
+  @add(other.neg())
+}
 
 pub fn Fraction.neg(self) -> Fraction {
+  claim result.top() == -@top() and result.bottom() == @bottom()
+
   Fraction { numerator: @numerator.neg(), denominator: @denominator }
 }
 
 pub fn Fraction.mul(self, other: Fraction) -> Fraction {
+  claim result.equals_ratio(@top() * other.top(), @bottom() * other.bottom())
+
   ratio(@numerator.mul(other.numerator), @denominator.mul(other.denominator))
 }
 
 // Returns none if `other` is 0.
 pub fn Fraction.div(self, other: Fraction) -> Fraction? {
+  claim (result is none) == (other.top() == 0)
+  claim if result is some(quotient) {
+    quotient.equals_ratio(@top() * other.bottom(), @bottom() * other.top())
+  }
+
   if other.numerator.is_zero() { return none }
   ratio(@numerator.mul(other.denominator), @denominator.mul(other.numerator))
 }
 
 // Returns -1, 0 or 1, as this number is less than, equal to or greater than `other`.
 pub fn Fraction.compare(self, other: Fraction) -> Int {
+  claim result == (@top() * other.bottom() - other.top() * @bottom()).sign()
+
   @numerator.mul(other.denominator).compare(other.numerator.mul(@denominator))
 }
 
