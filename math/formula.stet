@@ -2,7 +2,9 @@
 
 import big { Integer }
 import ./fraction { Fraction, ratio }
-import ./linear { Constraint, Point, Relation, reduced, sum_at, unit_terms, weighted_sum }
+import ./linear {
+  Constraint, Point, Relation, dot, dot_is_linear, reduced, sum_at, unit_terms, weighted_sum,
+}
 
 // The sum of the terms, over the denominator. The terms have the same columns as a constraint's.
 pub type Formula { terms: List<Integer>, denominator: Integer }
@@ -52,7 +54,27 @@ pub table Comparison | sign: Str {
   equal              | "="
 }
 
+// A formula's value at a point is this, over its own denominator and the point's.
+spec fn Formula.top_at(self, point: Point) -> Int { dot(@terms, point, @terms.size) }
+
+// Says whether the values of two formulas compare so at a point.
+spec fn Comparison.is_true(self, left: Formula, right: Formula, point: Point) -> Bool {
+  a = left.top_at(point) * right.denominator.value()
+  b = right.top_at(point) * left.denominator.value()
+  match self {
+    :at_most => a <= b
+    :below => a < b
+    :at_least => a >= b
+    :above => a > b
+    :equal => a == b
+  }
+}
+
 pub fn compare(left: Formula, comparison: Comparison, right: Formula) -> Constraint {
+  claim every point: Point {
+    result.is_met(point) == comparison.is_true(left, right, point)
+  }
+
   match comparison {
     :at_most => difference(right, left, :at_least_zero)
     :below => difference(right, left, :above_zero)
@@ -63,7 +85,28 @@ pub fn compare(left: Formula, comparison: Comparison, right: Formula) -> Constra
 }
 
 fn difference(a: Formula, b: Formula, relation: Relation) -> Constraint {
+  claim every point: Point {
+    result.is_met(point) == relation.allows(
+      a.top_at(point) * b.denominator.value() - b.top_at(point) * a.denominator.value()
+    )
+  }
+
   terms = weighted_sum(b.denominator, a.terms, a.denominator.neg(), b.terms)
+  prove every point: Point {
+    dot(terms, point, terms.size)
+      == a.top_at(point) * b.denominator.value() - b.top_at(point) * a.denominator.value()
+  } by {
+    dot_is_linear(
+      terms,
+      b.denominator.value(),
+      a.terms,
+      -a.denominator.value(),
+      b.terms,
+      point,
+      terms.size,
+    )
+  }
+
   Constraint { terms: reduced(terms), relation }
 }
 

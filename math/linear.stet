@@ -13,18 +13,42 @@ pub type Point { pub readonly coordinates: List<Integer> }
 // Returns the point where every variable is 0. The width counts column 0.
 pub fn Point.origin(width: Size) -> Point {
   require width > 0
+  claim result.coordinates.size == width and result.at(0) == 1
+  claim every column in 1..width { result.at(column) == 0 }
 
   Point { coordinates: unit_terms(width, 0) }
 }
 
-pub fn Point.value(self, column: Size) -> Fraction { ratio(@coordinates[column], @coordinates[0]) }
+pub spec fn Point.at(self, column: Int) -> Int { entry(@coordinates, column) }
+
+// Says whether two points have the same values in the columns before `end`.
+pub spec fn Point.agrees_with(self, other: Point, end: Int) -> Bool {
+  every column in 0..end { @at(column) * other.at(0) == other.at(column) * @at(0) }
+}
+
+pub fn Point.value(self, column: Size) -> Fraction {
+  claim result.equals_ratio(@at(column), @at(0))
+
+  ratio(@coordinates[column], @coordinates[0])
+}
 
 pub fn Point.with_value(self, column: Size, value: Fraction) -> Point {
   require 0 < column < @coordinates.size
+  claim result.coordinates.size == @coordinates.size
+  claim value.equals_ratio(result.at(column), result.at(0))
+  claim every other in 0..@coordinates.size {
+    other == column or result.at(other) * @at(0) == @at(other) * result.at(0)
+  }
 
   scaled = ratio(value.numerator.mul(@coordinates[0]), value.denominator)
   var coordinates = @coordinates.map(coordinate => coordinate.mul(scaled.denominator))
+  spec scale = scaled.bottom()
   coordinates[column] = scaled.numerator
+  prove every other in 0..@coordinates.size {
+    other == column or entry(coordinates, other) == @at(other) * scale
+  }
+
+  prove entry(coordinates, 0) == @at(0) * scale
   Point { coordinates }
 }
 
@@ -33,7 +57,38 @@ pub type Relation = zero | at_least_zero | above_zero
 
 pub data Constraint { terms: List<Integer>, relation: Relation }
 
+pub spec fn entry(numbers: [Integer], column: Int) -> Int {
+  if 0 <= column < numbers.size { numbers[column].value() } else { 0 }
+}
+
+// The sum of term * coordinate over the columns before `end`.
+pub spec fn dot(terms: [Integer], point: Point, end: Int) -> Int {
+  if end <= 0 {
+    0
+  } else {
+    dot(terms, point, end - 1) + entry(terms, end - 1) * point.at(end - 1)
+  }
+}
+
+pub spec fn Relation.allows(self, sum: Int) -> Bool {
+  match self {
+    :zero => sum == 0
+    :at_least_zero => sum >= 0
+    :above_zero => sum > 0
+  }
+}
+
+pub spec fn Constraint.is_met(self, point: Point) -> Bool {
+  @relation.allows(dot(@terms, point, @terms.size))
+}
+
+pub spec fn meets_all(system: [Constraint], point: Point) -> Bool {
+  every constraint in system { constraint.is_met(point) }
+}
+
 pub fn Constraint.holds_at(self, point: Point) -> Bool {
+  claim result == @is_met(point)
+
   sign = sum_at(@terms, point).sign()
   match @relation {
     :zero => sign == 0
@@ -45,9 +100,12 @@ pub fn Constraint.holds_at(self, point: Point) -> Bool {
 // Returns the sum of the terms at a point, times the point's denominator.
 pub fn sum_at(terms: [Integer], point: Point) -> Integer {
   require terms.size == point.coordinates.size
+  claim result.value() == dot(terms, point, terms.size)
 
   var sum = Integer.from_int(0)
   for column, term in terms {
+    invariant sum.value() == dot(terms, point, column)
+
     if not term.is_zero() { sum = sum.add(term.mul(point.coordinates[column])) }
   }
 
@@ -56,6 +114,11 @@ pub fn sum_at(terms: [Integer], point: Point) -> Integer {
 
 // Returns a 1 in one column and a 0 in the others.
 pub fn unit_terms(width: Size, column: Size) -> List<Integer> {
+  claim result.size == width
+  claim every at in 0..width {
+    entry(result, at) == if at == column { 1 } else { 0 }
+  }
+
   List.filled_by(width, at => Integer.from_int(if at == column { 1 } else { 0 }))
 }
 
@@ -67,13 +130,51 @@ pub fn weighted_sum(
   b: [Integer],
 ) -> List<Integer> {
   require a.size == b.size
+  claim result.size == a.size
+  claim is_weighted_sum(result, a_weight.value(), a, b_weight.value(), b)
 
   List.filled_by(a.size, column => a_weight.mul(a[column]).add(b_weight.mul(b[column])))
+}
+
+pub spec fn is_weighted_sum(
+  sum: [Integer],
+  a_weight: Int,
+  a: [Integer],
+  b_weight: Int,
+  b: [Integer],
+) -> Bool {
+  every column in 0..sum.size {
+    entry(sum, column) == a_weight * entry(a, column) + b_weight * entry(b, column)
+  }
+}
+
+pub proof fn dot_is_linear(
+  sum: [Integer],
+  a_weight: Int,
+  a: [Integer],
+  b_weight: Int,
+  b: [Integer],
+  point: Point,
+  end: Int,
+) {
+  require is_weighted_sum(sum, a_weight, a, b_weight, b), end <= sum.size
+  claim dot(sum, point, end) == a_weight * dot(a, point, end) + b_weight * dot(b, point, end)
+
+  if end > 0 { dot_is_linear(sum, a_weight, a, b_weight, b, point, end - 1) }
 }
 
 // Divides the terms by their greatest common factor. Without this, their digits would double with
 // each variable that's eliminated.
 pub fn reduced(take terms: List<Integer>) -> List<Integer> {
+  claim result.size == (old terms).size
+  claim every column in 0..result.size {
+    (entry(result, column) == 0) == (entry(old terms, column) == 0)
+  }
+
+  claim every point: Point {
+    dot(result, point, result.size).sign() == dot(old terms, point, result.size).sign()
+  }
+
   var common = Nat.zero()
   for term in terms {
     common = common.gcd(term.magnitude)
@@ -82,5 +183,14 @@ pub fn reduced(take terms: List<Integer>) -> List<Integer> {
 
   if common.is_zero() { return terms }
   divisor = common.to_integer()
-  terms.map(term => divide_exactly(term, divisor))
+  smaller = terms.map(term => divide_exactly(term, divisor))
+  prove divisor.value() > 0
+  prove is_weighted_sum(terms, divisor.value(), smaller, 0, smaller)
+  prove every point: Point {
+    dot(smaller, point, terms.size).sign() == dot(terms, point, terms.size).sign()
+  } by {
+    dot_is_linear(terms, divisor.value(), smaller, 0, smaller, point, terms.size)
+  }
+
+  smaller
 }
