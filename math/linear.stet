@@ -194,3 +194,20 @@ pub fn reduced(take terms: List<Integer>) -> List<Integer> {
 
   smaller
 }
+
+// Says whether two points have the same value wherever there's a term, apart from in one column.
+pub spec fn differ_only_in(terms: [Integer], a: Point, b: Point, column: Int) -> Bool {
+  every other in 0..terms.size {
+    other == column or entry(terms, other) == 0 or a.at(other) * b.at(0) == b.at(other) * a.at(0)
+  }
+}
+
+// Moving a variable away from 0 only changes the sum by that variable's term.
+pub proof fn dot_along(terms: [Integer], moved: Point, start: Point, column: Int, end: Int) {
+  require differ_only_in(terms, moved, start, column), start.at(column) == 0, end <= terms.size
+  claim dot(terms, moved, end) * start.at(0)
+    == dot(terms, start, end) * moved.at(0)
+      + if 0 <= column < end { entry(terms, column) * moved.at(column) * start.at(0) } else { 0 }
+
+  if end > 0 { dot_along(terms, moved, start, column, end - 1) }
+}

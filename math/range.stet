@@ -7,6 +7,23 @@ pub type Bound = unbounded | including(Fraction) | excluding(Fraction)
 // `Range {}` has every number.
 pub data Range { low: Bound = :unbounded, high: Bound = :unbounded }
 
+// Says whether the range has top / bottom, for a bottom that's above 0.
+pub spec fn Range.has_ratio(self, top: Int, bottom: Int) -> Bool {
+  is_above_low = match @low {
+    :unbounded => true
+    :including(low) => low.top() * bottom <= top * low.bottom()
+    :excluding(low) => low.top() * bottom < top * low.bottom()
+  }
+
+  is_below_high = match @high {
+    :unbounded => true
+    :including(high) => top * high.bottom() <= high.top() * bottom
+    :excluding(high) => top * high.bottom() < high.top() * bottom
+  }
+
+  is_above_low and is_below_high
+}
+
 pub fn Bound.limit(self) -> read Fraction? {
   match self {
     :unbounded => none
@@ -49,6 +66,8 @@ fn Bound.looser(self, side: Side, other: Bound) -> Bound {
 }
 
 pub fn Range.has(self, value: Fraction) -> Bool {
+  claim result == @has_ratio(value.top(), value.bottom())
+
   @low.allows(:above, value) and @high.allows(:below, value)
 }
 
@@ -59,6 +78,9 @@ pub fn Range.is_empty(self) -> Bool {
 }
 
 pub fn Range.intersection(self, other: Range) -> Range {
+  claim result.low == @low or result.low == other.low
+  claim result.high == @high or result.high == other.high
+
   Range { low: @low.tighter(:above, other.low), high: @high.tighter(:below, other.high) }
 }
 
