@@ -8,8 +8,8 @@ part proofs/elimination
 import big { Integer }
 import ./fraction { Fraction, ratio }
 import ./linear {
-  Constraint, Point, Relation, differ_only_in, dot, dot_along, dot_is_linear, entry, meets_all,
-  reduced, sum_at, weighted_sum,
+  Constraint, Point, Relation, differ_only_in, dot, dot_along, dot_is_linear, entry, is_met_alike,
+  meets_all, reduced, sum_at, weighted_sum,
 }
 import ./range { Bound, Range }
 
@@ -17,6 +17,7 @@ import ./range { Bound, Range }
 pub type Solutions = impossible | one(Point) | many(Point)
 
 pub fn solve(system: [Constraint], width: Size) -> Solutions {
+  claim if result is :one(only) { only.coordinates.size == width }
   claim match result {
     :impossible => every point: Point { not meets_all(system, point) }
     :one(only) => meets_all(system, only) and every point: Point {
@@ -137,7 +138,7 @@ fn Projection.is_true(self, width: Size) -> Bool {
   for fact in @facts {
     if not fact.constraint.holds_at(origin) {
       prove every point: Point { not fact.constraint.is_met(point) } by {
-        constant_is_same_everywhere(fact.constraint, point, origin)
+        is_met_alike(fact.constraint, point, origin)
       }
 
       return false

@@ -211,3 +211,11 @@ pub proof fn dot_along(terms: [Integer], moved: Point, start: Point, column: Int
 
   if end > 0 { dot_along(terms, moved, start, column, end - 1) }
 }
+
+// A constraint can't tell apart two points that have the same values for its variables.
+pub proof fn is_met_alike(constraint: Constraint, a: Point, b: Point) {
+  require differ_only_in(constraint.terms, a, b, -1)
+  claim constraint.is_met(a) == constraint.is_met(b)
+
+  dot_along(constraint.terms, a, b, -1, constraint.terms.size)
+}

@@ -1,7 +1,7 @@
 // Decides whether one combination of rows is consistent, and if it isn't, finds out why.
 
 import /math/elimination { solve }
-import /math/linear { Constraint, Point }
+import /math/linear { Constraint, Point, is_met_alike, meets_all }
 
 // What a combination of rows asks of the variables. `given` fixes the inputs.
 pub data Demands {
@@ -12,6 +12,10 @@ pub data Demands {
 }
 
 pub fn Demands.all(self) -> List<Constraint> { @given + @equations + @conditions }
+
+pub spec fn Demands.are_met(self, point: Point) -> Bool {
+  meets_all(@given, point) and meets_all(@equations, point) and meets_all(@conditions, point)
+}
 
 // `is_only` is false if infinitely many other points fit as well.
 pub data Fit { point: Point, is_only: Bool }
@@ -25,11 +29,52 @@ pub type Misfit =
 pub type Finding = fits(Fit) | misfits(Misfit)
 
 pub fn judge(demands: Demands) -> Finding {
+  claim if result is :fits(fit) { demands.are_met(fit.point) }
+
+  // No consistent point is overlooked.
+  claim every point: Point {
+    if demands.are_met(point) {
+      result is :fits(fit) and (not fit.is_only or point.agrees_with(fit.point, demands.width))
+    }
+  }
+
+  // The reason for a rejection is true.
+  claim if result is :misfits(:breaks(point, broken)) {
+    meets_all(demands.given, point)
+      and meets_all(demands.equations, point)
+      and not broken.is_empty()
+      and every at in 0..demands.conditions.size {
+        broken.has(at) == not demands.conditions[at].is_met(point)
+      }
+  }
+
+  claim if result is :misfits(:conflict(blamed)) {
+    every point: Point {
+      not (meets_all(demands.given, point)
+        and meets_all(demands.equations, point)
+        and meets_some(demands.conditions, blamed, point))
+    }
+  }
+
+  claim if result is :misfits(:unsolvable(blamed)) {
+    every point: Point {
+      not (meets_all(demands.given, point) and meets_some(demands.equations, blamed, point))
+    }
+  }
+
   Demands { width, given, equations, conditions } = demands
   match solve(given + equations, width) {
     :impossible => :misfits(:unsolvable(find_conflict(given, equations, width)))
     :one(point) => {
       broken = broken_at(conditions, point)
+      prove every other: Point {
+        every condition in conditions {
+          if other.agrees_with(point, width) { condition.is_met(other) == condition.is_met(point) }
+        }
+      } by {
+        is_met_alike(condition, other, point)
+      }
+
       if broken.is_empty() {
         :fits(Fit { point, is_only: true })
       } else {
@@ -45,7 +90,16 @@ pub fn judge(demands: Demands) -> Finding {
   }
 }
 
+// Says whether a point meets the constraints at these positions.
+spec fn meets_some(system: [Constraint], positions: [Size], point: Point) -> Bool {
+  every at in positions { at < system.size and system[at].is_met(point) }
+}
+
 fn broken_at(conditions: [Constraint], point: Point) -> List<Size> {
+  claim every condition in conditions { condition.terms.size == point.coordinates.size }
+  claim result.is_empty() == meets_all(conditions, point)
+  claim every at in 0..conditions.size { result.has(at) == not conditions[at].is_met(point) }
+
   var broken = List<Size>()
   for at, condition in conditions {
     if not condition.holds_at(point) { broken.push(at) }
@@ -57,8 +111,21 @@ fn broken_at(conditions: [Constraint], point: Point) -> List<Size> {
 // Given that the suspects can't all hold along with the facts, returns the positions of some that
 // still can't, but could if any one of them were left out.
 fn find_conflict(facts: [Constraint], suspects: [Constraint], width: Size) -> List<Size> {
+  proved require every point: Point { not (meets_all(facts, point) and meets_all(suspects, point)) }
+  claim every point: Point {
+    not (meets_all(facts, point) and meets_some(suspects, result, point))
+  }
+
   var needed = List<Size>(), kept = copy facts
   for at, suspect in suspects {
+    invariant every point: Point {
+      if meets_all(facts, point) and meets_some(suspects, needed, point) { meets_all(kept, point) }
+    }
+
+    invariant every point: Point {
+      not (meets_all(kept, point) and meets_all(suspects[at..], point))
+    }
+
     if solve((copy kept) + suspects[at + 1..], width) is not :impossible {
       needed.push(at)
       kept.push(suspect)

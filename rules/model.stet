@@ -2,7 +2,7 @@
 
 import /math/formula { Formula, compare, fixed_at }
 import /math/fraction { Fraction }
-import /math/linear { Constraint }
+import /math/linear { Constraint, Point, meets_all }
 import ./answer { InvalidInput, Rows }
 import ./definition { Definition, InvalidRules, Preference, Row, Table }
 import ./judge { Demands }
@@ -129,14 +129,66 @@ fn preferred_column(name: Str, quantities: [ParsedQuantity]) -> Size {
 // The number of columns, with column 0.
 pub fn Model.width(self) -> Size { 1 + @inputs.size + @quantities.size }
 
+pub spec fn picks_from(tables: [ParsedTable], combination: [Size]) -> Bool {
+  combination.size == tables.size
+    and every at in 0..tables.size { combination[at] < tables[at].rows.size }
+}
+
 // Lists every combination, with the first table's row changing most slowly.
 pub fn Model.combinations(self) -> List<Combination> {
+  claim every combination: Combination {
+    result.has(combination) == picks_from(@tables, combination)
+  }
+
   var all: List<Combination> = [[]]
-  for table in @tables {
-    all = all.flat_map(earlier => List.filled_by(table.rows.size, row => earlier + [row]))
+  for at, table in @tables {
+    invariant every combination: Combination {
+      all.has(combination) == picks_from(@tables[..at], combination)
+    }
+
+    longer = with_each_row(all, table.rows.size)
+    prove every combination: Combination {
+      if picks_from(@tables[..at + 1], combination) { longer.has(combination) }
+    } by {
+      prove picks_from(@tables[..at], combination[..at])
+      prove all.has(combination[..at])
+    }
+
+    all = longer
   }
 
   all
+}
+
+fn with_each_row(shorter: [Combination], row_count: Size) -> List<Combination> {
+  claim every combination: Combination {
+    result.has(combination) == extends(combination, shorter, row_count)
+  }
+
+  var longer = List<Combination>()
+  for at, earlier in shorter {
+    invariant every combination: Combination {
+      longer.has(combination) == extends(combination, shorter[..at], row_count)
+    }
+
+    for row in 0..row_count {
+      invariant every combination: Combination {
+        longer.has(combination)
+          == (extends(combination, shorter[..at], row_count)
+            or extends(combination, shorter[at..at + 1], row))
+      }
+
+      longer.push(earlier + [row])
+    }
+  }
+
+  longer
+}
+
+spec fn extends(combination: [Size], shorter: [Combination], row_count: Int) -> Bool {
+  combination.last() is some(row)
+    and row < row_count
+    and any earlier in shorter { earlier == combination[..combination.size - 1] }
 }
 
 pub fn Model.row_names(self, combination: [Size]) -> Rows {
@@ -189,12 +241,29 @@ fn Model.equations(self, combination: [Size]) -> List<Constraint> {
 
 // Returns the conditions of these rows, table by table.
 fn Model.conditions(self, combination: [Size]) -> List<Constraint> {
+  claim every point: Point {
+    meets_all(result, point) == rows_allow(@tables, combination, point)
+  }
+
   var constraints = List<Constraint>()
   for at, table in @tables {
-    for condition in table.rows[combination[at]].conditions {
-      constraints.push(condition.constraint)
+    invariant every point: Point {
+      meets_all(constraints, point) == rows_allow(@tables[..at], combination, point)
     }
+
+    constraints.append(
+      table.rows[combination[at]].conditions.map(condition => condition.constraint)
+    )
   }
 
   constraints
+}
+
+// Says whether a point meets every condition of the combination's row in each of these tables.
+spec fn rows_allow(tables: [ParsedTable], combination: [Size], point: Point) -> Bool {
+  every at in 0..tables.size {
+    combination.get(at) is some(position)
+      and tables[at].rows.get(position) is some(row)
+      and every condition in row.conditions { condition.constraint.is_met(point) }
+  }
 }

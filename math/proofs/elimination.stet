@@ -39,13 +39,6 @@ spec fn covers(range: Range, bounds: [Fact], start: Point, column: Int) -> Bool 
   }
 }
 
-proof fn constant_is_same_everywhere(constant: Constraint, point: Point, origin: Point) {
-  require every column in 1..constant.terms.size { entry(constant.terms, column) == 0 }
-  claim constant.is_met(point) == constant.is_met(origin)
-
-  dot_along(constant.terms, point, origin, -1, constant.terms.size)
-}
-
 proof fn sum_changes_sign_at_limit(
   terms: [Integer],
   point: Point,
