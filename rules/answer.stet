@@ -11,6 +11,14 @@ pub data Answer { verdict: Verdict, rejections: List<Rejection> }
 // `several` has every consistent outcome, whatever the preferences choose.
 pub type Verdict = no_outcome | one(Outcome) | several(List<Outcome>, Choice)
 
+pub spec fn Verdict.disclosed(self) -> [Outcome] {
+  match self {
+    :no_outcome => []
+    :one(outcome) => [outcome]
+    :several(outcomes, _) => outcomes
+  }
+}
+
 // What the declared preferences make of several outcomes.
 pub type Choice =
   | preferred(Outcome)

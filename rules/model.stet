@@ -217,6 +217,11 @@ pub fn Model.input_column(self, name: Str) -> Size fails InvalidInput {
 }
 
 pub fn Model.demands(self, combination: [Size], given: [Constraint]) -> Demands {
+  claim result.width == @width()
+  claim every point: Point {
+    meets_all(result.conditions, point) == rows_allow(@tables, combination, point)
+  }
+
   Demands {
     width: @width(),
     given,

@@ -11,8 +11,50 @@ import ./preference { Match, best }
 import ./syntax { Condition }
 
 pub fn solve(model: Model, given: [Constraint]) -> Answer {
+  claim result.verdict.disclosed().size + result.rejections.size == model.combinations().size
+
+  // Each outcome comes from a point that meets all that its own rows demand.
+  claim every shown in result.verdict.disclosed() {
+    any found: Match { is_sound(found, model, given) and shows(shown, found, model) }
+  }
+
+  // Each consistent combination is disclosed.
+  claim every combination in model.combinations() {
+    every point: Point {
+      if model.demands(combination, given).are_met(point) {
+        any shown in result.verdict.disclosed() { shown.rows == model.row_names(combination) }
+      }
+    }
+  }
+
+  // If the verdict is `one`, there's no second outcome, even with the same rows.
+  claim if result.verdict is :one(shown) {
+    any found: Match {
+      shows(shown, found, model)
+        and every combination in model.combinations() {
+          every point: Point {
+            if model.demands(combination, given).are_met(point) {
+              covers(found, combination, point, model)
+            }
+          }
+        }
+        and found.fit.is_only
+    }
+  }
+
   var matches = List<Match>(), rejections = List<Rejection>()
-  for combination in model.combinations() {
+  combinations = model.combinations()
+  for at, combination in combinations {
+    invariant matches.size + rejections.size == at
+    invariant every found in matches { is_sound(found, model, given) }
+    invariant every done in combinations[..at] {
+      every point: Point {
+        if model.demands(done, given).are_met(point) {
+          any found in matches { covers(found, done, point, model) }
+        }
+      }
+    }
+
     demands = model.demands(combination, given)
     match judge(demands) {
       :fits(fit) => matches.push(Match { combination, demands, fit })
@@ -26,7 +68,27 @@ pub fn solve(model: Model, given: [Constraint]) -> Answer {
   Answer { verdict: verdict(model, matches), rejections }
 }
 
+spec fn is_sound(found: Match, model: Model, given: [Constraint]) -> Bool {
+  model.demands(found.combination, given).are_met(found.fit.point)
+}
+
+// Says whether a match accounts for this combination's being consistent at this point.
+spec fn covers(found: Match, combination: [Size], point: Point, model: Model) -> Bool {
+  found.combination == combination
+    and (not found.fit.is_only or point.agrees_with(found.fit.point, model.width()))
+}
+
+spec fn shows(shown: Outcome, found: Match, model: Model) -> Bool {
+  shown.rows == model.row_names(found.combination)
+    and shown.values == values_at(model, found.fit.point)
+}
+
 fn verdict(model: Model, matches: [Match]) -> Verdict {
+  claim result.disclosed().size == matches.size
+  claim every at in 0..matches.size { shows(result.disclosed()[at], matches[at], model) }
+  claim (result is :no_outcome) == (matches.size == 0)
+  claim (result is :one(_)) == (matches.size == 1 and matches[0].fit.is_only)
+
   if matches.is_empty() { return :no_outcome }
   if is_one_outcome(matches) { return :one(outcome(model, matches[0])) }
   :several(matches.map(found => outcome(model, found)), choose(model, matches))
@@ -43,6 +105,8 @@ fn choose(model: Model, matches: [Match]) -> Choice {
 }
 
 fn outcome(model: Model, found: Match) -> Outcome {
+  claim shows(result, found, model)
+
   var leeway = Map<Text, Range>()
   for quantity in model.quantities {
     range = found.range(quantity.column)
