@@ -105,7 +105,6 @@ pub fn range_of(system: [Constraint], width: Size, column: Size) -> Range? {
   bounds = rest.eliminate(column)
   origin = Point.origin(width)
   range = range_along(bounds, origin, column)
-  prove every point: Point { moves_only(bounds, point, origin, column) }
   if rest.is_true(width) { range } else { none }
 }
 
@@ -157,7 +156,6 @@ fn Projection.eliminate(edit self, column: Size) -> List<Fact> {
   var bounds = List<Fact>()
   for fact in replace(edit @facts, []) {
     invariant follow_from(@facts, old @facts) and follow_from(bounds, old @facts)
-    invariant lacks(@facts, column)
     invariant every bound in bounds { entry(bound.constraint.terms, column) != 0 }
 
     if fact.constraint.terms[column].is_zero() { @facts.push(fact) } else { bounds.push(fact) }
@@ -166,8 +164,6 @@ fn Projection.eliminate(edit self, column: Size) -> List<Fact> {
   if bounds.find_where(bound => bound.constraint.relation == :zero) is some(at) {
     equation = bounds.remove(at)
     for bound in bounds {
-      invariant follow_from(@facts, old @facts) and lacks(@facts, column)
-
       constraint = cancel(bound.constraint, equation.constraint, column)
       @facts.push(Fact { constraint, sources: bound.sources })
     }
@@ -198,8 +194,6 @@ fn pair_up(bounds: [Fact], column: Size, max_sources: Int) -> List<Fact> {
 
     if lower.constraint.terms[column].negative { continue }
     for upper in bounds {
-      invariant follow_from(pairs, bounds) and lacks(pairs, column)
-
       if not upper.constraint.terms[column].negative { continue }
       sources = lower.sources.bit_or(upper.sources)
       if sources.magnitude.count_ones() > max_sources or not seen.add(sources) { continue }

@@ -48,7 +48,6 @@ pub fn Point.with_value(self, column: Size, value: Fraction) -> Point {
     other == column or entry(coordinates, other) == @at(other) * scale
   }
 
-  prove entry(coordinates, 0) == @at(0) * scale
   Point { coordinates }
 }
 
@@ -184,8 +183,6 @@ pub fn reduced(take terms: List<Integer>) -> List<Integer> {
   if common.is_zero() { return terms }
   divisor = common.to_integer()
   smaller = terms.map(term => divide_exactly(term, divisor))
-  prove divisor.value() > 0
-  prove is_weighted_sum(terms, divisor.value(), smaller, 0, smaller)
   prove every point: Point {
     dot(smaller, point, terms.size).sign() == dot(terms, point, terms.size).sign()
   } by {

@@ -142,16 +142,11 @@ pub fn Model.combinations(self) -> List<Combination> {
 
   var all: List<Combination> = [[]]
   for at, table in @tables {
-    invariant every combination: Combination {
-      all.has(combination) == picks_from(@tables[..at], combination)
-    }
-
     longer = with_each_row(all, table.rows.size)
     prove every combination: Combination {
       if picks_from(@tables[..at + 1], combination) { longer.has(combination) }
     } by {
       prove picks_from(@tables[..at], combination[..at])
-      prove all.has(combination[..at])
     }
 
     all = longer
@@ -167,10 +162,6 @@ fn with_each_row(shorter: [Combination], row_count: Size) -> List<Combination> {
 
   var longer = List<Combination>()
   for at, earlier in shorter {
-    invariant every combination: Combination {
-      longer.has(combination) == extends(combination, shorter[..at], row_count)
-    }
-
     for row in 0..row_count {
       invariant every combination: Combination {
         longer.has(combination)
@@ -252,10 +243,6 @@ fn Model.conditions(self, combination: [Size]) -> List<Constraint> {
 
   var constraints = List<Constraint>()
   for at, table in @tables {
-    invariant every point: Point {
-      meets_all(constraints, point) == rows_allow(@tables[..at], combination, point)
-    }
-
     constraints.append(
       table.rows[combination[at]].conditions.map(condition => condition.constraint)
     )

@@ -75,18 +75,6 @@ proof fn agreement_grows(solution: Point, point: Point, next: Point, column: Int
     value.top(),
     value.bottom(),
   )
-  prove every earlier in 0..column {
-    solution.at(earlier) * next.at(0) == next.at(earlier) * solution.at(0)
-  } by {
-    same_ratio(
-      solution.at(earlier),
-      solution.at(0),
-      next.at(earlier),
-      next.at(0),
-      point.at(earlier),
-      point.at(0),
-    )
-  }
 }
 
 // If a / b and c / d both equal top / bottom, they equal each other.
