@@ -2,8 +2,8 @@
 
 part wording
 
-import /math/fraction { Fraction }
-import /math/range { Range }
+import ../math/fraction { Fraction }
+import ../math/range { Range }
 
 // Every combination of rows is either an outcome in the verdict or one of the rejections.
 pub data Answer { verdict: Verdict, rejections: List<Rejection> }

@@ -1,7 +1,7 @@
 // Decides whether one combination of rows is consistent, and if it isn't, finds out why.
 
-import /math/elimination { solve }
-import /math/linear { Constraint, Point, is_met_alike, meets_all }
+import ../math/elimination { solve }
+import ../math/linear { Constraint, Point, is_met_alike, meets_all }
 
 // What a combination of rows asks of the variables. `given` fixes the inputs.
 pub data Demands {

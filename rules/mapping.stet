@@ -3,11 +3,11 @@
 // That input is left as a variable. Each combination of rows is then consistent on one range of it,
 // and the ends of those ranges are the only places where anything changes.
 
-import /math/cells { Cells }
-import /math/elimination { range_of }
-import /math/formula { fixed_at }
-import /math/linear { Constraint }
-import /math/range { Range }
+import ../math/cells { Cells }
+import ../math/elimination { range_of }
+import ../math/formula { fixed_at }
+import ../math/linear { Constraint }
+import ../math/range { Range }
 import ./answer { Count, Stretch }
 import ./judge { judge }
 import ./model { Combination, Model }

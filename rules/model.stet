@@ -1,8 +1,8 @@
 // Checks a definition, and gives the constraints for each combination of its rows.
 
-import /math/formula { Formula, compare, fixed_at }
-import /math/fraction { Fraction }
-import /math/linear { Constraint, Point, meets_all }
+import ../math/formula { Formula, compare, fixed_at }
+import ../math/fraction { Fraction }
+import ../math/linear { Constraint, Point, meets_all }
 import ./answer { InvalidInput, Rows }
 import ./definition { Definition, InvalidRules, Preference, Row, Table }
 import ./judge { Demands }

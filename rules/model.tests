@@ -1,5 +1,5 @@
-import /math/fraction { Fraction }
-import /math/linear { Point }
+import ../math/fraction { Fraction }
+import ../math/linear { Point }
 import ./definition { Quantity }
 
 fn shop() -> Definition {

@@ -1,9 +1,9 @@
 // Narrows consistent combinations down to those that a preference likes best.
 
-import /math/elimination { range_of }
-import /math/formula { fixed_at }
-import /math/fraction { Fraction }
-import /math/range { Bound, Range }
+import ../math/elimination { range_of }
+import ../math/formula { fixed_at }
+import ../math/fraction { Fraction }
+import ../math/range { Bound, Range }
 import ./judge { Demands, Fit, judge }
 import ./model { Combination, ParsedPreference }
 

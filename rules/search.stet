@@ -1,7 +1,7 @@
 // Judges every combination of rows, and puts names to what's found.
 
-import /math/linear { Constraint, Point }
-import /math/range { Range }
+import ../math/linear { Constraint, Point }
+import ../math/range { Range }
 import ./answer {
   Answer, Broken, Choice, Outcome, Reason, Rejection, RowCondition, Values, Verdict,
 }

@@ -1,9 +1,9 @@
 // Reads the formulas, conditions and adjustments that rules are written in.
 
 import scan { Scanner }
-import /math/formula { Comparison, Formula, compare }
-import /math/fraction { Fraction }
-import /math/linear { Constraint }
+import ../math/formula { Comparison, Formula, compare }
+import ../math/fraction { Fraction }
+import ../math/linear { Constraint }
 
 // The column of each input and quantity. These run from 1 up, with no holes.
 pub type Columns = Map<Text, Size>

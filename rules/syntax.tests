@@ -1,4 +1,4 @@
-import /math/linear { Point }
+import ../math/linear { Point }
 
 fn columns() -> Columns { Map.of_pairs([("x", 1), ("android", 2)]) }
 
