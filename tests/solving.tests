@@ -28,6 +28,13 @@ test "every broken condition is listed, under its own table" {
     == ["packaging box: 1.5 and 2", "band heavy: 1.5 and 2.25"]
 }
 
+test "a broken condition is found behind the conditions of several other tables" {
+  rules =
+    "input x\ntable a\np | 0 < x < 9\ntable b\nq |\ntable c\nr | x > 0\ntable d\ns | 1 < x < 3"
+  :breaks(_, broken) = solve(rules, "x", "5").rejections[0].reason else panic("it has values")
+  expect broken.map(it => it.condition) == [RowCondition { table: "d", row: "s", text: "x < 3" }]
+}
+
 test "several outcomes are all returned" {
   answer = solve(post, "goods", "1.8")
   :several(found, :no_preference) = answer.verdict else panic("both kinds of packaging fit")
