@@ -22,3 +22,20 @@ SPEC.md is silent on these. Each has the answer that the package gives today.
 4. No row is picked silently. Only my preference chooses, and if it ties, nothing is chosen.
 5. The map calls an input's value a gap exactly when solving for that value finds no outcome.
 6. No number is rounded or overflows, unless I ask for it to be rounded.
+
+## Other rules
+- An input times a quantity, such as `rate * total`, is refused as not linear, since a map may vary
+  any input.
+- There's no `or` and no `!=`. Write a row for each alternative.
+- A row can't set a quantity with `=`, since two rows could then disagree. `==` in a condition is `=`.
+- The name of an input or a quantity has ASCII letters, digits and `_`. A table's or a row's is any
+  text that isn't blank, and differs from the others beside it. In text, it can't have `#` or `|`.
+- A table with no rows is refused. Rules with no tables have one combination, which has no rows.
+- Parentheses nest up to 100 deep.
+- Outcomes and rejections are in the order of the rows, with the first table changing most slowly.
+- Each comparison in a chain such as `1 < weight <= 2` is a condition of its own.
+- A conflict names one set of conditions from which none can be left out. There may be other sets.
+- The choice is `:no_best` when a preferred quantity can always be improved, as with the lowest x
+  where any x > 0 fits. Later preferences aren't tried then.
+- A map covers all numbers, negative ones too, unless `within` narrows it. It ignores preferences.
+- A number prints as a decimal if that's exact, and otherwise as a fraction such as 1000/9.
