@@ -58,3 +58,10 @@ test "the other inputs are held at their values" {
   expect rules.gaps("y") fails :unknown("y")
   expect rules.gaps("x", [("floor", five), ("x", five)]) fails :repeated("x")
 }
+
+test "the other inputs count in whether there's one outcome or several" {
+  rules = Rules.parse("input floor\n{shares.replace("mine >= 3", "mine >= floor")}")
+  stretches = rules.map("pot", [("floor", number("4"))])
+  expect stretches.map(stretch => "{stretch.range.describe("pot")}: {stretch.count}")
+    == ["pot < 11: no_outcome", "pot = 11: one", "pot > 11: several"]
+}

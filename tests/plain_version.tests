@@ -1,15 +1,16 @@
-// Compares the package with a plain version, on generated rules with an input x and quantities a
-// and b. The plain version uses Cramer's rule on Ints, and shares no code with the package.
+// Compares the package with a plain version, on generated rules with inputs x and y and quantities
+// a and b. The plain version uses Cramer's rule on Ints, and shares no code with the package.
 
-import outcomes { Answer, Count, Fraction, Outcome, Rules }
+import outcomes { Answer, Bound, Count, Fraction, Outcome, Range, Rules }
 import ./samples { number }
 
 type Weight = Int where -2 <= it <= 2
 type Amount = Int where -4 <= it <= 4
 type Sign = below | at_most | equal | at_least | above
 
-// (constant + x * x + a * a + b * b) / 2. Halves make fractions and singular equations common.
-data Sum { constant: Amount, x: Weight, a: Weight, b: Weight }
+// (constant + x * x + y * y + a * a + b * b) / 2. Halves make fractions and singular equations
+// common.
+data Sum { constant: Amount, x: Weight, y: Weight, a: Weight, b: Weight }
 
 // Compares a sum with 0.
 data Test { sum: Sum, sign: Sign }
@@ -20,10 +21,14 @@ data Line { tests: [Test?; 2], add_to_a: Sum?, add_to_b: Sum?, is_circular: Bool
 // a starts as x, and b as 0.
 data World { first: [Line; 3], second: [Line; 2] }
 
+data Inputs { x: Amount, y: Amount }
+
 // a and b over a common, positive denominator.
 data Spot { a: Int, b: Int, denominator: Int }
 
-fn Sum.written(self) -> Text { "({@constant} + {@x} * x + {@a} * a + {@b} * b) / 2" }
+fn Sum.written(self) -> Text {
+  "({@constant} + {@x} * x + {@y} * y + {@a} * a + {@b} * b) / 2"
+}
 
 fn Test.written(self) -> Text {
   "{@sum.written()} {["<", "<=", "=", ">=", ">"][Int(@sign)]} 0"
@@ -37,12 +42,12 @@ fn Line.adjustments(self) -> (Sum, Sum) {
   (@add_to_a else nothing, @add_to_b else nothing)
 }
 
-const nothing = Sum { constant: 0, x: 0, a: 0, b: 0 }
+const nothing = Sum { constant: 0, x: 0, y: 0, a: 0, b: 0 }
 
 fn Line.present_tests(self) -> List<Test> { @tests.filter_map(test => test) }
 
 fn World.rules(self, preferences: Str = "") -> Rules {
-  var text = "input x\nquantity a = x\nquantity b\n"
+  var text = "input x, y\nquantity a = x\nquantity b\n"
   for (name, lines) in [("first", @first[..]), ("second", @second[..])] {
     text.add("table {name}\n")
     for at, line in lines {
@@ -55,8 +60,16 @@ fn World.rules(self, preferences: Str = "") -> Rules {
   Rules.parse(text + preferences)
 }
 
-fn Test.passes(self, x: Int, spot: Spot) -> Bool {
-  value = (@sum.constant + @sum.x * x) * spot.denominator + @sum.a * spot.a + @sum.b * spot.b
+fn World.solve(self, inputs: Inputs, preferences: Str = "") -> Answer {
+  @rules(preferences)
+    .solve([("y", Fraction.from_int(inputs.y)), ("x", Fraction.from_int(inputs.x))])
+}
+
+// The part of a sum that the quantities don't change.
+fn Sum.fixed_part(self, inputs: Inputs) -> Int { @constant + @x * inputs.x + @y * inputs.y }
+
+fn Test.passes(self, inputs: Inputs, spot: Spot) -> Bool {
+  value = @sum.fixed_part(inputs) * spot.denominator + @sum.a * spot.a + @sum.b * spot.b
   match @sign {
     :below => value < 0
     :at_most => value <= 0
@@ -67,14 +80,14 @@ fn Test.passes(self, x: Int, spot: Spot) -> Bool {
 }
 
 // Each row says that row[0] * a + row[1] * b = row[2].
-fn equations(lines: [Line], x: Int) -> [[Int; 3]; 2] {
-  var rows = [[2, 0, 2 * x], [0, 2, 0]]
+fn equations(lines: [Line], inputs: Inputs) -> [[Int; 3]; 2] {
+  var rows = [[2, 0, 2 * inputs.x], [0, 2, 0]]
   for line in lines {
     (to_a, to_b) = line.adjustments()
     for at, sum in [to_a, to_b] {
       rows[at][0] -= sum.a
       rows[at][1] -= sum.b
-      rows[at][2] += sum.constant + sum.x * x
+      rows[at][2] += sum.fixed_part(inputs)
     }
   }
 
@@ -92,20 +105,21 @@ fn cramer(rows: [[Int; 3]; 2]) -> Spot? {
   }
 }
 
-fn is_consistent(lines: [Line], x: Int, spot: Spot) -> Bool {
-  equations(lines, x).all(row => row[0] * spot.a + row[1] * spot.b == row[2] * spot.denominator)
-    and lines.all(line => line.present_tests().all(test => test.passes(x, spot)))
+fn is_consistent(lines: [Line], inputs: Inputs, spot: Spot) -> Bool {
+  equations(lines, inputs)
+      .all(row => row[0] * spot.a + row[1] * spot.b == row[2] * spot.denominator)
+    and lines.all(line => line.present_tests().all(test => test.passes(inputs, spot)))
 }
 
 // Returns the one solution if it's consistent. If the equations are singular, it returns those that
 // are consistent on a grid of halves, which may miss some.
-fn consistent_spots(lines: [Line], x: Int) -> List<Spot> {
-  if cramer(equations(lines, x)) is some(spot) {
-    return if is_consistent(lines, x, spot) { [spot] } else { [] }
+fn consistent_spots(lines: [Line], inputs: Inputs) -> List<Spot> {
+  if cramer(equations(lines, inputs)) is some(spot) {
+    return if is_consistent(lines, inputs, spot) { [spot] } else { [] }
   }
 
   grid = List.filled_by(625, at => Spot { a: at / 25 - 12, b: at % 25 - 12, denominator: 2 })
-  grid.filter(spot => is_consistent(lines, x, spot))
+  grid.filter(spot => is_consistent(lines, inputs, spot))
 }
 
 fn spot_of(outcome: Outcome) -> Spot {
@@ -141,8 +155,8 @@ fn count_of(answer: Answer) -> Count {
   }
 }
 
-test "the outcomes and rejections are those of the plain version" (world: World, x: Amount) {
-  answer = world.rules().solve([("x", Fraction.from_int(x))])
+test "the outcomes and rejections are those of the plain version" (world: World, inputs: Inputs) {
+  answer = world.solve(inputs)
   found = outcomes_of(answer)
   expect found.size + answer.rejections.size == 6
   expect (count_of(answer) == :one) == (found.size == 1 and found[0].leeway.is_empty())
@@ -150,8 +164,8 @@ test "the outcomes and rejections are those of the plain version" (world: World,
     lines = [world.first[at / 2], world.second[at % 2]]
     names: List<Text> = ["{at / 2}", "{at % 2}"]
     if found.first_where(outcome => outcome.rows.values() == names) is some(outcome) {
-      expect is_consistent(lines, x, spot_of(outcome))
-      for spot in consistent_spots(lines, x) {
+      expect is_consistent(lines, inputs, spot_of(outcome))
+      for spot in consistent_spots(lines, inputs) {
         expect discloses(outcome, "a", spot.a, spot.denominator)
         expect discloses(outcome, "b", spot.b, spot.denominator)
       }
@@ -159,31 +173,33 @@ test "the outcomes and rejections are those of the plain version" (world: World,
       continue
     }
 
-    expect consistent_spots(lines, x).is_empty()
+    expect consistent_spots(lines, inputs).is_empty()
     rejection =
       answer.rejections.first_where(it => it.rows.values() == names) else panic("it's lost")
     match rejection.reason {
       :breaks(_, broken) => {
-        spot = cramer(equations(lines, x)) else panic("singular equations have no one solution")
+        spot =
+          cramer(equations(lines, inputs)) else panic("singular equations have no one solution")
         failed =
-          lines.flat_map(line => line.present_tests()).filter(test => not test.passes(x, spot))
+          lines.flat_map(line => line.present_tests()).filter(test => not test.passes(inputs, spot))
         expect broken.map(it => it.condition.text) == failed.map(test => test.written())
       }
-      :conflict(blamed) => expect cramer(equations(lines, x)) is none and not blamed.is_empty()
-      :unsolvable(blamed) => expect cramer(equations(lines, x)) is none and not blamed.is_empty()
+      :conflict(blamed) => expect cramer(equations(lines, inputs)) is none and not blamed.is_empty()
+      :unsolvable(blamed) =>
+        expect cramer(equations(lines, inputs)) is none and not blamed.is_empty()
     }
   }
 }
 
-test "nothing beats or equals the preferred outcome" (world: World, x: Amount) {
-  rules = world.rules("prefer lowest a\nprefer highest b")
-  :several(_, :preferred(chosen)) = rules.solve([("x", Fraction.from_int(x))]).verdict else return
+test "nothing beats or equals the preferred outcome" (world: World, inputs: Inputs) {
+  answer = world.solve(inputs, "prefer lowest a\nprefer highest b")
+  :several(_, :preferred(chosen)) = answer.verdict else return
   best = spot_of(chosen)
   for at in 0..6 {
     lines = [world.first[at / 2], world.second[at % 2]]
     is_chosen = chosen.rows.values().join(" ") == "{at / 2} {at % 2}"
-    if is_chosen { expect is_consistent(lines, x, best) }
-    for spot in consistent_spots(lines, x) {
+    if is_chosen { expect is_consistent(lines, inputs, best) }
+    for spot in consistent_spots(lines, inputs) {
       ours = (best.a * spot.denominator, -best.b * spot.denominator)
       theirs = (spot.a * best.denominator, -spot.b * best.denominator)
       expect ours < theirs or (is_chosen and ours == theirs)
@@ -191,21 +207,67 @@ test "nothing beats or equals the preferred outcome" (world: World, x: Amount) {
   }
 }
 
-test "the map agrees with solving, at and on both sides of every boundary" (world: World) {
-  rules = world.rules()
-  stretches = rules.map("x")
-  expect rules.gaps("x") == stretches.filter(it => it.count == :no_outcome).map(it => it.range)
+type End = unbounded | including(Amount) | excluding(Amount)
+
+fn End.bound(self) -> Bound {
+  match self {
+    :unbounded => :unbounded
+    :including(limit) => :including(Fraction.from_int(limit))
+    :excluding(limit) => :excluding(Fraction.from_int(limit))
+  }
+}
+
+// Returns some numbers, with one at and on both sides of each end of these ranges.
+fn probes_for(ranges: [Range]) -> List<Fraction> {
   var probes = ["-1000", "-1", "0", "0.5", "3", "1000"].map(number)
-  for stretch in stretches {
-    expect not stretch.range.is_empty()
-    end = stretch.range.high.limit() else continue
-    probes.extend(["-0.000001", "0", "0.000001"].map(step => end.add(number(step))))
+  for range in ranges {
+    for bound in [range.low, range.high] {
+      end = bound.limit() else continue
+      for step in ["-0.000001", "0", "0.000001"] { _ = probes.push_unique(end.add(number(step))) }
+    }
   }
 
-  for x in probes {
-    [stretch] = stretches.filter(it => it.range.has(x))[..] else panic("{x} isn't in just one")
-    answer = rules.solve([("x", x)])
+  probes
+}
+
+fn expect_map_to_agree(rules: Rules, varied: Str, other: (Str, Fraction), within: Range) {
+  stretches = rules.map(varied, [other], within)
+  expect rules.gaps(varied, [other], within)
+    == stretches.filter(it => it.count == :no_outcome).map(it => it.range)
+  expect stretches.all(stretch => not stretch.range.is_empty())
+
+  // Each stretch starts where the one before it ends, and differs from it.
+  for at in 1..stretches.size {
+    (before, after) = (stretches[at - 1], stretches[at])
+    expect before.range.high.limit() is some(end) and after.range.low.limit() == end
+    expect before.count != after.count or before.rows != after.rows
+  }
+
+  for value in probes_for(stretches.map(stretch => stretch.range) + [within]) {
+    around = stretches.filter(stretch => stretch.range.has(value))
+    expect around.size == if within.has(value) { 1 } else { 0 }
+    stretch = around.first() else continue
+    answer = rules.solve([(varied, value), other])
     expect stretch.count == count_of(answer)
     expect stretch.rows == outcomes_of(answer).map(outcome => outcome.rows)
   }
+}
+
+test "the map agrees with solving, at and on both sides of every boundary" (
+  world: World,
+  inputs: Inputs,
+) {
+  rules = world.rules()
+  expect_map_to_agree(rules, "x", ("y", Fraction.from_int(inputs.y)), Range {})
+  expect_map_to_agree(rules, "y", ("x", Fraction.from_int(inputs.x)), Range {})
+}
+
+test "a map of part of the line agrees with solving, and has nothing outside that part" (
+  world: World,
+  y: Amount,
+  low: End,
+  high: End,
+) {
+  within = Range { low: low.bound(), high: high.bound() }
+  expect_map_to_agree(world.rules(), "x", ("y", Fraction.from_int(y)), within)
 }
