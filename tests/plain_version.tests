@@ -1,7 +1,9 @@
 // Compares the package with a plain version, on generated rules with inputs x and y and quantities
-// a and b. The plain version uses Cramer's rule on Ints, and shares no code with the package.
+// a and b. The plain version uses Cramer's rule and regions of the plane, all on Ints, and shares
+// no code with the package.
 
 import outcomes { Answer, Bound, Count, Fraction, Outcome, Range, Rules }
+import ./regions { Axis, Direction, Level, Region, Side }
 import ./samples { number }
 
 type Weight = Int where -2 <= it <= 2
@@ -122,6 +124,45 @@ fn consistent_spots(lines: [Line], inputs: Inputs) -> List<Spot> {
   grid.filter(spot => is_consistent(lines, inputs, spot))
 }
 
+fn Test.sides(self, inputs: Inputs) -> List<Side> {
+  side = Side { constant: @sum.fixed_part(inputs), weights: [@sum.a, @sum.b] }
+  match @sign {
+    :below => [Side { ..side.opposite(), is_strict: true }]
+    :at_most => [side.opposite()]
+    :equal => [side, side.opposite()]
+    :at_least => [side]
+    :above => [Side { ..side, is_strict: true }]
+  }
+}
+
+// Returns the values that fit these equations and pass these tests.
+fn region_of(rows: [[Int; 3]], tests: [Test], inputs: Inputs) -> Region {
+  var sides = tests.flat_map(test => test.sides(inputs))
+  for row in rows {
+    side = Side { constant: -row[2], weights: [row[0], row[1]] }
+    sides.extend([side, side.opposite()])
+  }
+
+  Region { sides }
+}
+
+// A combination of rows, and the values at which it's consistent.
+data Candidate { rows: [Int; 2], region: Region }
+
+fn World.consistent(self, inputs: Inputs) -> List<Candidate> {
+  all = List.filled_by(6, at => {
+    lines = [@first[at / 2], @second[at % 2]]
+    tests = lines.flat_map(line => line.present_tests())
+    Candidate { rows: [at / 2, at % 2], region: region_of(equations(lines, inputs), tests, inputs) }
+  })
+
+  all.filter(candidate => not candidate.region.is_empty())
+}
+
+fn is_one_outcome(candidates: [Candidate]) -> Bool {
+  candidates is [only] and only.region.is_point()
+}
+
 fn spot_of(outcome: Outcome) -> Spot {
   [a, b] = outcome.values.values()[..] else panic("there are two quantities")
   [p, q, r, s] = [a.numerator, a.denominator, b.numerator, b.denominator].map(
@@ -189,6 +230,113 @@ test "the outcomes and rejections are those of the plain version" (world: World,
         expect cramer(equations(lines, inputs)) is none and not blamed.is_empty()
     }
   }
+}
+
+// The outcomes have to be these candidates, in order, with all of their values and no others.
+fn expect_outcomes(found: [Outcome], candidates: [Candidate]) {
+  expect found.map(outcome => outcome.rows.values().join(" "))
+    == candidates.map(candidate => "{candidate.rows[0]} {candidate.rows[1]}")
+  for at, outcome in found {
+    (region, spot) = (candidates[at].region, spot_of(outcome))
+    expect region.at(:a, Level { top: spot.a, bottom: spot.denominator })
+      .reaches(:b, Level { top: spot.b, bottom: spot.denominator })
+    for axis in Axis.all {
+      expect outcome.leeway.has(axis.name) == not region.is_settled(axis)
+      for limit in region.limits(axis) + [Level { top: 0, bottom: 1 }] {
+        for step in [-1, 0, 1] {
+          level = Level { top: limit.top * 1000 + step, bottom: limit.bottom * 1000 }
+          expect discloses(outcome, axis.name, level.top, level.bottom)
+            == region.reaches(axis, level)
+        }
+      }
+    }
+  }
+}
+
+test "the outcomes have exactly the values that the plain version allows" (
+  world: World,
+  inputs: Inputs,
+) {
+  (answer, candidates) = (world.solve(inputs), world.consistent(inputs))
+  expect_outcomes(outcomes_of(answer), candidates)
+  expect (count_of(answer) == :one) == is_one_outcome(candidates)
+  expect (count_of(answer) == :no_outcome) == candidates.is_empty()
+}
+
+type Place = first | second
+type Wish = lowest(Axis) | highest(Axis) | earliest(Place)
+type Wishes = List<Wish> where it.size <= 3
+
+fn Wish.written(self) -> Text {
+  match self {
+    :lowest(axis) => "prefer lowest {axis}"
+    :highest(axis) => "prefer highest {axis}"
+    :earliest(place) => "prefer earliest {place}"
+  }
+}
+
+// Returns what nothing beats, which is nothing if the best value is never reached.
+fn Wish.unbeaten(self, candidates: [Candidate]) -> List<Candidate> {
+  match self {
+    :lowest(axis) => furthest(candidates, axis, :down)
+    :highest(axis) => furthest(candidates, axis, :up)
+    :earliest(place) => candidates.filter(ours => {
+      candidates.all(theirs => ours.rows[Int(place)] <= theirs.rows[Int(place)])
+    })
+  }
+}
+
+fn furthest(candidates: [Candidate], axis: Axis, direction: Direction) -> List<Candidate> {
+  candidates.filter_map(ours => {
+    level = try ours.region.limits(axis).first_where(level => {
+      ours.region.reaches(axis, level)
+        and not candidates.any(theirs => theirs.region.goes_past(axis, level, direction))
+    })
+
+    Candidate { rows: ours.rows, region: ours.region.at(axis, level) }
+  })
+}
+
+fn expect_choice(world: World, inputs: Inputs, wishes: [Wish]) {
+  answer = world.solve(inputs, wishes.map(wish => wish.written()).join("\n"))
+  expect outcomes_of(answer) == outcomes_of(world.solve(inputs))
+  var left = world.consistent(inputs)
+  :several(_, choice) = answer.verdict else {
+    expect left.is_empty() or is_one_outcome(left)
+    return
+  }
+
+  expect (choice is :no_preference) == wishes.is_empty()
+  for wish in wishes { left = wish.unbeaten(left) }
+  match choice {
+    :no_preference => {}
+    :no_best => expect left.is_empty()
+    :preferred(chosen) => {
+      expect is_one_outcome(left)
+      expect_outcomes([chosen], left)
+    }
+    :tied(tied) => {
+      expect not left.is_empty() and not is_one_outcome(left)
+      expect_outcomes(tied, left)
+    }
+  }
+}
+
+test "any list of preferences chooses as the plain version does" (
+  world: World,
+  inputs: Inputs,
+  wishes: Wishes,
+) {
+  expect_choice(world, inputs, wishes)
+}
+
+// `earliest` is only put to work when an earlier table has moved the outcomes out of its order, and
+// a drawn list seldom reaches it with outcomes left to choose among.
+test "the earliest row of the second table is chosen as in the plain version" (
+  world: World,
+  inputs: Inputs,
+) {
+  expect_choice(world, inputs, [:earliest(:second), :earliest(:first)])
 }
 
 test "nothing beats or equals the preferred outcome" (world: World, inputs: Inputs) {

@@ -41,6 +41,23 @@ test "a later preference only breaks ties, and a tie that's left isn't broken" {
   expect choice(cheap_then_quick + "prefer earliest offer", "x", "0") == "fast: 1, 2"
 }
 
+test "earliest means nearest the top of its table, and not first among the outcomes" {
+  rules = """
+    input x
+    quantity y
+    table size
+      small | | y += 1
+      large | | y += 2
+    table speed
+      fast | y = 2
+      slow | y = 1
+
+    """
+
+  expect choice(rules + "prefer earliest size", "x", "0") == "small, slow: 1"
+  expect choice(rules + "prefer earliest speed", "x", "0") == "large, fast: 2"
+}
+
 test "a preference chooses among infinitely many values" {
   expect choice("{shares}\nprefer highest mine", "pot", "12") == "fair: 5, 7"
   expect choice("{shares}\nprefer highest mine\nprefer lowest mine", "pot", "12") == "fair: 5, 7"
