@@ -2,7 +2,7 @@
 // a and b. The plain version uses Cramer's rule and regions of the plane, all on Ints, and shares
 // no code with the package.
 
-import outcomes { Answer, Bound, Count, Fraction, Outcome, Range, Rules }
+import outcomes { Answer, Bound, Count, Fraction, Outcome, Range, Reason, RowCondition, Rules }
 import ./regions { Axis, Direction, Level, Region, Side }
 import ./samples { number }
 
@@ -70,8 +70,13 @@ fn World.solve(self, inputs: Inputs, preferences: Str = "") -> Answer {
 // The part of a sum that the quantities don't change.
 fn Sum.fixed_part(self, inputs: Inputs) -> Int { @constant + @x * inputs.x + @y * inputs.y }
 
+// A sum's value is this, over twice the spot's denominator.
+fn Sum.top_at(self, inputs: Inputs, spot: Spot) -> Int {
+  @fixed_part(inputs) * spot.denominator + @a * spot.a + @b * spot.b
+}
+
 fn Test.passes(self, inputs: Inputs, spot: Spot) -> Bool {
-  value = @sum.fixed_part(inputs) * spot.denominator + @sum.a * spot.a + @sum.b * spot.b
+  value = @sum.top_at(inputs, spot)
   match @sign {
     :below => value < 0
     :at_most => value <= 0
@@ -261,6 +266,70 @@ test "the outcomes have exactly the values that the plain version allows" (
   expect_outcomes(outcomes_of(answer), candidates)
   expect (count_of(answer) == :one) == is_one_outcome(candidates)
   expect (count_of(answer) == :no_outcome) == candidates.is_empty()
+}
+
+// Returns the tests of these rows, each with the name that a rejection should give it.
+fn World.named_tests(self, rows: [Int; 2]) -> List<(RowCondition, Test)> {
+  var named = List<(RowCondition, Test)>()
+  for at, (name, line) in [("first", @first[rows[0]]), ("second", @second[rows[1]])] {
+    for test in line.present_tests() {
+      named.push((RowCondition { table: name, row: "{rows[at]}", text: test.written() }, test))
+    }
+  }
+
+  named
+}
+
+fn without<T: Copy>(items: [T], at: Int) -> List<T> { (copy items[..at]) + items[at + 1..] }
+
+fn expect_true_reason(reason: Reason, world: World, rows: [Int; 2], inputs: Inputs) {
+  named = world.named_tests(rows)
+  system = equations([world.first[rows[0]], world.second[rows[1]]], inputs)
+  match reason {
+    :breaks(values, broken) => {
+      spot = cramer(system) else panic("singular equations have no one solution")
+      expect values.keys() == ["a", "b"]
+      expect values.values() == [spot.a, spot.b].map(top => number("{top}/{spot.denominator}"))
+      failed = named.filter(((_, test)) => not test.passes(inputs, spot))
+      expect broken.map(it => it.condition) == failed.map(((name, _)) => name)
+      for at, (_, test) in failed {
+        expect broken[at].left == number("{test.sum.top_at(inputs, spot)}/{2 * spot.denominator}")
+        expect broken[at].right == number("0")
+      }
+    }
+    :conflict(blamed) => {
+      tests = blamed.map(name => {
+        named.first_where(it => it.0 == name)?.1 else panic("{name} isn't in these rows")
+      })
+
+      expect region_of(system, tests, inputs).is_empty()
+      expect not region_of(system, [], inputs).is_empty()
+      for at in 0..tests.size {
+        expect not region_of(system, without(tests, at), inputs).is_empty()
+      }
+    }
+    :unsolvable(names) => {
+      blamed = names.map(name => system[Int(Axis.from_name(name) else panic("{name} is unknown"))])
+      expect region_of(blamed, [], inputs).is_empty()
+      for at in 0..blamed.size {
+        expect not region_of(without(blamed, at), [], inputs).is_empty()
+      }
+    }
+  }
+}
+
+test "each rejection, in order, gives a true reason from which nothing can be left out" (
+  world: World,
+  inputs: Inputs,
+) {
+  consistent = world.consistent(inputs).map(candidate => candidate.rows)
+  rejected = List.filled_by(6, at => [at / 2, at % 2]).filter(rows => not consistent.has(rows))
+  rejections = world.solve(inputs).rejections
+  expect rejections.size == rejected.size
+  for at, rows in rejected {
+    expect rejections[at].rows == Map.of_pairs([("first", "{rows[0]}"), ("second", "{rows[1]}")])
+    expect_true_reason(rejections[at].reason, world, rows, inputs)
+  }
 }
 
 type Place = first | second

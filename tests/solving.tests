@@ -75,6 +75,15 @@ test "a candidate with no single value to test is explained too" {
   expect solve(runaway, "x", "1").rejections[0].reason == :unsolvable(["total"])
 }
 
+test "a conflict names the conditions that conflict, and not those before them" {
+  rules =
+    "{shares.replace("mine >= 3 and", "pot > 0 and")}\ntable floor\nhigh | mine < 50 and mine >= 3"
+  expect solve(rules, "pot", "9").rejections[0].reason == :conflict([
+    RowCondition { table: "split", row: "fair", text: "yours >= 7" },
+    RowCondition { table: "floor", row: "high", text: "mine >= 3" },
+  ])
+}
+
 test "each input needs exactly one value, in any order" {
   rules = Rules.new(Definition {
     inputs: ["a", "b"],
