@@ -5,6 +5,7 @@
 
 import big { Integer, Nat }
 import ./fraction { Fraction, divide_exactly, ratio }
+import ./number { Number }
 
 // A value for every variable.
 pub type Point { pub readonly coordinates: List<Integer> }
@@ -20,6 +21,8 @@ pub fn Point.origin(width: Size) -> Point {
 }
 
 pub spec fn Point.at(self, column: Int) -> Int { entry(@coordinates, column) }
+
+pub spec fn Point.exact(self, column: Int) -> Number { Number { top: @at(column), bottom: @at(0) } }
 
 // Says whether two points have the same values in the columns before `end`.
 pub spec fn Point.agrees_with(self, other: Point, end: Int) -> Bool {
@@ -119,6 +122,24 @@ pub fn unit_terms(width: Size, column: Size) -> List<Integer> {
   }
 
   List.filled_by(width, at => Integer.from_int(if at == column { 1 } else { 0 }))
+}
+
+pub proof fn dot_of_unit(terms: [Integer], column: Int, point: Point, end: Int) {
+  require end <= terms.size
+  require every at in 0..terms.size {
+    entry(terms, at) == if at == column { 1 } else { 0 }
+  }
+
+  claim dot(terms, point, end) == if 0 <= column < end { point.at(column) } else { 0 }
+
+  if end > 0 { dot_of_unit(terms, column, point, end - 1) }
+}
+
+pub proof fn dot_of_constant(terms: [Integer], point: Point, end: Int) {
+  require 1 <= end <= terms.size, every at in 1..terms.size { entry(terms, at) == 0 }
+  claim dot(terms, point, end) == entry(terms, 0) * point.at(0)
+
+  if end > 1 { dot_of_constant(terms, point, end - 1) }
 }
 
 // Returns a_weight * a + b_weight * b.

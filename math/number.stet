@@ -1,0 +1,26 @@
+// Rational numbers for claims, with the arithmetic that's taught in school. No code runs this.
+
+import ./fraction { Fraction }
+
+// The number top / bottom, which needn't be in lowest terms.
+pub spec data Number { top: Int, bottom: Int } where bottom > 0
+
+pub spec fn Number.of(value: Fraction) -> Number {
+  Number { top: value.top(), bottom: value.bottom() }
+}
+
+pub spec fn Number.equals(self, other: Number) -> Bool {
+  @top * other.bottom == other.top * @bottom
+}
+
+pub spec fn Number.is_below(self, other: Number) -> Bool {
+  @top * other.bottom < other.top * @bottom
+}
+
+pub spec fn Number.plus(self, other: Number) -> Number {
+  Number { top: @top * other.bottom + other.top * @bottom, bottom: @bottom * other.bottom }
+}
+
+pub spec fn Number.times(self, other: Number) -> Number {
+  Number { top: @top * other.top, bottom: @bottom * other.bottom }
+}
