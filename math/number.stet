@@ -24,3 +24,13 @@ pub spec fn Number.plus(self, other: Number) -> Number {
 pub spec fn Number.times(self, other: Number) -> Number {
   Number { top: @top * other.top, bottom: @bottom * other.bottom }
 }
+
+pub proof fn equals_chains(a: Number, b: Number, c: Number) {
+  require a.equals(b)
+  claim a.equals(c) == b.equals(c) and c.equals(a) == c.equals(b)
+}
+
+pub proof fn equals_add_alike(a: Number, same_as_a: Number, b: Number) {
+  require a.equals(same_as_a)
+  claim a.plus(b).equals(same_as_a.plus(b))
+}

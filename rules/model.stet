@@ -3,9 +3,14 @@
 import ../math/formula { Formula, compare, fixed_at }
 import ../math/fraction { Fraction }
 import ../math/linear { Constraint, Point, meets_all }
+import ../math/number { Number, equals_add_alike, equals_chains }
 import ./answer { InvalidInput, Rows }
 import ./definition { Definition, InvalidRules, Preference, Row, Table }
 import ./judge { Demands }
+import ./meaning {
+  adds_up, after, after_rows, are_complete, has_inputs, is_adjusted, is_consistent, picks_from,
+  rows_allow,
+}
 import ./syntax { Adjustment, Columns, Condition }
 
 // The inputs have the first columns, and the quantities have the rest.
@@ -15,6 +20,8 @@ pub type Model {
   pub readonly tables: List<ParsedTable>,
   pub readonly preferences: List<ParsedPreference>,
 }
+  claim are_distinct(@inputs)
+  claim every at, quantity in @quantities { quantity.column == 1 + @inputs.size + at }
 
 pub data ParsedQuantity { name: Text, column: Size, start: Formula }
 pub data ParsedTable { name: Text, rows: List<ParsedRow> }
@@ -28,16 +35,16 @@ pub type Combination = List<Size>
 
 pub fn Model.new(definition: Definition) -> Model fails InvalidRules {
   var columns = Columns()
-  for name in definition.inputs { _ = declare(edit columns, "input", name) }
-  declared = definition.quantities.map(quantity => declare(edit columns, "quantity", quantity.name))
+  declare(edit columns, "input", definition.inputs)
+  declare(edit columns, "quantity", definition.quantities.map(quantity => quantity.name))
 
   var quantities = List<ParsedQuantity>()
-  for at, quantity in definition.quantities {
+  for quantity in definition.quantities {
     start = syntax.parse_formula(quantity.start, columns) catch e {
       fail InvalidRules { place: "quantity {quantity.name}", problem: e.message }
     }
 
-    quantities.push(ParsedQuantity { name: quantity.name, column: declared[at], start })
+    quantities.push(ParsedQuantity { name: quantity.name, column: columns[quantity.name], start })
   }
 
   check_names("table", definition.tables.map(table => table.name))
@@ -46,22 +53,37 @@ pub fn Model.new(definition: Definition) -> Model fails InvalidRules {
   Model { inputs: definition.inputs, quantities, tables, preferences }
 }
 
-// Gives a name the next column.
-fn declare(edit columns: Columns, kind: Str, name: Str) -> Size {
-  place = "{kind} {name}"
-  if columns.has(name) {
-    fail InvalidRules { place, problem: "that name is already in use" }
+// Gives each name the next column.
+fn declare(edit columns: Columns, kind: Str, names: [Text]) {
+  claim if succeeds {
+    are_distinct(names) and columns.size == (old columns).size + names.size
   }
 
-  if not syntax.is_name(name) {
-    problem =
-      "a name has only ASCII letters, digits and _, doesn't start with a digit, and isn't `and`"
-    fail InvalidRules { place, problem }
+  claim if succeeds {
+    every at, name in names { columns.get(name) == (old columns).size + at + 1 }
   }
 
-  column = columns.size + 1
-  columns[name] = column
-  column
+  for name in names {
+    place = "{kind} {name}"
+    if columns.has(name) {
+      fail InvalidRules { place, problem: "that name is already in use" }
+    }
+
+    if not syntax.is_name(name) {
+      problem =
+        "a name has only ASCII letters, digits and _, doesn't start with a digit, and isn't `and`"
+      fail InvalidRules { place, problem }
+    }
+
+    column = columns.size + 1
+    columns[name] = column
+  }
+}
+
+spec fn are_distinct(names: [Text]) -> Bool {
+  every later in 0..names.size {
+    every at in 0..later { names[at] != names[later] }
+  }
 }
 
 // An answer identifies tables and rows by name, so two with the same one couldn't be told apart.
@@ -129,11 +151,6 @@ fn preferred_column(name: Str, quantities: [ParsedQuantity]) -> Size {
 // The number of columns, with column 0.
 pub fn Model.width(self) -> Size { 1 + @inputs.size + @quantities.size }
 
-pub spec fn picks_from(tables: [ParsedTable], combination: [Size]) -> Bool {
-  combination.size == tables.size
-    and every at in 0..tables.size { combination[at] < tables[at].rows.size }
-}
-
 // Lists every combination, with the first table's row changing most slowly.
 pub fn Model.combinations(self) -> List<Combination> {
   claim every combination: Combination {
@@ -191,9 +208,30 @@ pub fn Model.row_names(self, combination: [Size]) -> Rows {
 // Returns constraints that fix each input at its value, apart from one that's to be varied.
 pub fn Model.given(self, values: [(Str, Fraction)], varied: Str? = none) -> List<Constraint>
     fails InvalidInput {
+  claim succeeds == are_complete(self, values, varied)
+  claim if succeeds {
+    every point: Point { meets_all(result, point) == has_inputs(self, values, point) }
+  }
+
   var seen = Set<Text>(), given = List<Constraint>()
   if varied is some(name) { _ = seen.add(name) }
-  for (name, value) in values {
+  for at, (name, value) in values {
+    invariant every known: Text {
+      seen.has(known) == (varied == known or any input in values[..at] { input.0 == known })
+    }
+
+    invariant every input in values[..at] {
+      varied != input.0 and any known in @inputs { known == input.0 }
+    }
+
+    invariant every later in 0..at {
+      every earlier in 0..later { values[earlier].0 != values[later].0 }
+    }
+
+    invariant every point: Point {
+      meets_all(given, point) == has_inputs(self, values[..at], point)
+    }
+
     given.push(fixed_at(@width(), @input_column(name), value))
     if not seen.add(name) { fail :repeated(name) }
   }
@@ -203,12 +241,26 @@ pub fn Model.given(self, values: [(Str, Fraction)], varied: Str? = none) -> List
 }
 
 pub fn Model.input_column(self, name: Str) -> Size fails InvalidInput {
+  claim succeeds == any input in @inputs { input == name }
+  claim if succeeds { 1 <= result <= @inputs.size and @inputs[result - 1] == name }
+
   position = @inputs.find_where(input => input == name) else fail :unknown(name)
   position + 1
 }
 
 pub fn Model.demands(self, combination: [Size], given: [Constraint]) -> Demands {
-  claim result.width == @width()
+  claim result.width == @width() and result.given == given
+  claim result.equations.size == @quantities.size
+  claim every at, quantity in @quantities {
+    every point: Point {
+      result.equations[at].is_met(point) == adds_up(quantity, @tables, combination, point)
+    }
+  }
+
+  claim every point: Point {
+    meets_all(result.equations, point) == is_adjusted(self, combination, point)
+  }
+
   claim every point: Point {
     meets_all(result.conditions, point) == rows_allow(@tables, combination, point)
   }
@@ -221,18 +273,59 @@ pub fn Model.demands(self, combination: [Size], given: [Constraint]) -> Demands 
   }
 }
 
-// Returns an equation for each quantity: it equals its start plus these rows' adjustments.
+// Returns an equation for each quantity.
 fn Model.equations(self, combination: [Size]) -> List<Constraint> {
-  @quantities.map(quantity => {
-    var total = quantity.start
-    for at, table in @tables {
-      for adjustment in table.rows[combination[at]].adjustments {
-        if adjustment.column == quantity.column { total = total.plus(adjustment.amount) }
-      }
+  @quantities.map(quantity => @equation(quantity, combination))
+}
+
+// Returns the equation that a quantity equals its start plus these rows' adjustments.
+fn Model.equation(self, quantity: ParsedQuantity, combination: [Size]) -> Constraint {
+  claim every point: Point {
+    if quantity.column < @width() {
+      result.is_met(point) == adds_up(quantity, @tables, combination, point)
+    }
+  }
+
+  var total = quantity.start
+  for at, table in @tables {
+    invariant every point: Point {
+      total.exact_at(point).equals(after_rows(quantity, @tables[..at], combination, point))
     }
 
-    compare(Formula.variable(@width(), quantity.column), :equal, total)
-  })
+    adjustments = table.rows[combination[at]].adjustments
+    for done, adjustment in adjustments {
+      invariant every point: Point {
+        total.exact_at(point).equals(
+          after(
+            after_rows(quantity, @tables[..at], combination, point),
+            adjustments[..done],
+            quantity.column,
+            point,
+          )
+        )
+      }
+
+      if adjustment.column != quantity.column { continue }
+      spec before = total
+      total = total.plus(adjustment.amount)
+      prove every point: Point {
+        every sum: Number {
+          if before.exact_at(point).equals(sum) {
+            total.exact_at(point).equals(sum.plus(adjustment.amount.exact_at(point)))
+          }
+        }
+      } by {
+        equals_add_alike(before.exact_at(point), sum, adjustment.amount.exact_at(point))
+        equals_chains(
+          total.exact_at(point),
+          before.exact_at(point).plus(adjustment.amount.exact_at(point)),
+          sum.plus(adjustment.amount.exact_at(point)),
+        )
+      }
+    }
+  }
+
+  compare(Formula.variable(@width(), quantity.column), :equal, total)
 }
 
 // Returns the conditions of these rows, table by table.
@@ -249,13 +342,4 @@ fn Model.conditions(self, combination: [Size]) -> List<Constraint> {
   }
 
   constraints
-}
-
-// Says whether a point meets every condition of the combination's row in each of these tables.
-spec fn rows_allow(tables: [ParsedTable], combination: [Size], point: Point) -> Bool {
-  every at in 0..tables.size {
-    combination.get(at) is some(position)
-      and tables[at].rows.get(position) is some(row)
-      and every condition in row.conditions { condition.constraint.is_met(point) }
-  }
 }

@@ -3,13 +3,26 @@
 import scan { Scanner }
 import ../math/formula { Comparison, Formula, compare }
 import ../math/fraction { Fraction }
-import ../math/linear { Constraint }
+import ../math/linear { Constraint, Point }
 
 // The column of each input and quantity. These run from 1 up, with no holes.
 pub type Columns = Map<Text, Size>
 
 // One comparison. The constraint decides it, and the rest is for explaining that it failed.
-pub data Condition { text: Text, left: Formula, right: Formula, constraint: Constraint }
+pub type Condition {
+  pub readonly text: Text,
+  pub readonly left: Formula,
+  pub readonly comparison: Comparison,
+  pub readonly right: Formula,
+  pub readonly constraint: Constraint,
+}
+  claim every point: Point {
+    @constraint.is_met(point) == @comparison.is_true(@left.exact_at(point), @right.exact_at(point))
+  }
+
+pub spec fn Condition.is_true(self, point: Point) -> Bool {
+  @comparison.is_true(@left.exact_at(point), @right.exact_at(point))
+}
 
 pub data Adjustment { column: Size, amount: Formula }
 
@@ -60,7 +73,8 @@ fn read_chain(edit input: Scanner, columns: Columns) -> List<Condition> {
     right_start = input.offset()
     right = read_formula(edit input, columns)
     constraint = compare(left, comparison, right)
-    conditions.push(Condition { text: input.text_since(start).trim(), left, right, constraint })
+    text = input.text_since(start).trim()
+    conditions.push(Condition { text, left, comparison, right, constraint })
     start = right_start
     left = right
   }

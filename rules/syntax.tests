@@ -1,5 +1,3 @@
-import ../math/linear { Point }
-
 fn columns() -> Columns { Map.of_pairs([("x", 1), ("android", 2)]) }
 
 // x is 6, and android is 10.

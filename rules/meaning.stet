@@ -1,0 +1,90 @@
+// What checked rules mean, for claims. Nothing here refers to constraints or to the solver.
+
+import ../math/fraction { Fraction }
+import ../math/linear { Point }
+import ../math/number { Number }
+import ./model { Model, ParsedQuantity, ParsedTable }
+import ./syntax { Adjustment, Condition }
+
+// Says whether a point has the value that the caller gave to each of these inputs.
+pub spec fn has_inputs(model: Model, inputs: [(Str, Fraction)], point: Point) -> Bool {
+  every input in inputs {
+    every at in 0..model.inputs.size {
+      if model.inputs[at] == input.0 { point.exact(at + 1).equals(Number.of(input.1)) }
+    }
+  }
+}
+
+// Says whether the caller gave each input once, apart from a varied one, and nothing else.
+pub spec fn are_complete(model: Model, inputs: [(Str, Fraction)], varied: Str?) -> Bool {
+  (every input in inputs {
+    varied != input.0 and any name in model.inputs { name == input.0 }
+  })
+    and (every later in 0..inputs.size {
+      every at in 0..later { inputs[at].0 != inputs[later].0 }
+    })
+    and every name in model.inputs {
+      varied == name or any input in inputs { input.0 == name }
+    }
+}
+
+pub spec fn picks_from(tables: [ParsedTable], combination: [Size]) -> Bool {
+  combination.size == tables.size
+    and every at in 0..tables.size { combination[at] < tables[at].rows.size }
+}
+
+// Says whether a combination of rows is consistent at a point: after all of its adjustments, all of
+// its conditions hold.
+pub spec fn is_consistent(model: Model, combination: [Size], point: Point) -> Bool {
+  picks_from(model.tables, combination)
+    and is_adjusted(model, combination, point)
+    and rows_allow(model.tables, combination, point)
+}
+
+pub spec fn is_adjusted(model: Model, combination: [Size], point: Point) -> Bool {
+  every quantity in model.quantities { adds_up(quantity, model.tables, combination, point) }
+}
+
+// Says whether a quantity's value is its start plus the chosen rows' adjustments.
+pub spec fn adds_up(
+  quantity: ParsedQuantity,
+  tables: [ParsedTable],
+  combination: [Size],
+  point: Point,
+) -> Bool {
+  point.exact(quantity.column).equals(after_rows(quantity, tables, combination, point))
+}
+
+pub spec fn after_rows(
+  quantity: ParsedQuantity,
+  tables: [ParsedTable],
+  combination: [Size],
+  point: Point,
+) -> Number {
+  if tables.size == 0 { return quantity.start.exact_at(point) }
+  before = after_rows(quantity, tables[..tables.size - 1], combination, point)
+  after(before, adjustments_in(tables, combination, tables.size - 1), quantity.column, point)
+}
+
+// Adds those of the adjustments that are to this column.
+pub spec fn after(start: Number, adjustments: [Adjustment], column: Int, point: Point) -> Number {
+  last = adjustments.last() else return start
+  before = after(start, adjustments[..adjustments.size - 1], column, point)
+  if last.column == column { before.plus(last.amount.exact_at(point)) } else { before }
+}
+
+// Says whether a point meets every condition of the combination's row in each of these tables.
+pub spec fn rows_allow(tables: [ParsedTable], combination: [Size], point: Point) -> Bool {
+  every at in 0..tables.size {
+    combination.get(at) is some(position)
+      and tables[at].rows.get(position) is some(row)
+      and every condition in row.conditions { condition.is_true(point) }
+  }
+}
+
+pub spec fn adjustments_in(tables: [ParsedTable], combination: [Size], at: Int) -> [Adjustment] {
+  table = tables.get(at) else return []
+  position = combination.get(at) else return []
+  row = table.rows.get(position) else return []
+  row.adjustments
+}
