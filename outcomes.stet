@@ -8,7 +8,9 @@ import ./rules/answer
 import ./rules/definition
 import ./rules/layout
 import ./rules/mapping { Question }
+import ./rules/meaning { are_complete }
 import ./rules/model { Model }
+import ./rules/promises { are_true_outcomes, hides_nothing }
 import ./rules/search
 
 pub type Fraction = fraction.Fraction
@@ -48,7 +50,14 @@ pub fn Rules.parse(text: Str) -> Rules fails InvalidRules { Rules.new(layout.par
 
 // Tries every combination of rows. Each input needs one value.
 pub fn Rules.solve(self, inputs: [(Str, Fraction)]) -> Answer fails InvalidInput {
-  search.solve(@model, @model.given(inputs))
+  claim succeeds == are_complete(@model, inputs, none)
+  claim if succeeds {
+    are_true_outcomes(result.verdict.disclosed(), @model, inputs)
+  }
+
+  claim if succeeds { hides_nothing(result.verdict, @model, inputs) }
+
+  search.solve(@model, inputs)
 }
 
 // Returns the ranges of one input that have no outcome, in order. Each other input needs one value.

@@ -1,6 +1,7 @@
 // Rational numbers for claims, with the arithmetic that's taught in school. No code runs this.
 
 import ./fraction { Fraction }
+import ./range { Range }
 
 // The number top / bottom, which needn't be in lowest terms.
 pub spec data Number { top: Int, bottom: Int } where bottom > 0
@@ -16,6 +17,8 @@ pub spec fn Number.equals(self, other: Number) -> Bool {
 pub spec fn Number.is_below(self, other: Number) -> Bool {
   @top * other.bottom < other.top * @bottom
 }
+
+pub spec fn Number.is_in(self, range: Range) -> Bool { range.has_ratio(@top, @bottom) }
 
 pub spec fn Number.plus(self, other: Number) -> Number {
   Number { top: @top * other.bottom + other.top * @bottom, bottom: @bottom * other.bottom }

@@ -20,6 +20,12 @@ pub spec fn Demands.are_met(self, point: Point) -> Bool {
 // `is_only` is false if infinitely many other points fit as well.
 pub data Fit { point: Point, is_only: Bool }
 
+pub spec fn Fit.solves(self, demands: Demands) -> Bool {
+  demands.are_met(@point) and every other: Point {
+    if @is_only and demands.are_met(other) { other.agrees_with(@point, demands.width) }
+  }
+}
+
 // The lists have positions in the conditions, or for `unsolvable`, in the equations.
 pub type Misfit =
   | breaks(Point, List<Size>)  // The equations have one solution, which breaks these.

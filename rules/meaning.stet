@@ -33,6 +33,15 @@ pub spec fn picks_from(tables: [ParsedTable], combination: [Size]) -> Bool {
     and every at in 0..tables.size { combination[at] < tables[at].rows.size }
 }
 
+pub spec fn is_outcome(
+  model: Model,
+  inputs: [(Str, Fraction)],
+  combination: [Size],
+  point: Point,
+) -> Bool {
+  has_inputs(model, inputs, point) and is_consistent(model, combination, point)
+}
+
 // Says whether a combination of rows is consistent at a point: after all of its adjustments, all of
 // its conditions hold.
 pub spec fn is_consistent(model: Model, combination: [Size], point: Point) -> Bool {

@@ -8,9 +8,9 @@ import ./answer { InvalidInput, Rows }
 import ./definition { Definition, InvalidRules, Preference, Row, Table }
 import ./judge { Demands }
 import ./meaning {
-  adds_up, after, after_rows, are_complete, has_inputs, is_adjusted, is_consistent, picks_from,
-  rows_allow,
+  adds_up, after, after_rows, are_complete, has_inputs, is_adjusted, picks_from, rows_allow,
 }
+import ./promises { names_rows }
 import ./syntax { Adjustment, Columns, Condition }
 
 // The inputs have the first columns, and the quantities have the rest.
@@ -20,7 +20,9 @@ pub type Model {
   pub readonly tables: List<ParsedTable>,
   pub readonly preferences: List<ParsedPreference>,
 }
-  claim are_distinct(@inputs)
+  claim are_distinct(@inputs) and are_distinct(@quantities.map(quantity => quantity.name))
+  claim are_distinct(@tables.map(table => table.name))
+  claim every table in @tables { are_distinct(table.rows.map(row => row.name)) }
   claim every at, quantity in @quantities { quantity.column == 1 + @inputs.size + at }
 
 pub data ParsedQuantity { name: Text, column: Size, start: Formula }
@@ -88,6 +90,8 @@ spec fn are_distinct(names: [Text]) -> Bool {
 
 // An answer identifies tables and rows by name, so two with the same one couldn't be told apart.
 fn check_names(kind: Str, names: [Text]) {
+  claim if succeeds { are_distinct(names) }
+
   var seen = Set<Text>()
   for at, name in names {
     if name.is_blank() {
@@ -101,6 +105,10 @@ fn check_names(kind: Str, names: [Text]) {
 }
 
 fn parse_table(table: Table, columns: Columns, inputs: [Text]) -> ParsedTable {
+  claim if succeeds {
+    result.name == table.name and are_distinct(result.rows.map(row => row.name))
+  }
+
   place = "table {table.name}"
   if table.rows.is_empty() { fail InvalidRules { place, problem: "it has no rows" } }
   check_names("{place}, row", table.rows.map(row => row.name))
@@ -109,6 +117,8 @@ fn parse_table(table: Table, columns: Columns, inputs: [Text]) -> ParsedTable {
 }
 
 fn parse_row(place: Str, row: Row, columns: Columns, inputs: [Text]) -> ParsedRow {
+  claim if succeeds { result.name == row.name }
+
   conditions = syntax.parse_conditions(row.conditions, columns) catch e {
     fail InvalidRules { place: "{place}, conditions", problem: e.message }
   }
@@ -200,8 +210,21 @@ spec fn extends(combination: [Size], shorter: [Combination], row_count: Int) -> 
 }
 
 pub fn Model.row_names(self, combination: [Size]) -> Rows {
+  claim if combination.size == @tables.size { names_rows(result, self, combination) }
+
   var names = Rows()
-  for at, table in @tables { names[table.name] = table.rows[combination[at]].name }
+  for at, table in @tables {
+    invariant names.size == at
+      and every later in at..@tables.size { not names.has(@tables[later].name) }
+    invariant every done in 0..at {
+      combination.get(done) is some(position)
+        and @tables[done].rows.get(position) is some(row)
+        and names.get(@tables[done].name) == row.name
+    }
+
+    names[table.name] = table.rows[combination[at]].name
+  }
+
   names
 }
 

@@ -3,12 +3,30 @@
 import ../math/elimination { range_of }
 import ../math/formula { fixed_at }
 import ../math/fraction { Fraction }
+import ../math/linear { Point }
+import ../math/number { equals_chains, Number }
 import ../math/range { Bound, Range }
 import ./judge { Demands, Fit, judge }
 import ./model { Combination, ParsedPreference }
 
 // A combination that's consistent.
-pub data Match { combination: Combination, demands: Demands, fit: Fit }
+pub type Match {
+  pub readonly combination: Combination,
+  pub readonly demands: Demands,
+  pub readonly fit: Fit,
+}
+  claim @fit.solves(@demands)
+
+pub fn Match.new(take combination: Combination, take demands: Demands, take fit: Fit) -> Match {
+  proved require fit.solves(demands)
+
+  Match { combination, demands, fit }
+}
+
+// Says whether these rows at this point are one of the match's outcomes.
+pub spec fn Match.has(self, combination: [Size], point: Point) -> Bool {
+  @combination == combination and @demands.are_met(point)
+}
 
 // Returns none if each outcome has another that's better, as when the lowest x is wanted and any
 // x > 0 fits.
@@ -27,11 +45,25 @@ pub fn best(matches: [Match], preference: ParsedPreference) -> List<Match>? {
 
 // Returns the values that a variable has in this combination's outcomes.
 pub fn Match.range(self, column: Size) -> Range {
+  claim every point: Point {
+    if column < @demands.width and @demands.are_met(point) { point.exact(column).is_in(result) }
+  }
+
+  claim if @fit.is_only { result.low is :including(_) and result.high == result.low }
+
   if not @fit.is_only {
     return range_of(@demands.all(), @demands.width, column) else panic("a match has a solution")
   }
 
   value = @fit.point.value(column)
+  prove every point: Point {
+    if column < @demands.width and @demands.are_met(point) {
+      Number.of(value).equals(point.exact(column))
+    }
+  } by {
+    equals_chains(Number.of(value), @fit.point.exact(column), point.exact(column))
+  }
+
   Range.between(value, value)
 }
 

@@ -1,63 +1,51 @@
 // Judges every combination of rows, and puts names to what's found.
 
-import ../math/linear { Constraint, Point }
+import ../math/fraction { Fraction }
+import ../math/linear { Point }
+import ../math/number { Number, equals_chains }
 import ../math/range { Range }
 import ./answer {
-  Answer, Broken, Choice, Outcome, Reason, Rejection, RowCondition, Values, Verdict,
+  Answer, Broken, Choice, InvalidInput, Outcome, Reason, Rejection, RowCondition, Values, Verdict,
 }
 import ./judge { Misfit, judge }
-import ./model { Model }
+import ./meaning { are_complete, is_outcome, picks_from }
+import ./model { Combination, Model }
 import ./preference { Match, best }
+import ./promises {
+  are_true_outcomes, discloses, hides_nothing, names_rows, shows_value, shows_values,
+}
 import ./syntax { Condition }
 
-pub fn solve(model: Model, given: [Constraint]) -> Answer {
-  claim result.verdict.disclosed().size + result.rejections.size == model.combinations().size
-
-  // Each outcome comes from a point that meets all that its own rows demand.
-  claim every shown in result.verdict.disclosed() {
-    any found: Match { is_sound(found, model, given) and shows(shown, found, model) }
+pub fn solve(model: Model, inputs: [(Str, Fraction)]) -> Answer fails InvalidInput {
+  claim succeeds == are_complete(model, inputs, none)
+  claim if succeeds {
+    result.verdict.disclosed().size + result.rejections.size == model.combinations().size
   }
 
-  // Each consistent combination is disclosed.
-  claim every combination in model.combinations() {
-    every point: Point {
-      if model.demands(combination, given).are_met(point) {
-        any shown in result.verdict.disclosed() { shown.rows == model.row_names(combination) }
-      }
-    }
-  }
+  claim if succeeds { are_true_outcomes(result.verdict.disclosed(), model, inputs) }
+  claim if succeeds { hides_nothing(result.verdict, model, inputs) }
 
-  // If the verdict is `one`, there's no second outcome, even with the same rows.
-  claim if result.verdict is :one(shown) {
-    any found: Match {
-      shows(shown, found, model)
-        and every combination in model.combinations() {
-          every point: Point {
-            if model.demands(combination, given).are_met(point) {
-              covers(found, combination, point, model)
-            }
-          }
-        }
-        and found.fit.is_only
-    }
-  }
-
+  given = model.given(inputs)
   var matches = List<Match>(), rejections = List<Rejection>()
   combinations = model.combinations()
   for at, combination in combinations {
     invariant matches.size + rejections.size == at
-    invariant every found in matches { is_sound(found, model, given) }
+    invariant every found in matches { is_sound(found, model, inputs) }
     invariant every done in combinations[..at] {
       every point: Point {
-        if model.demands(done, given).are_met(point) {
-          any found in matches { covers(found, done, point, model) }
+        if is_outcome(model, inputs, done, point) {
+          any found in matches { found.has(done, point) }
         }
       }
     }
 
     demands = model.demands(combination, given)
+    prove every point: Point {
+      demands.are_met(point) == is_outcome(model, inputs, combination, point)
+    }
+
     match judge(demands) {
-      :fits(fit) => matches.push(Match { combination, demands, fit })
+      :fits(fit) => matches.push(Match(combination, demands, fit))
       :misfits(misfit) => {
         reason = explain(model, combination, misfit)
         rejections.push(Rejection { rows: model.row_names(combination), reason })
@@ -68,22 +56,28 @@ pub fn solve(model: Model, given: [Constraint]) -> Answer {
   Answer { verdict: verdict(model, matches), rejections }
 }
 
-spec fn is_sound(found: Match, model: Model, given: [Constraint]) -> Bool {
-  model.demands(found.combination, given).are_met(found.fit.point)
+// Says whether a match has only outcomes of the rules.
+spec fn is_sound(found: Match, model: Model, inputs: [(Str, Fraction)]) -> Bool {
+  belongs_to(found, model) and every point: Point {
+    if found.demands.are_met(point) { is_outcome(model, inputs, found.combination, point) }
+  }
 }
 
-// Says whether a match accounts for this combination's being consistent at this point.
-spec fn covers(found: Match, combination: [Size], point: Point, model: Model) -> Bool {
-  found.combination == combination
-    and (not found.fit.is_only or point.agrees_with(found.fit.point, model.width()))
+spec fn belongs_to(found: Match, model: Model) -> Bool {
+  found.demands.width == model.width() and picks_from(model.tables, found.combination)
 }
 
 spec fn shows(shown: Outcome, found: Match, model: Model) -> Bool {
-  shown.rows == model.row_names(found.combination)
-    and shown.values == values_at(model, found.fit.point)
+  names_rows(shown.rows, model, found.combination)
+    and shows_values(shown.values, model, found.fit.point)
+    and (not found.fit.is_only or shown.leeway.is_empty())
+    and every point: Point {
+      if found.demands.are_met(point) { discloses(shown, model, found.combination, point) }
+    }
 }
 
 fn verdict(model: Model, matches: [Match]) -> Verdict {
+  proved require every found in matches { belongs_to(found, model) }
   claim result.disclosed().size == matches.size
   claim every at in 0..matches.size { shows(result.disclosed()[at], matches[at], model) }
   claim (result is :no_outcome) == (matches.size == 0)
@@ -105,10 +99,24 @@ fn choose(model: Model, matches: [Match]) -> Choice {
 }
 
 fn outcome(model: Model, found: Match) -> Outcome {
-  claim shows(result, found, model)
+  claim if belongs_to(found, model) { shows(result, found, model) }
 
   var leeway = Map<Text, Range>()
-  for quantity in model.quantities {
+  for at, quantity in model.quantities {
+    invariant not found.fit.is_only or leeway.is_empty()
+    invariant every later in model.quantities[at..] { not leeway.has(later.name) }
+    invariant every done in model.quantities[..at] {
+      every point: Point {
+        if belongs_to(found, model) and found.demands.are_met(point) {
+          if leeway.get(done.name) is some(range) {
+            point.exact(done.column).is_in(range)
+          } else {
+            found.fit.point.exact(done.column).equals(point.exact(done.column))
+          }
+        }
+      }
+    }
+
     range = found.range(quantity.column)
     if not range.is_single() { leeway[quantity.name] = range }
   }
@@ -121,7 +129,18 @@ fn outcome(model: Model, found: Match) -> Outcome {
 }
 
 fn values_at(model: Model, point: Point) -> Values {
-  Map.of(model.quantities, quantity => (quantity.name, point.value(quantity.column)))
+  claim shows_values(result, model, point)
+
+  var values = Values()
+  for at, quantity in model.quantities {
+    invariant values.size == at
+      and every later in model.quantities[at..] { not values.has(later.name) }
+    invariant every done in model.quantities[..at] { shows_value(values, done, point) }
+
+    values[quantity.name] = point.value(quantity.column)
+  }
+
+  values
 }
 
 fn explain(model: Model, combination: [Size], misfit: Misfit) -> Reason {
