@@ -10,7 +10,7 @@ import ./rules/layout
 import ./rules/mapping { Question }
 import ./rules/meaning { are_complete }
 import ./rules/model { Model }
-import ./rules/promises { are_true_outcomes, hides_nothing }
+import ./rules/promises { accounts_for_all, are_true_outcomes, are_true_rejections, hides_nothing }
 import ./rules/search
 
 pub type Fraction = fraction.Fraction
@@ -56,6 +56,8 @@ pub fn Rules.solve(self, inputs: [(Str, Fraction)]) -> Answer fails InvalidInput
   }
 
   claim if succeeds { hides_nothing(result.verdict, @model, inputs) }
+  claim if succeeds { accounts_for_all(result, @model) }
+  claim if succeeds { are_true_rejections(result.rejections, @model, inputs) }
 
   search.solve(@model, inputs)
 }

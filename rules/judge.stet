@@ -32,6 +32,25 @@ pub type Misfit =
   | conflict(List<Size>)       // The equations have many solutions, and none meets all of these.
   | unsolvable(List<Size>)     // These equations have no solution.
 
+pub spec fn Misfit.is_true_of(self, demands: Demands) -> Bool {
+  match self {
+    :breaks(point, broken) => meets_all(demands.given, point)
+      and meets_all(demands.equations, point)
+      and broken.size > 0
+      and every at in 0..demands.conditions.size {
+        broken.has(at) == not demands.conditions[at].is_met(point)
+      }
+    :conflict(blamed) => every point: Point {
+      not (meets_all(demands.given, point)
+        and meets_all(demands.equations, point)
+        and meets_some(demands.conditions, blamed, point))
+    }
+    :unsolvable(blamed) => every point: Point {
+      not (meets_all(demands.given, point) and meets_some(demands.equations, blamed, point))
+    }
+  }
+}
+
 pub type Finding = fits(Fit) | misfits(Misfit)
 
 pub fn judge(demands: Demands) -> Finding {
@@ -45,28 +64,7 @@ pub fn judge(demands: Demands) -> Finding {
   }
 
   // The reason for a rejection is true.
-  claim if result is :misfits(:breaks(point, broken)) {
-    meets_all(demands.given, point)
-      and meets_all(demands.equations, point)
-      and not broken.is_empty()
-      and every at in 0..demands.conditions.size {
-        broken.has(at) == not demands.conditions[at].is_met(point)
-      }
-  }
-
-  claim if result is :misfits(:conflict(blamed)) {
-    every point: Point {
-      not (meets_all(demands.given, point)
-        and meets_all(demands.equations, point)
-        and meets_some(demands.conditions, blamed, point))
-    }
-  }
-
-  claim if result is :misfits(:unsolvable(blamed)) {
-    every point: Point {
-      not (meets_all(demands.given, point) and meets_some(demands.equations, blamed, point))
-    }
-  }
+  claim if result is :misfits(misfit) { misfit.is_true_of(demands) }
 
   Demands { width, given, equations, conditions } = demands
   match solve(given + equations, width) {

@@ -97,3 +97,19 @@ pub spec fn adjustments_in(tables: [ParsedTable], combination: [Size], at: Int) 
   row = table.rows.get(position) else return []
   row.adjustments
 }
+
+// A condition, with the names of the table and the row that it's in.
+pub spec data PlacedCondition { table: Text, row: Text, condition: Condition }
+
+// Lists the conditions of the combination's row in each of these tables.
+pub spec fn conditions_of(tables: [ParsedTable], combination: [Size]) -> [PlacedCondition] {
+  table = tables.last() else return []
+  before = conditions_of(tables[..tables.size - 1], combination)
+  position = combination.get(tables.size - 1) else return before
+  row = table.rows.get(position) else return before
+  before + row.conditions.map(condition => PlacedCondition {
+    table: table.name,
+    row: row.name,
+    condition,
+  })
+}

@@ -4,13 +4,14 @@ import ../math/formula { Formula, compare, fixed_at }
 import ../math/fraction { Fraction }
 import ../math/linear { Constraint, Point, meets_all }
 import ../math/number { Number, equals_add_alike, equals_chains }
-import ./answer { InvalidInput, Rows }
+import ./answer { InvalidInput, Rows, Values }
 import ./definition { Definition, InvalidRules, Preference, Row, Table }
 import ./judge { Demands }
 import ./meaning {
-  adds_up, after, after_rows, are_complete, has_inputs, is_adjusted, picks_from, rows_allow,
+  adds_up, after, after_rows, are_complete, conditions_of, has_inputs, is_adjusted, picks_from,
+  rows_allow,
 }
-import ./promises { names_rows }
+import ./promises { names_rows, shows_value, shows_values }
 import ./syntax { Adjustment, Columns, Condition }
 
 // The inputs have the first columns, and the quantities have the rest.
@@ -228,6 +229,20 @@ pub fn Model.row_names(self, combination: [Size]) -> Rows {
   names
 }
 
+pub fn Model.values_at(self, point: Point) -> Values {
+  claim shows_values(result, self, point)
+
+  var values = Values()
+  for at, quantity in @quantities {
+    invariant values.size == at and every later in @quantities[at..] { not values.has(later.name) }
+    invariant every done in @quantities[..at] { shows_value(values, done, point) }
+
+    values[quantity.name] = point.value(quantity.column)
+  }
+
+  values
+}
+
 // Returns constraints that fix each input at its value, apart from one that's to be varied.
 pub fn Model.given(self, values: [(Str, Fraction)], varied: Str? = none) -> List<Constraint>
     fails InvalidInput {
@@ -273,13 +288,7 @@ pub fn Model.input_column(self, name: Str) -> Size fails InvalidInput {
 
 pub fn Model.demands(self, combination: [Size], given: [Constraint]) -> Demands {
   claim result.width == @width() and result.given == given
-  claim result.equations.size == @quantities.size
-  claim every at, quantity in @quantities {
-    every point: Point {
-      result.equations[at].is_met(point) == adds_up(quantity, @tables, combination, point)
-    }
-  }
-
+  claim @is_stated_by(result, combination)
   claim every point: Point {
     meets_all(result.equations, point) == is_adjusted(self, combination, point)
   }
@@ -294,6 +303,18 @@ pub fn Model.demands(self, combination: [Size], given: [Constraint]) -> Demands 
     equations: @equations(combination),
     conditions: @conditions(combination),
   }
+}
+
+// Says whether the demands have this combination's equations and conditions, in their order.
+pub spec fn Model.is_stated_by(self, demands: Demands, combination: [Size]) -> Bool {
+  demands.conditions
+      == conditions_of(@tables, combination).map(placed => placed.condition.constraint)
+    and demands.equations.size == @quantities.size
+    and every at, quantity in @quantities {
+      every point: Point {
+        demands.equations[at].is_met(point) == adds_up(quantity, @tables, combination, point)
+      }
+    }
 }
 
 // Returns an equation for each quantity.
@@ -357,8 +378,13 @@ fn Model.conditions(self, combination: [Size]) -> List<Constraint> {
     meets_all(result, point) == rows_allow(@tables, combination, point)
   }
 
+  claim result == conditions_of(@tables, combination).map(placed => placed.condition.constraint)
+
   var constraints = List<Constraint>()
   for at, table in @tables {
+    invariant constraints
+      == conditions_of(@tables[..at], combination).map(placed => placed.condition.constraint)
+
     constraints.append(
       table.rows[combination[at]].conditions.map(condition => condition.constraint)
     )

@@ -3,8 +3,10 @@
 import ../math/fraction { Fraction }
 import ../math/linear { Point }
 import ../math/number { Number }
-import ./answer { Outcome, Rows, Values, Verdict }
-import ./meaning { is_outcome, picks_from }
+import ./answer { Answer, Broken, Outcome, Reason, Rejection, RowCondition, Rows, Values, Verdict }
+import ./meaning {
+  PlacedCondition, adds_up, conditions_of, has_inputs, is_adjusted, is_outcome, picks_from,
+}
 import ./model { Combination, Model, ParsedQuantity }
 
 // Each of these meets every condition of its own rows, after all of their adjustments.
@@ -40,6 +42,94 @@ pub spec fn discloses(outcome: Outcome, model: Model, combination: [Size], point
       shows_value(outcome.values, quantity, point)
     }
   }
+}
+
+// Each combination of rows is either an outcome or a rejection.
+pub spec fn accounts_for_all(answer: Answer, model: Model) -> Bool {
+  every combination: Combination {
+    if picks_from(model.tables, combination) {
+      (any outcome in answer.verdict.disclosed() { names_rows(outcome.rows, model, combination) })
+        or any rejection in answer.rejections { names_rows(rejection.rows, model, combination) }
+    }
+  }
+}
+
+// Each of these has no consistent values, and gives a true reason.
+pub spec fn are_true_rejections(
+  rejections: [Rejection],
+  model: Model,
+  inputs: [(Str, Fraction)],
+) -> Bool {
+  every rejection in rejections {
+    any combination: Combination {
+      names_rows(rejection.rows, model, combination)
+        and (every point: Point { not is_outcome(model, inputs, combination, point) })
+        and is_true_reason(rejection.reason, model, inputs, combination)
+    }
+  }
+}
+
+pub spec fn is_true_reason(
+  reason: Reason,
+  model: Model,
+  inputs: [(Str, Fraction)],
+  combination: [Size],
+) -> Bool {
+  conditions = conditions_of(model.tables, combination)
+  match reason {
+    :breaks(values, broken) => any point: Point {
+      has_inputs(model, inputs, point)
+        and is_adjusted(model, combination, point)
+        and shows_values(values, model, point)
+        and lists_what_breaks(broken, conditions, point)
+    }
+    :conflict(names) => (every name in names {
+      any placed in conditions { names_condition(name, placed) }
+    })
+      and every point: Point {
+        if has_inputs(model, inputs, point) and is_adjusted(model, combination, point) {
+          any name in names {
+            any placed in conditions {
+              names_condition(name, placed) and not placed.condition.is_true(point)
+            }
+          }
+        }
+      }
+    :unsolvable(names) => every point: Point {
+      if has_inputs(model, inputs, point) {
+        any quantity in model.quantities {
+          names.has(quantity.name) and not adds_up(quantity, model.tables, combination, point)
+        }
+      }
+    }
+  }
+}
+
+// The list has the conditions that fail at this point, and no others.
+pub spec fn lists_what_breaks(
+  broken: [Broken],
+  conditions: [PlacedCondition],
+  point: Point,
+) -> Bool {
+  broken.size > 0
+    and (every shown in broken {
+      any placed in conditions {
+        not placed.condition.is_true(point) and shows_sides(shown, placed, point)
+      }
+    })
+    and every placed in conditions {
+      placed.condition.is_true(point) or any shown in broken { shows_sides(shown, placed, point) }
+    }
+}
+
+pub spec fn shows_sides(shown: Broken, placed: PlacedCondition, point: Point) -> Bool {
+  names_condition(shown.condition, placed)
+    and Number.of(shown.left).equals(placed.condition.left.exact_at(point))
+    and Number.of(shown.right).equals(placed.condition.right.exact_at(point))
+}
+
+pub spec fn names_condition(name: RowCondition, placed: PlacedCondition) -> Bool {
+  name.table == placed.table and name.row == placed.row and name.text == placed.condition.text
 }
 
 pub spec fn names_rows(rows: Rows, model: Model, combination: [Size]) -> Bool {

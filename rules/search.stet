@@ -7,14 +7,15 @@ import ../math/range { Range }
 import ./answer {
   Answer, Broken, Choice, InvalidInput, Outcome, Reason, Rejection, RowCondition, Values, Verdict,
 }
-import ./judge { Misfit, judge }
-import ./meaning { are_complete, is_outcome, picks_from }
+import ./explanation { explain, reason_is_true }
+import ./judge { judge }
+import ./meaning { are_complete, conditions_of, is_outcome, picks_from }
 import ./model { Combination, Model }
 import ./preference { Match, best }
 import ./promises {
-  are_true_outcomes, discloses, hides_nothing, names_rows, shows_value, shows_values,
+  accounts_for_all, are_true_outcomes, are_true_rejections, discloses, hides_nothing, names_rows,
+  shows_value, shows_values,
 }
-import ./syntax { Condition }
 
 pub fn solve(model: Model, inputs: [(Str, Fraction)]) -> Answer fails InvalidInput {
   claim succeeds == are_complete(model, inputs, none)
@@ -24,6 +25,8 @@ pub fn solve(model: Model, inputs: [(Str, Fraction)]) -> Answer fails InvalidInp
 
   claim if succeeds { are_true_outcomes(result.verdict.disclosed(), model, inputs) }
   claim if succeeds { hides_nothing(result.verdict, model, inputs) }
+  claim if succeeds { accounts_for_all(result, model) }
+  claim if succeeds { are_true_rejections(result.rejections, model, inputs) }
 
   given = model.given(inputs)
   var matches = List<Match>(), rejections = List<Rejection>()
@@ -31,6 +34,12 @@ pub fn solve(model: Model, inputs: [(Str, Fraction)]) -> Answer fails InvalidInp
   for at, combination in combinations {
     invariant matches.size + rejections.size == at
     invariant every found in matches { is_sound(found, model, inputs) }
+    invariant are_true_rejections(rejections, model, inputs)
+    invariant every done in combinations[..at] {
+      (any found in matches { found.combination == done })
+        or any rejection in rejections { names_rows(rejection.rows, model, done) }
+    }
+
     invariant every done in combinations[..at] {
       every point: Point {
         if is_outcome(model, inputs, done, point) {
@@ -48,6 +57,7 @@ pub fn solve(model: Model, inputs: [(Str, Fraction)]) -> Answer fails InvalidInp
       :fits(fit) => matches.push(Match(combination, demands, fit))
       :misfits(misfit) => {
         reason = explain(model, combination, misfit)
+        proof reason_is_true(reason, misfit, demands, model, inputs, combination)
         rejections.push(Rejection { rows: model.row_names(combination), reason })
       }
     }
@@ -123,56 +133,7 @@ fn outcome(model: Model, found: Match) -> Outcome {
 
   Outcome {
     rows: model.row_names(found.combination),
-    values: values_at(model, found.fit.point),
+    values: model.values_at(found.fit.point),
     leeway,
   }
-}
-
-fn values_at(model: Model, point: Point) -> Values {
-  claim shows_values(result, model, point)
-
-  var values = Values()
-  for at, quantity in model.quantities {
-    invariant values.size == at
-      and every later in model.quantities[at..] { not values.has(later.name) }
-    invariant every done in model.quantities[..at] { shows_value(values, done, point) }
-
-    values[quantity.name] = point.value(quantity.column)
-  }
-
-  values
-}
-
-fn explain(model: Model, combination: [Size], misfit: Misfit) -> Reason {
-  match misfit {
-    :breaks(point, positions) => {
-      broken = positions.map(position => {
-        (condition, sides) = find_condition(model, combination, position)
-        Broken { condition, left: sides.left.value_at(point), right: sides.right.value_at(point) }
-      })
-
-      :breaks(values_at(model, point), broken)
-    }
-    :conflict(positions) => :conflict(positions.map(at => find_condition(model, combination, at).0))
-    :unsolvable(positions) => :unsolvable(positions.map(at => model.quantities[at].name))
-  }
-}
-
-// Finds a condition by its position among all of a combination's.
-fn find_condition(
-  model: Model,
-  combination: [Size],
-  position: Size,
-) -> (RowCondition, read Condition) {
-  var skipped = 0
-  for at, table in model.tables {
-    row = table.rows[combination[at]]
-    if row.conditions.get(position - skipped) is some(condition) {
-      return (RowCondition { table: table.name, row: row.name, text: condition.text }, condition)
-    }
-
-    skipped += row.conditions.size
-  }
-
-  panic("a misfit refers to its own combination's conditions")
 }
