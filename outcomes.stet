@@ -10,7 +10,9 @@ import ./rules/layout
 import ./rules/mapping { Question }
 import ./rules/meaning { are_complete }
 import ./rules/model { Model }
-import ./rules/promises { accounts_for_all, are_true_outcomes, are_true_rejections, hides_nothing }
+import ./rules/promises {
+  accounts_for_all, are_true_outcomes, are_true_rejections, hides_nothing, is_fair,
+}
 import ./rules/search
 
 pub type Fraction = fraction.Fraction
@@ -56,6 +58,7 @@ pub fn Rules.solve(self, inputs: [(Str, Fraction)]) -> Answer fails InvalidInput
   }
 
   claim if succeeds { hides_nothing(result.verdict, @model, inputs) }
+  claim if succeeds and result.verdict is :several(_, choice) { is_fair(choice, @model, inputs) }
   claim if succeeds { accounts_for_all(result, @model) }
   claim if succeeds { are_true_rejections(result.rejections, @model, inputs) }
 

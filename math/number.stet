@@ -37,3 +37,29 @@ pub proof fn equals_add_alike(a: Number, same_as_a: Number, b: Number) {
   require a.equals(same_as_a)
   claim a.plus(b).equals(same_as_a.plus(b))
 }
+
+// Says that if a <= b <= c then a <= c, and that it's strict if either step is. That's always so.
+pub spec fn are_chained(a: Number, b: Number, c: Number) -> Bool {
+  claim result
+
+  if not b.is_below(a) and not c.is_below(b) {
+    not c.is_below(a) and a.is_below(c) == (a.is_below(b) or b.is_below(c))
+  } else {
+    true
+  }
+}
+
+pub proof fn equals_compare_alike(a: Number, b: Number, c: Number) {
+  require a.equals(b)
+  claim a.is_below(c) == b.is_below(c) and c.is_below(a) == c.is_below(b)
+}
+
+pub proof fn equals_lie_alike(a: Number, b: Number, range: Range) {
+  require a.equals(b)
+  claim a.is_in(range) == b.is_in(range)
+}
+
+pub proof fn has_its_closed_end(range: Range, member: Number, end: Fraction) {
+  require member.is_in(range), range.low == :including(end) or range.high == :including(end)
+  claim Number.of(end).is_in(range)
+}

@@ -1,6 +1,7 @@
 // Ranges of exact numbers, whose ends may be open, closed or missing.
 
 import ./fraction { Fraction }
+import ./number { Number, are_chained }
 
 pub type Bound = unbounded | including(Fraction) | excluding(Fraction)
 
@@ -47,6 +48,14 @@ fn Side.compare(self, value: Fraction, limit: Fraction) -> Int {
   }
 }
 
+spec fn Bound.admits(self, side: Side, number: Number) -> Bool {
+  if side == :above {
+    number.is_in(Range { low: self })
+  } else {
+    number.is_in(Range { high: self })
+  }
+}
+
 fn Bound.allows(self, side: Side, value: Fraction) -> Bool {
   match self {
     :unbounded => true
@@ -56,13 +65,36 @@ fn Bound.allows(self, side: Side, value: Fraction) -> Bool {
 }
 
 fn Bound.tighter(self, side: Side, other: Bound) -> Bound {
+  claim result == self or result == other
+  claim every number: Number {
+    result.admits(side, number) == (@admits(side, number) and other.admits(side, number))
+  }
+
+  proof bounds_nest(self, other)
   limit = other.limit() else return self
   if @allows(side, limit) { other } else { self }
 }
 
 fn Bound.looser(self, side: Side, other: Bound) -> Bound {
+  claim result == self or result == other
+  claim every number: Number {
+    result.admits(side, number) == (@admits(side, number) or other.admits(side, number))
+  }
+
+  proof bounds_nest(self, other)
   limit = other.limit() else return other
   if @allows(side, limit) { self } else { other }
+}
+
+proof fn bounds_nest(a: Bound, b: Bound) {
+  claim if a is :including(p) | :excluding(p) and b is :including(q) | :excluding(q) {
+    every number: Number {
+      are_chained(number, Number.of(p), Number.of(q))
+        and are_chained(number, Number.of(q), Number.of(p))
+        and are_chained(Number.of(p), Number.of(q), number)
+        and are_chained(Number.of(q), Number.of(p), number)
+    }
+  }
 }
 
 pub fn Range.has(self, value: Fraction) -> Bool {
@@ -80,12 +112,21 @@ pub fn Range.is_empty(self) -> Bool {
 pub fn Range.intersection(self, other: Range) -> Range {
   claim result.low == @low or result.low == other.low
   claim result.high == @high or result.high == other.high
+  claim every number: Number {
+    number.is_in(result) == (number.is_in(self) and number.is_in(other))
+  }
 
   Range { low: @low.tighter(:above, other.low), high: @high.tighter(:below, other.high) }
 }
 
 // Returns the smallest range that covers two, if neither is empty.
 pub fn Range.span(self, other: Range) -> Range {
+  claim result.low == @low or result.low == other.low
+  claim result.high == @high or result.high == other.high
+  claim every number: Number {
+    if number.is_in(self) or number.is_in(other) { number.is_in(result) }
+  }
+
   Range { low: @low.looser(:above, other.low), high: @high.looser(:below, other.high) }
 }
 

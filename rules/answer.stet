@@ -19,6 +19,15 @@ pub spec fn Verdict.disclosed(self) -> [Outcome] {
   }
 }
 
+// The outcomes that the preferences chose, or left in a tie.
+pub spec fn Verdict.favorites(self) -> [Outcome] {
+  match self {
+    :several(_, :preferred(chosen)) => [chosen]
+    :several(_, :tied(tied)) => tied
+    else => []
+  }
+}
+
 // What the declared preferences make of several outcomes.
 pub type Choice =
   | preferred(Outcome)

@@ -3,7 +3,7 @@
 import ../math/fraction { Fraction }
 import ../math/linear { Point }
 import ../math/number { Number }
-import ./model { Model, ParsedQuantity, ParsedTable }
+import ./model { Combination, Model, ParsedPreference, ParsedQuantity, ParsedTable }
 import ./syntax { Adjustment, Condition }
 
 // Says whether a point has the value that the caller gave to each of these inputs.
@@ -112,4 +112,31 @@ pub spec fn conditions_of(tables: [ParsedTable], combination: [Size]) -> [Placed
     row: row.name,
     condition,
   })
+}
+
+// Some rows and some values, which may be an outcome.
+pub spec data Candidate { combination: Combination, point: Point }
+
+// Says whether a preference likes `a` better than `b`.
+pub spec fn favors(preference: ParsedPreference, a: Candidate, b: Candidate) -> Bool {
+  match preference {
+    :lowest(column) => a.point.exact(column).is_below(b.point.exact(column))
+    :highest(column) => b.point.exact(column).is_below(a.point.exact(column))
+    :earliest(table) => a.combination.get(table) is some(ours)
+      and b.combination.get(table) is some(theirs)
+      and ours < theirs
+  }
+}
+
+pub spec fn ties(preferences: [ParsedPreference], a: Candidate, b: Candidate) -> Bool {
+  every preference in preferences {
+    not favors(preference, a, b) and not favors(preference, b, a)
+  }
+}
+
+// Says whether the first preference that tells two candidates apart likes `a` better.
+pub spec fn beats(preferences: [ParsedPreference], a: Candidate, b: Candidate) -> Bool {
+  last = preferences.last() else return false
+  earlier = preferences[..preferences.size - 1]
+  beats(earlier, a, b) or (ties(earlier, a, b) and favors(last, a, b))
 }

@@ -25,6 +25,9 @@ pub type Model {
   claim are_distinct(@tables.map(table => table.name))
   claim every table in @tables { are_distinct(table.rows.map(row => row.name)) }
   claim every at, quantity in @quantities { quantity.column == 1 + @inputs.size + at }
+  claim every preference in @preferences {
+    preference.is_within(1 + @inputs.size + @quantities.size)
+  }
 
 pub data ParsedQuantity { name: Text, column: Size, start: Formula }
 pub data ParsedTable { name: Text, rows: List<ParsedRow> }
@@ -32,6 +35,13 @@ pub data ParsedRow { name: Text, conditions: List<Condition>, adjustments: List<
 
 // Each has a quantity's column, or for `earliest`, a table's position.
 pub type ParsedPreference = lowest(Size) | highest(Size) | earliest(Size)
+
+pub spec fn ParsedPreference.is_within(self, width: Int) -> Bool {
+  match self {
+    :lowest(column) | :highest(column) => column < width
+    :earliest(_) => true
+  }
+}
 
 // The position of one row in each table.
 pub type Combination = List<Size>
@@ -143,6 +153,16 @@ fn parse_preference(
   quantities: [ParsedQuantity],
   tables: [ParsedTable],
 ) -> ParsedPreference {
+  claim if succeeds {
+    match preference {
+      :lowest(name) => result is :lowest(column)
+        and any quantity in quantities { quantity.name == name and quantity.column == column }
+      :highest(name) => result is :highest(column)
+        and any quantity in quantities { quantity.name == name and quantity.column == column }
+      :earliest(name) => result is :earliest(at) and at < tables.size and tables[at].name == name
+    }
+  }
+
   match preference {
     :lowest(name) => :lowest(preferred_column(name, quantities))
     :highest(name) => :highest(preferred_column(name, quantities))

@@ -3,9 +3,12 @@
 import ../math/fraction { Fraction }
 import ../math/linear { Point }
 import ../math/number { Number }
-import ./answer { Answer, Broken, Outcome, Reason, Rejection, RowCondition, Rows, Values, Verdict }
+import ./answer {
+  Answer, Broken, Choice, Outcome, Reason, Rejection, RowCondition, Rows, Values, Verdict,
+}
 import ./meaning {
-  PlacedCondition, adds_up, conditions_of, has_inputs, is_adjusted, is_outcome, picks_from,
+  Candidate, PlacedCondition, adds_up, beats, ties, conditions_of, has_inputs, is_adjusted,
+  is_outcome, picks_from,
 }
 import ./model { Combination, Model, ParsedQuantity }
 
@@ -42,6 +45,42 @@ pub spec fn discloses(outcome: Outcome, model: Model, combination: [Size], point
       shows_value(outcome.values, quantity, point)
     }
   }
+}
+
+// Only the declared preferences choose, and they don't if the best outcomes tie.
+pub spec fn is_fair(choice: Choice, model: Model, inputs: [(Str, Fraction)]) -> Bool {
+  (choice is :no_preference) == (model.preferences.size == 0) and match choice {
+    :preferred(chosen) => chosen.leeway.is_empty() and are_the_best([chosen], model, inputs)
+    :tied(tied) => tied.size > 0 and are_the_best(tied, model, inputs)
+    :no_preference | :no_best => true
+  }
+}
+
+pub spec fn are_the_best(best: [Outcome], model: Model, inputs: [(Str, Fraction)]) -> Bool {
+  every outcome in best {
+    any winner: Candidate { wins(winner, outcome, best, model, inputs) }
+  }
+}
+
+// The winner is a true outcome, as shown. It beats every other, apart from those of the best that
+// tie with it.
+pub spec fn wins(
+  winner: Candidate,
+  shown: Outcome,
+  best: [Outcome],
+  model: Model,
+  inputs: [(Str, Fraction)],
+) -> Bool {
+  is_outcome(model, inputs, winner.combination, winner.point)
+    and names_rows(shown.rows, model, winner.combination)
+    and shows_values(shown.values, model, winner.point)
+    and every rival: Candidate {
+      if is_outcome(model, inputs, rival.combination, rival.point)
+          and not beats(model.preferences, winner, rival) {
+        ties(model.preferences, winner, rival)
+          and any other in best { discloses(other, model, rival.combination, rival.point) }
+      }
+    }
 }
 
 // Each combination of rows is either an outcome or a rejection.

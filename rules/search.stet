@@ -1,5 +1,7 @@
 // Judges every combination of rows, and puts names to what's found.
 
+part proofs/search
+
 import ../math/fraction { Fraction }
 import ../math/linear { Point }
 import ../math/number { Number, equals_chains }
@@ -9,12 +11,12 @@ import ./answer {
 }
 import ./explanation { explain, reason_is_true }
 import ./judge { judge }
-import ./meaning { are_complete, conditions_of, is_outcome, picks_from }
-import ./model { Combination, Model }
-import ./preference { Match, best }
+import ./meaning { Candidate, beats, ties, are_complete, conditions_of, is_outcome, picks_from }
+import ./model { Combination, Model, ParsedPreference }
+import ./preference { Match, are_parts_of, best, is_among }
 import ./promises {
-  accounts_for_all, are_true_outcomes, are_true_rejections, discloses, hides_nothing, names_rows,
-  shows_value, shows_values,
+  accounts_for_all, are_the_best, wins, are_true_outcomes, are_true_rejections, discloses,
+  hides_nothing, is_fair, names_rows, shows_value, shows_values,
 }
 
 pub fn solve(model: Model, inputs: [(Str, Fraction)]) -> Answer fails InvalidInput {
@@ -25,6 +27,7 @@ pub fn solve(model: Model, inputs: [(Str, Fraction)]) -> Answer fails InvalidInp
 
   claim if succeeds { are_true_outcomes(result.verdict.disclosed(), model, inputs) }
   claim if succeeds { hides_nothing(result.verdict, model, inputs) }
+  claim if succeeds and result.verdict is :several(_, choice) { is_fair(choice, model, inputs) }
   claim if succeeds { accounts_for_all(result, model) }
   claim if succeeds { are_true_rejections(result.rejections, model, inputs) }
 
@@ -63,33 +66,16 @@ pub fn solve(model: Model, inputs: [(Str, Fraction)]) -> Answer fails InvalidInp
     }
   }
 
-  Answer { verdict: verdict(model, matches), rejections }
-}
-
-// Says whether a match has only outcomes of the rules.
-spec fn is_sound(found: Match, model: Model, inputs: [(Str, Fraction)]) -> Bool {
-  belongs_to(found, model) and every point: Point {
-    if found.demands.are_met(point) { is_outcome(model, inputs, found.combination, point) }
-  }
-}
-
-spec fn belongs_to(found: Match, model: Model) -> Bool {
-  found.demands.width == model.width() and picks_from(model.tables, found.combination)
-}
-
-spec fn shows(shown: Outcome, found: Match, model: Model) -> Bool {
-  names_rows(shown.rows, model, found.combination)
-    and shows_values(shown.values, model, found.fit.point)
-    and (not found.fit.is_only or shown.leeway.is_empty())
-    and every point: Point {
-      if found.demands.are_met(point) { discloses(shown, model, found.combination, point) }
-    }
+  answer = Answer { verdict: verdict(model, matches), rejections }
+  proof leaders_are_the_best(answer.verdict.favorites(), matches, model, inputs)
+  answer
 }
 
 fn verdict(model: Model, matches: [Match]) -> Verdict {
   proved require every found in matches { belongs_to(found, model) }
   claim result.disclosed().size == matches.size
   claim every at in 0..matches.size { shows(result.disclosed()[at], matches[at], model) }
+  claim if result is :several(_, choice) { is_best_of(choice, matches, model) }
   claim (result is :no_outcome) == (matches.size == 0)
   claim (result is :one(_)) == (matches.size == 1 and matches[0].fit.is_only)
 
@@ -101,9 +87,18 @@ fn verdict(model: Model, matches: [Match]) -> Verdict {
 fn is_one_outcome(matches: [Match]) -> Bool { matches is [only] and only.fit.is_only }
 
 fn choose(model: Model, matches: [Match]) -> Choice {
+  proved require matches.size > 0 and every found in matches { belongs_to(found, model) }
+  claim is_best_of(result, matches, model)
+
   if model.preferences.is_empty() { return :no_preference }
   var left = copy matches
-  for preference in model.preferences { left = best(left, preference) else return :no_best }
+  for at, preference in model.preferences {
+    invariant left.size > 0 and are_parts_of(left, matches)
+    invariant lead(left, matches, model.preferences[..at])
+
+    left = best(left, preference) else return :no_best
+  }
+
   if is_one_outcome(left) { return :preferred(outcome(model, left[0])) }
   :tied(left.map(found => outcome(model, found)))
 }
