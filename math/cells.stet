@@ -1,27 +1,65 @@
 // Cuts the number line at the ends of some ranges, so that each range is a run of whole cells.
 
+part proofs/cells
+
 import ./fraction { Fraction }
+import ./number { Number, are_chained, equals_compare_alike }
 import ./range { Range }
 
 // Cell 2n + 1 is just cuts[n], and the even cells are what lies between, before and after the cuts.
 pub type Cells { cuts: List<Fraction> }
+  claim are_rising(@cuts)
+
+spec fn are_rising(cuts: [Fraction]) -> Bool {
+  every later in 0..cuts.size {
+    every at in 0..later { Number.of(cuts[at]).is_below(Number.of(cuts[later])) }
+  }
+}
+
+// The cell that a number is in.
+pub spec fn Cells.place_of(self, number: Number) -> Int { place_among(@cuts, number) }
 
 pub fn Cells.new(ranges: [Range]) -> Cells {
-  var cuts = List<Fraction>()
+  var limits = List<Fraction>()
   for range in ranges {
-    if range.low.limit() is some(limit) { cuts.push(limit) }
-    if range.high.limit() is some(limit) { cuts.push(limit) }
+    if range.low.limit() is some(limit) { limits.push(limit) }
+    if range.high.limit() is some(limit) { limits.push(limit) }
   }
 
-  cuts.sort_with((a, b) => a.compare(b) < 0)
-  cuts.dedup()
+  limits.sort_with((a, b) => a.compare(b) < 0)
+  var cuts = List<Fraction>()
+  for limit in take limits {
+    invariant are_rising(cuts)
+
+    if cuts.last() is some(last) {
+      order = last.compare(limit)
+      if order == 0 { continue }
+      if order > 0 { panic("the limits are sorted") }
+      prove every cut in cuts {
+        are_chained(Number.of(cut), Number.of(last), Number.of(limit))
+      }
+    }
+
+    cuts.push(limit)
+  }
+
   Cells { cuts }
 }
 
-pub fn Cells.count(self) -> Size { 2 * @cuts.size + 1 }
+pub fn Cells.count(self) -> Size {
+  claim every number: Number { 0 <= @place_of(number) < result }
+
+  2 * @cuts.size + 1
+}
 
 pub fn Cells.range(self, cell: Size) -> Range {
+  claim every number: Number {
+    number.is_in(Range { low: result.low }) == (@place_of(number) >= cell)
+      and number.is_in(Range { high: result.high }) == (@place_of(number) <= cell)
+  }
+
   next = cell / 2
+  proof places_follow_each_cut(@cuts)
   if cell % 2 == 1 { return Range.between(@cuts[next], @cuts[next]) }
   Range {
     low: if next == 0 { :unbounded } else { :excluding(@cuts[next - 1]) },
@@ -32,6 +70,10 @@ pub fn Cells.range(self, cell: Size) -> Range {
 // Returns the first and last cells of a range that the line was cut for. If the range is empty, the
 // last comes before the first.
 pub fn Cells.run_of(self, range: Range) -> (Size, Size) {
+  claim every number: Number {
+    number.is_in(range) == (result.0 <= @place_of(number) <= result.1)
+  }
+
   first = match range.low {
     :unbounded => 0
     :including(cut) => @cell_of(cut)
@@ -48,5 +90,20 @@ pub fn Cells.run_of(self, range: Range) -> (Size, Size) {
 }
 
 fn Cells.cell_of(self, cut: Fraction) -> Size {
-  2 * @cuts.partition_point(other => other.compare(cut) < 0) + 1
+  claim every number: Number {
+    Number.of(cut).is_below(number) == (@place_of(number) > result)
+      and number.is_below(Number.of(cut)) == (@place_of(number) < result)
+  }
+
+  at = @cuts.partition_point(other => other.compare(cut) < 0)
+  if @cuts[at].compare(cut) != 0 { panic("the line was cut at each end of the range") }
+  prove every number: Number {
+    Number.of(cut).is_below(number) == (@place_of(number) > 2 * at + 1)
+      and number.is_below(Number.of(cut)) == (@place_of(number) < 2 * at + 1)
+  } by {
+    places_follow_cuts(@cuts, at, number)
+    equals_compare_alike(Number.of(@cuts[at]), Number.of(cut), number)
+  }
+
+  2 * at + 1
 }
