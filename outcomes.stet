@@ -7,11 +7,12 @@ import ./math/range
 import ./rules/answer
 import ./rules/definition
 import ./rules/layout
-import ./rules/mapping { Question }
-import ./rules/meaning { are_complete }
+import ./rules/mapping
+import ./rules/meaning { are_complete, is_input }
 import ./rules/model { Model }
 import ./rules/promises {
-  accounts_for_all, are_true_outcomes, are_true_rejections, hides_nothing, is_fair,
+  accounts_for_all, are_true_gaps, divide, hide_no_rows, are_true_outcomes, are_true_rejections,
+  hides_nothing, is_fair,
 }
 import ./rules/search
 
@@ -72,7 +73,10 @@ pub fn Rules.gaps(
   others: [(Str, Fraction)] = [],
   within: Range = Range {},
 ) -> List<Range> fails InvalidInput {
-  mapping.gaps(@model, @question(input, others, within))
+  claim succeeds == (are_complete(@model, others, input) and is_input(@model, input))
+  claim if succeeds { are_true_gaps(result, @model, input, others, within) }
+
+  mapping.gaps(@model, input, others, within)
 }
 
 // Divides the whole of `within` into stretches with no outcome, one or several, in order.
@@ -82,9 +86,9 @@ pub fn Rules.map(
   others: [(Str, Fraction)] = [],
   within: Range = Range {},
 ) -> List<Stretch> fails InvalidInput {
-  mapping.map(@model, @question(input, others, within))
-}
+  claim succeeds == (are_complete(@model, others, input) and is_input(@model, input))
+  claim if succeeds { divide(result.map(stretch => stretch.range), within) }
+  claim if succeeds { hide_no_rows(result, @model, input, others) }
 
-fn Rules.question(self, input: Str, others: [(Str, Fraction)], within: Range) -> Question {
-  Question { column: @model.input_column(input), given: @model.given(others, input), within }
+  mapping.map(@model, input, others, within)
 }

@@ -1,7 +1,7 @@
 // Ranges of exact numbers, whose ends may be open, closed or missing.
 
 import ./fraction { Fraction }
-import ./number { Number, are_chained }
+import ./number { Number, are_chained, equals_chains, equals_compare_alike }
 
 pub type Bound = unbounded | including(Fraction) | excluding(Fraction)
 
@@ -137,14 +137,34 @@ pub fn Range.is_single(self) -> Bool {
 
 // Returns some number in the range, or none if it's empty.
 pub fn Range.example(self) -> Fraction? {
+  claim if result is some(value) { Number.of(value).is_in(self) }
+
   if @is_empty() { return none }
   match (@low, @high) {
     (:including(end), _) | (_, :including(end)) => end
-    (:excluding(low), :excluding(high)) => low.add(high).div(Fraction.from_int(2))
+    (:excluding(low), :excluding(high)) => halfway(low, high)
     (:excluding(low), :unbounded) => low.add(Fraction.from_int(1))
     (:unbounded, :excluding(high)) => high.sub(Fraction.from_int(1))
     (:unbounded, :unbounded) => Fraction.from_int(0)
   }
+}
+
+fn halfway(low: Fraction, high: Fraction) -> Fraction {
+  claim if Number.of(low).is_below(Number.of(high)) {
+    Number.of(low).is_below(Number.of(result)) and Number.of(result).is_below(Number.of(high))
+  }
+
+  sum = low.add(high)
+  middle = sum.div(Fraction.from_int(2)) else panic("2 isn't 0")
+  spec mean = Number {
+    top: low.top() * high.bottom() + high.top() * low.bottom(),
+    bottom: 2 * low.bottom() * high.bottom(),
+  }
+
+  proof equals_chains(Number.of(middle), Number { top: sum.top(), bottom: 2 * sum.bottom() }, mean)
+  proof equals_compare_alike(Number.of(middle), mean, Number.of(low))
+  proof equals_compare_alike(Number.of(middle), mean, Number.of(high))
+  middle
 }
 
 // Writes the range as a condition on `name`, such as "100 <= cart < 1000/9".

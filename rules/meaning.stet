@@ -15,11 +15,17 @@ pub spec fn has_inputs(model: Model, inputs: [(Str, Fraction)], point: Point) ->
   }
 }
 
+pub spec fn is_input(model: Model, name: Str) -> Bool {
+  any input in model.inputs { input == name }
+}
+
+pub spec fn value_of(model: Model, input: Str, point: Point) -> Number {
+  point.exact((model.inputs.find_where(name => name == input) else 0) + 1)
+}
+
 // Says whether the caller gave each input once, apart from a varied one, and nothing else.
 pub spec fn are_complete(model: Model, inputs: [(Str, Fraction)], varied: Str?) -> Bool {
-  (every input in inputs {
-    varied != input.0 and any name in model.inputs { name == input.0 }
-  })
+  (every input in inputs { varied != input.0 and is_input(model, input.0) })
     and (every later in 0..inputs.size {
       every at in 0..later { inputs[at].0 != inputs[later].0 }
     })

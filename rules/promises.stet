@@ -3,12 +3,14 @@
 import ../math/fraction { Fraction }
 import ../math/linear { Point }
 import ../math/number { Number }
+import ../math/range { Range }
 import ./answer {
-  Answer, Broken, Choice, Outcome, Reason, Rejection, RowCondition, Rows, Values, Verdict,
+  Answer, Broken, Choice, Count, Outcome, Reason, Rejection, RowCondition, Rows, Stretch, Values,
+  Verdict,
 }
 import ./meaning {
-  Candidate, PlacedCondition, adds_up, beats, ties, conditions_of, has_inputs, is_adjusted,
-  is_outcome, picks_from,
+  Candidate, PlacedCondition, adds_up, beats, ties, value_of, conditions_of, has_inputs,
+  is_adjusted, is_outcome, picks_from,
 }
 import ./model { Combination, Model, ParsedQuantity }
 
@@ -169,6 +171,66 @@ pub spec fn shows_sides(shown: Broken, placed: PlacedCondition, point: Point) ->
 
 pub spec fn names_condition(name: RowCondition, placed: PlacedCondition) -> Bool {
   name.table == placed.table and name.row == placed.row and name.text == placed.condition.text
+}
+
+// Each gap is inside the range that was asked about, and nothing is consistent anywhere in it.
+pub spec fn are_true_gaps(
+  gaps: [Range],
+  model: Model,
+  input: Str,
+  others: [(Str, Fraction)],
+  within: Range,
+) -> Bool {
+  every gap in gaps {
+    (every number: Number {
+      if number.is_in(gap) { number.is_in(within) }
+    })
+      and every combination: Combination {
+        every point: Point {
+          if is_outcome(model, others, combination, point) {
+            not value_of(model, input, point).is_in(gap)
+          }
+        }
+      }
+  }
+}
+
+// Each number of the whole is in exactly one of the parts, and no other number is in any.
+pub spec fn divide(parts: [Range], whole: Range) -> Bool {
+  every number: Number {
+    number.is_in(whole) == (any part in parts { number.is_in(part) })
+      and every later in 0..parts.size {
+        every at in 0..later { not (number.is_in(parts[at]) and number.is_in(parts[later])) }
+      }
+  }
+}
+
+// Each stretch lists all the rows that are consistent anywhere in it, and counts them rightly.
+pub spec fn hide_no_rows(
+  stretches: [Stretch],
+  model: Model,
+  input: Str,
+  others: [(Str, Fraction)],
+) -> Bool {
+  every stretch in stretches {
+    suits(stretch.count, stretch.rows.size) and every combination: Combination {
+      every point: Point {
+        if is_outcome(model, others, combination, point)
+            and value_of(model, input, point).is_in(stretch.range) {
+          any rows in stretch.rows { names_rows(rows, model, combination) }
+        }
+      }
+    }
+  }
+}
+
+// One combination counts as several outcomes if it fits infinitely many values.
+pub spec fn suits(count: Count, combinations: Int) -> Bool {
+  match count {
+    :no_outcome => combinations == 0
+    :one => combinations == 1
+    :several => combinations >= 1
+  }
 }
 
 pub spec fn names_rows(rows: Rows, model: Model, combination: [Size]) -> Bool {
