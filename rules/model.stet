@@ -253,6 +253,7 @@ pub fn Model.values_at(self, point: Point) -> Values {
   claim shows_values(result, self, point)
 
   var values = Values()
+  values.reserve(@quantities.size)  // Each rejection keeps one of these, so spare room adds up.
   for at, quantity in @quantities {
     invariant values.size == at and every later in @quantities[at..] { not values.has(later.name) }
     invariant every done in @quantities[..at] { shows_value(values, done, point) }
