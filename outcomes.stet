@@ -8,7 +8,7 @@ import ./rules/answer
 import ./rules/definition
 import ./rules/layout
 import ./rules/mapping
-import ./rules/meaning { are_complete, is_input }
+import ./rules/meaning { are_complete, follows, is_input }
 import ./rules/model { Model }
 import ./rules/promises {
   accounts_for_all, are_true_gaps, divide, hide_no_rows, are_true_outcomes, are_true_rejections,
@@ -45,6 +45,8 @@ pub type InvalidInput = answer.InvalidInput
 pub type Rules { model: Model }
 
 pub fn Rules.new(written: Definition) -> Rules fails InvalidRules {
+  claim if succeeds { follows(result.model, written) }
+
   Rules { model: Model.new(written) }
 }
 

@@ -3,8 +3,46 @@
 import ../math/fraction { Fraction }
 import ../math/linear { Point }
 import ../math/number { Number }
+import ./definition { Definition, Preference, Table }
 import ./model { Combination, Model, ParsedPreference, ParsedQuantity, ParsedTable }
 import ./syntax { Adjustment, Condition }
+
+// Says whether checked rules have everything in their definition, by the same names and in the same
+// order. It leaves out how the text of a formula, a condition or an adjustment is read.
+pub spec fn follows(model: Model, definition: Definition) -> Bool {
+  model.inputs == definition.inputs
+    and model.quantities.size == definition.quantities.size
+    and model.tables.size == definition.tables.size
+    and model.preferences.size == definition.preferences.size
+    and (every at, quantity in definition.quantities { model.quantities[at].name == quantity.name })
+    and (every at, table in definition.tables { has_rows_of(model.tables[at], table) })
+    and every at, preference in definition.preferences {
+      stands_for(model.preferences[at], preference, model.quantities, model.tables)
+    }
+}
+
+pub spec fn has_rows_of(parsed: ParsedTable, table: Table) -> Bool {
+  parsed.name == table.name
+    and parsed.rows.size == table.rows.size
+    and every at, row in table.rows { parsed.rows[at].name == row.name }
+}
+
+pub spec fn stands_for(
+  parsed: ParsedPreference,
+  preference: Preference,
+  quantities: [ParsedQuantity],
+  tables: [ParsedTable],
+) -> Bool {
+  match preference {
+    :lowest(name) => parsed is :lowest(column) and is_column_of(column, name, quantities)
+    :highest(name) => parsed is :highest(column) and is_column_of(column, name, quantities)
+    :earliest(name) => parsed is :earliest(at) and at < tables.size and tables[at].name == name
+  }
+}
+
+spec fn is_column_of(column: Int, name: Str, quantities: [ParsedQuantity]) -> Bool {
+  any quantity in quantities { quantity.name == name and quantity.column == column }
+}
 
 // Says whether a point has the value that the caller gave to each of these inputs.
 pub spec fn has_inputs(model: Model, inputs: [(Str, Fraction)], point: Point) -> Bool {

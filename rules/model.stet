@@ -8,8 +8,8 @@ import ./answer { InvalidInput, Rows, Values }
 import ./definition { Definition, InvalidRules, Preference, Row, Table }
 import ./judge { Demands }
 import ./meaning {
-  adds_up, after, after_rows, are_complete, conditions_of, has_inputs, is_adjusted, picks_from,
-  rows_allow,
+  adds_up, after, after_rows, are_complete, conditions_of, follows, has_rows_of, stands_for,
+  has_inputs, is_adjusted, picks_from, rows_allow,
 }
 import ./promises { names_rows, shows_value, shows_values }
 import ./syntax { Adjustment, Columns, Condition }
@@ -47,6 +47,8 @@ pub spec fn ParsedPreference.is_within(self, width: Int) -> Bool {
 pub type Combination = List<Size>
 
 pub fn Model.new(definition: Definition) -> Model fails InvalidRules {
+  claim if succeeds { follows(result, definition) }
+
   var columns = Columns()
   declare(edit columns, "input", definition.inputs)
   declare(edit columns, "quantity", definition.quantities.map(quantity => quantity.name))
@@ -117,7 +119,7 @@ fn check_names(kind: Str, names: [Text]) {
 
 fn parse_table(table: Table, columns: Columns, inputs: [Text]) -> ParsedTable {
   claim if succeeds {
-    result.name == table.name and are_distinct(result.rows.map(row => row.name))
+    has_rows_of(result, table) and are_distinct(result.rows.map(row => row.name))
   }
 
   place = "table {table.name}"
@@ -153,15 +155,7 @@ fn parse_preference(
   quantities: [ParsedQuantity],
   tables: [ParsedTable],
 ) -> ParsedPreference {
-  claim if succeeds {
-    match preference {
-      :lowest(name) => result is :lowest(column)
-        and any quantity in quantities { quantity.name == name and quantity.column == column }
-      :highest(name) => result is :highest(column)
-        and any quantity in quantities { quantity.name == name and quantity.column == column }
-      :earliest(name) => result is :earliest(at) and at < tables.size and tables[at].name == name
-    }
-  }
+  claim if succeeds { stands_for(result, preference, quantities, tables) }
 
   match preference {
     :lowest(name) => :lowest(preferred_column(name, quantities))
