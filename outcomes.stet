@@ -60,6 +60,10 @@ pub fn Rules.solve(self, inputs: [(Str, Fraction)]) -> Answer fails InvalidInput
     are_true_outcomes(result.verdict.disclosed(), @model, inputs)
   }
 
+  claim if succeeds {
+    (result.verdict is :no_outcome) == (result.verdict.disclosed().size == 0)
+  }
+
   claim if succeeds { hides_nothing(result.verdict, @model, inputs) }
   claim if succeeds and result.verdict is :several(_, choice) { is_fair(choice, @model, inputs) }
   claim if succeeds { accounts_for_all(result, @model) }
