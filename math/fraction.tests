@@ -51,3 +51,24 @@ test "rounding happens only on request" {
   expect number("-1/1000").to_fixed(2, :half_up) == "0.00"
   expect number("2.5").to_fixed(0, :half_up) == "3"
 }
+
+test "each kind of rounding agrees with that of whole numbers" (
+  top: i32,
+  bottom: NonZero,
+  rounding: Round,
+) {
+  cents =
+    Int(top).mul_div(100 * Int(bottom).sign(), Int(bottom).abs(), rounding) else panic("it's small")
+  expect over(top, bottom).to_decimal<Usd>(rounding)?.units == cents
+  expect number(over(top, bottom).to_fixed(2, rounding)) == over(cents, 100)
+}
+
+test "equal numbers are ==, however large their common factor" (
+  top: Int,
+  bottom: NonZero,
+  factor: NonZero,
+) {
+  scale = Integer.from_int(factor).pow(40)
+  expect ratio(Integer.from_int(top).mul(scale), Integer.from_int(bottom).mul(scale))
+    == over(top, bottom)
+}

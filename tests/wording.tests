@@ -1,4 +1,4 @@
-import outcomes { Rules }
+import outcomes { InvalidInput, Rules }
 import ./samples { shares, solve }
 
 // demo/main.tests has the more usual answers.
@@ -17,6 +17,17 @@ test "a tie is shown" {
   )
 }
 
+test "it's said when no outcome is best" {
+  expect "{solve("input x\nquantity y = y\ntable t\na | y > x\nprefer lowest y", "x", "0")}".ends_with(
+    "with y > 0\nNone is chosen, as each has another that's preferred to it."
+  )
+}
+
+test "rules with no quantities show no values" {
+  expect "{solve("input x\ntable t\na | x > 1", "x", "0")}"
+    == "No outcome is consistent:\n- [t: a], which breaks x > 1 in t: a (0 against 1)"
+}
+
 test "a rejection with no values to show names its cause" {
   expect "{solve(shares, "pot", "9").rejections[0]}"
     == "[split: fair] has no values that meet mine >= 3 in split: fair and yours >= 7 in split: fair"
@@ -32,3 +43,6 @@ test "a wrong input is named" {
 
   panic("pot has no value")
 }
+
+expect "{InvalidInput.unknown("tip")}" == "the rules have no input named tip"
+expect "{InvalidInput.repeated("pot")}" == "the input pot is given twice"
