@@ -11,7 +11,7 @@ import ./rules/mapping
 import ./rules/meaning { are_complete, follows, is_input }
 import ./rules/model { Model }
 import ./rules/promises {
-  accounts_for_all, are_true_gaps, divide, hide_no_rows, are_true_outcomes, are_true_rejections,
+  accounts_for_all, are_true_gaps, are_true_outcomes, are_true_rejections, divide, hide_no_rows,
   hides_nothing, is_fair,
 }
 import ./rules/search

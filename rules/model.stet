@@ -8,8 +8,8 @@ import ./answer { InvalidInput, Rows, Values }
 import ./definition { Definition, InvalidRules, Preference, Row, Table }
 import ./judge { Demands }
 import ./meaning {
-  adds_up, after, after_rows, are_complete, conditions_of, follows, has_rows_of, stands_for,
-  has_inputs, is_adjusted, picks_from, rows_allow,
+  adds_up, after, after_rows, are_complete, conditions_of, follows, has_inputs, has_rows_of,
+  is_adjusted, picks_from, rows_allow, stands_for,
 }
 import ./promises { names_rows, shows_value, shows_values }
 import ./syntax { Adjustment, Columns, Condition }

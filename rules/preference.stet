@@ -5,7 +5,7 @@ import ../math/formula { fixed_at }
 import ../math/fraction { Fraction }
 import ../math/linear { Point }
 import ../math/number {
-  equals_chains, equals_compare_alike, equals_lie_alike, has_its_closed_end, Number,
+  Number, equals_chains, equals_compare_alike, equals_lie_alike, has_its_closed_end,
 }
 import ../math/range { Range }
 import ./judge { Demands, Fit, judge }

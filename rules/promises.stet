@@ -9,8 +9,8 @@ import ./answer {
   Verdict,
 }
 import ./meaning {
-  Candidate, PlacedCondition, adds_up, beats, ties, value_of, conditions_of, has_inputs,
-  is_adjusted, is_outcome, picks_from,
+  Candidate, PlacedCondition, adds_up, beats, conditions_of, has_inputs, is_adjusted, is_outcome,
+  picks_from, ties, value_of,
 }
 import ./model { Combination, Model, ParsedQuantity }
 

@@ -4,19 +4,16 @@ part proofs/search
 
 import ../math/fraction { Fraction }
 import ../math/linear { Point }
-import ../math/number { Number, equals_chains }
 import ../math/range { Range }
-import ./answer {
-  Answer, Broken, Choice, InvalidInput, Outcome, Reason, Rejection, RowCondition, Values, Verdict,
-}
+import ./answer { Answer, Choice, InvalidInput, Outcome, Rejection, Verdict }
 import ./explanation { explain, reason_is_true }
 import ./judge { judge }
-import ./meaning { Candidate, beats, ties, are_complete, conditions_of, is_outcome, picks_from }
-import ./model { Combination, Model, ParsedPreference }
+import ./meaning { Candidate, are_complete, beats, is_outcome, picks_from, ties }
+import ./model { Model, ParsedPreference }
 import ./preference { Match, are_parts_of, best, is_among }
 import ./promises {
-  accounts_for_all, are_the_best, wins, are_true_outcomes, are_true_rejections, discloses,
-  hides_nothing, is_fair, names_rows, shows_value, shows_values,
+  accounts_for_all, are_the_best, are_true_outcomes, are_true_rejections, discloses, hides_nothing,
+  is_fair, names_rows, shows_values, wins,
 }
 
 pub fn solve(model: Model, inputs: [(Str, Fraction)]) -> Answer fails InvalidInput {
