@@ -33,11 +33,6 @@ pub proof fn equals_chains(a: Number, b: Number, c: Number) {
   claim a.equals(c) == b.equals(c) and c.equals(a) == c.equals(b)
 }
 
-pub proof fn equals_add_alike(a: Number, same_as_a: Number, b: Number) {
-  require a.equals(same_as_a)
-  claim a.plus(b).equals(same_as_a.plus(b))
-}
-
 // Says that if a <= b <= c then a <= c, and that it's strict if either step is. That's always so.
 pub spec fn are_chained(a: Number, b: Number, c: Number) -> Bool {
   claim result

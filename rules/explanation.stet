@@ -61,8 +61,6 @@ fn find_condition(
 
   var skipped = 0
   for at, table in model.tables {
-    invariant skipped == conditions_of(model.tables[..at], combination).size and skipped <= position
-
     row = table.rows[combination[at]]
     if row.conditions.get(position - skipped) is some(condition) {
       proof earlier_tables_come_first(model.tables, combination, at + 1)

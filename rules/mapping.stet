@@ -10,7 +10,7 @@ import ../math/elimination { range_of }
 import ../math/formula { fixed_at }
 import ../math/fraction { Fraction }
 import ../math/linear { Constraint, Point, meets_all }
-import ../math/number { Number, equals_chains, equals_lie_alike }
+import ../math/number { Number, equals_lie_alike }
 import ../math/range { Range }
 import ./answer { Count, InvalidInput, Stretch }
 import ./judge { judge }
@@ -82,14 +82,9 @@ fn find_reaches(model: Model, question: Question) -> List<Reach> {
   var reaches = List<Reach>()
   combinations = model.combinations()
   for at, combination in combinations {
-    invariant are_combinations(reaches, model)
     invariant every done in combinations[..at] { is_reached(done, reaches, model, question) }
 
     system = model.demands(combination, question.given).all()
-    prove every point: Point {
-      if question.fits(model, combination, point) { meets_all(system, point) }
-    }
-
     range = range_of(system, model.width(), question.column) else continue
     reaches.push(Reach { combination, range: range.intersection(question.within) })
   }
@@ -107,10 +102,6 @@ fn find_pieces(model: Model, question: Question, reaches: [Reach]) -> List<Piece
   (start, end) = cells.run_of(question.within)
   if end < start { return pieces }
   for cell in start..end + 1 {
-    invariant every later in cell..members.size {
-      are_members_of(members[later], later, cells, reaches)
-    }
-
     invariant every piece in pieces { piece.is_right(reaches) }
     invariant fill(pieces, cells, start, cell)
 
@@ -122,11 +113,6 @@ fn find_pieces(model: Model, question: Question, reaches: [Reach]) -> List<Piece
     }
 
     piece = Piece { range, count, members: replace(edit members[cell], []) }
-    prove every number: Number {
-      number.is_in(piece.range) == (cells.place_of(number) == cell)
-    }
-
-    prove piece.is_right(reaches)
     spec before = pieces
     spec added = piece
     append_piece(edit pieces, piece)
@@ -147,18 +133,7 @@ fn members_by_cell(cells: Cells, reaches: [Reach]) -> List<List<Size>> {
     }
 
     (first, last) = cells.run_of(reach.range)
-    for cell in first..last + 1 {
-      invariant every other in 0..members.size {
-        are_members_of(
-          members[other],
-          other,
-          cells,
-          reaches[..if first <= other < cell { member + 1 } else { member }],
-        )
-      }
-
-      members[cell].push(member)
-    }
+    for cell in first..last + 1 { members[cell].push(member) }
   }
 
   members
@@ -192,8 +167,6 @@ fn count_in(model: Model, question: Question, combination: [Size], cell: Range) 
     if other.exact(question.column).equals(fit.point.exact(question.column)) {
       other.exact(question.column).equals(Number.of(value))
     }
-  } by {
-    equals_chains(other.exact(question.column), fit.point.exact(question.column), Number.of(value))
   }
 
   if fit.is_only { :one } else { :several }

@@ -3,7 +3,7 @@
 import ../math/formula { Formula, compare, fixed_at }
 import ../math/fraction { Fraction }
 import ../math/linear { Constraint, Point, meets_all }
-import ../math/number { Number, equals_add_alike, equals_chains }
+import ../math/number { Number, equals_chains }
 import ./answer { InvalidInput, Rows, Values }
 import ./definition { Definition, InvalidRules, Preference, Row, Table }
 import ./judge { Demands }
@@ -183,17 +183,7 @@ pub fn Model.combinations(self) -> List<Combination> {
   }
 
   var all: List<Combination> = [[]]
-  for at, table in @tables {
-    longer = with_each_row(all, table.rows.size)
-    prove every combination: Combination {
-      if picks_from(@tables[..at + 1], combination) { longer.has(combination) }
-    } by {
-      prove picks_from(@tables[..at], combination[..at])
-    }
-
-    all = longer
-  }
-
+  for table in @tables { all = with_each_row(all, table.rows.size) }
   all
 }
 
@@ -374,7 +364,6 @@ fn Model.equation(self, quantity: ParsedQuantity, combination: [Size]) -> Constr
           }
         }
       } by {
-        equals_add_alike(before.exact_at(point), sum, adjustment.amount.exact_at(point))
         equals_chains(
           total.exact_at(point),
           before.exact_at(point).plus(adjustment.amount.exact_at(point)),

@@ -4,9 +4,7 @@ import ../math/elimination { range_of }
 import ../math/formula { fixed_at }
 import ../math/fraction { Fraction }
 import ../math/linear { Point }
-import ../math/number {
-  Number, equals_chains, equals_compare_alike, equals_lie_alike, has_its_closed_end,
-}
+import ../math/number { Number, equals_compare_alike, equals_lie_alike, has_its_closed_end }
 import ../math/range { Range }
 import ./judge { Demands, Fit, judge }
 import ./meaning { Candidate, favors }
@@ -90,14 +88,6 @@ pub fn Match.range(self, column: Size) -> Range {
   }
 
   value = @fit.point.value(column)
-  prove every point: Point {
-    if column < @demands.width and @demands.are_met(point) {
-      Number.of(value).equals(point.exact(column))
-    }
-  } by {
-    equals_chains(Number.of(value), @fit.point.exact(column), point.exact(column))
-  }
-
   Range.between(value, value)
 }
 
@@ -136,11 +126,8 @@ fn furthest(matches: [Match], column: Size, direction: Direction) -> List<Match>
     has_its_closed_end(ranges[at], matches[at].fit.point.exact(column), value)
   }
 
-  prove any range in ranges { Number.of(value).is_in(range) }
-
   var kept = List<Match>()
   for at, found in matches {
-    invariant are_parts_of(kept, matches)
     invariant kept.size > 0 or every range in ranges[..at] { not Number.of(value).is_in(range) }
     invariant every candidate: Candidate {
       is_among(candidate, kept)

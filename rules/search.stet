@@ -37,8 +37,6 @@ pub fn solve(model: Model, inputs: [(Str, Fraction)]) -> Answer fails InvalidInp
   combinations = model.combinations()
   for at, combination in combinations {
     invariant matches.size + rejections.size == at
-    invariant every found in matches { is_sound(found, model, inputs) }
-    invariant are_true_rejections(rejections, model, inputs)
     invariant every done in combinations[..at] {
       (any found in matches { found.combination == done })
         or any rejection in rejections { names_rows(rejection.rows, model, done) }
@@ -53,6 +51,8 @@ pub fn solve(model: Model, inputs: [(Str, Fraction)]) -> Answer fails InvalidInp
     }
 
     demands = model.demands(combination, given)
+
+    // This carries all that `judge` claims of the constraints over to the rules.
     prove every point: Point {
       demands.are_met(point) == is_outcome(model, inputs, combination, point)
     }

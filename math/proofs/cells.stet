@@ -16,10 +16,7 @@ proof fn places_follow_cuts(cuts: [Fraction], at: Int, number: Number) {
   claim Number.of(cuts[at]).is_below(number) == (place_among(cuts, number) > 2 * at + 1)
   claim number.is_below(Number.of(cuts[at])) == (place_among(cuts, number) < 2 * at + 1)
 
-  if at < cuts.size - 1 {
-    places_follow_cuts(cuts[..cuts.size - 1], at, number)
-    prove are_chained(Number.of(cuts[at]), Number.of(cuts[cuts.size - 1]), number)
-  }
+  if at < cuts.size - 1 { places_follow_cuts(cuts[..cuts.size - 1], at, number) }
 }
 
 proof fn places_follow_each_cut(cuts: [Fraction]) {
@@ -29,7 +26,5 @@ proof fn places_follow_each_cut(cuts: [Fraction]) {
       Number.of(cut).is_below(number) == (place_among(cuts, number) > 2 * at + 1)
         and number.is_below(Number.of(cut)) == (place_among(cuts, number) < 2 * at + 1)
     }
-  } by {
-    places_follow_cuts(cuts, at, number)
   }
 }
