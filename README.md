@@ -91,27 +91,69 @@ tables of ten rows, or 100,000 combinations, take about 2 seconds and 330 MB to 
 to map. So limit the size of rules that come from strangers.
 
 ## What's proved
-These hold for every call that returns. They start from the equations and conditions of each
-combination of rows, so the steps before that are listed under what's only tested.
+These hold for every call that returns. The claims are on `Rules`, in outcomes.stet. Their terms are
+in rules/promises.stet, and rules/meaning.stet says what "consistent" means. They start from
+formulas, conditions and adjustments that have been read, so reading their text is only tested.
 
-- Every combination of rows is tried, and the outcomes and rejections add up to their number.
-- Each listed outcome meets all of its own rows' conditions, at values that fit its equations. The
-  conditions are what selects it. That the solver's values fit the equations, and for circular
-  formulas the conditions too, is checked on every call.
-- No consistent combination is left out of the verdict. If the verdict is `:one`, no other rows or
-  values are consistent.
-- A rejected combination has no consistent values. The conditions that it's found to break are
-  exactly those that fail, and those found to conflict, or to be unsolvable, really can't all hold.
-- The range of an input that the solver finds for one combination has every value at which that
-  combination is consistent.
-- Adding, subtracting, multiplying, dividing and comparing `Fraction`s is exact.
+**Rules and inputs**
+- `Rules.new` keeps every input, quantity, table, row and preference of a definition, by its name
+  and in its order.
+- `solve`, `gaps` and `map` fail exactly when an input is missing, unknown or given twice.
+- Adding, subtracting, multiplying, dividing and comparing `Fraction`s is exact, and so is adding
+  and scaling formulas.
+
+**Outcomes**
+- At your inputs, each value of a listed outcome is its quantity's start plus the adjustments of the
+  rows that it names, and every condition of those rows holds. This partly rests on a check, below.
+- Whatever is consistent is listed, with or without a preference. Each of its values is the one
+  shown or is in the `leeway`. If the verdict is `:one`, no other rows or values are consistent, and
+  it's `:no_outcome` exactly when nothing is.
+
+**Rejections**
+- Every combination of rows is an outcome or a rejection, and a rejected one has no consistent
+  values.
+- `:breaks` shows values that the adjustments lead to, and names exactly the conditions that fail at
+  them, with what their two sides come to.
+- The conditions that a `:conflict` names are its rows' own, and can't all hold after the
+  adjustments. The formulas of the quantities that `:unsolvable` names can't all hold.
+
+**Preferences**
+- Nothing is chosen without a preference. A `:preferred` outcome is consistent, and beats every
+  other on the first preference that tells them apart. So if the best tie, none is chosen.
+- `:tied` outcomes are consistent, and each beats or ties with every other. All that tie are listed.
+
+**Gaps and maps**
+- A gap is inside `within`, and solving for any value in it finds no outcome (proved.stet).
+- Each value of `within` is in exactly one stretch of a map, and no other value is in any.
+- A stretch lists every combination that's consistent anywhere in it. It lists none if its count is
+  `:no_outcome`, and one if it's `:one`.
+- The converse, that every other value of `within` has an outcome, is only tested. It needs each
+  combination's range to be no wider than it should be, which isn't proved.
+
+## What's checked on every call
+The proofs rely on these checks, each of which panics rather than give a wrong answer.
+- The solver's values fit the inputs and the equations, and for circular formulas the conditions
+  too.
+- A common factor divides a number with no remainder.
+- A map's boundaries are in order, and the search for one finds it.
+- The rows that a preference narrows to one value are still consistent there.
+- Where a map finds just one combination, it's consistent at a value that's tried.
 
 ## What's only tested
-- Reading rules and inputs, and turning starts and adjustments into equations.
-- Putting names and numbers to outcomes and rejections, and printing them.
-- Preferences, `leeway`, and that one combination said to have infinitely many outcomes does.
-- That a combination's range is no wider than it should be, and making gaps and maps of the ranges.
+- Reading rules and numbers from text, which includes the text that's quoted for a condition. Also
+  that valid rules are accepted, and which mistake a refusal or an `InvalidInput` names.
+- That a range is no wider than it should be. So a `leeway` has only values that can occur, the rows
+  of a stretch are consistent all through it, and no gap is missed.
+- That one combination said to have infinitely many outcomes does, in a verdict, a tie or a map, and
+  that one said to have one outcome in a map has just one all through the stretch.
+- That the choice is `:no_best` only when no outcome is best.
+- That nothing can be left out of a `:conflict` or an `:unsolvable`.
+- The order of outcomes, rejections, gaps and stretches, that no combination is listed twice, and
+  that like stretches are joined.
+- Printing, rounding, converting decimals, and that a `Fraction` is in lowest terms, as `==` needs.
 - That no call panics.
 
-tests/plain_version.tests compares solving and preferences with a separate, plain solver on
-generated rules, and compares each map with solving at and beside every boundary.
+tests/plain_version.tests draws rules with two inputs, two quantities and two tables. It compares
+their outcomes, leeway, rejections and every kind of preference with a separate, plain solver, and
+compares each map with solving at and beside every boundary. math/elimination.tests tries the solver
+on up to five variables, and tests/reading.tests compares drawn formulas with their values.
