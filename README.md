@@ -91,9 +91,9 @@ tables of ten rows, or 100,000 combinations, take about 2 seconds and 330 MB to 
 to map. So limit the size of rules that come from strangers.
 
 ## What's proved
-These hold for every call that returns. The claims are on `Rules`, in outcomes.stet. Their terms are
-in rules/promises.stet, and rules/meaning.stet says what "consistent" means. They start from
-formulas, conditions and adjustments that have been read, so reading their text is only tested.
+These hold for every call that returns. The main claims are on `Rules`, in outcomes.stet. Their
+terms are in rules/promises.stet, and rules/meaning.stet says what "consistent" means. They start
+from formulas, conditions and adjustments that have been read, so reading their text is only tested.
 
 **Rules and inputs**
 - `Rules.new` keeps every input, quantity, table, row and preference of a definition, by its name
