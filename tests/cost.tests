@@ -1,6 +1,6 @@
 // Checks that rules of a modest size don't take far more memory or time than their answers need.
 
-import outcomes { Rules }
+import outcomes { Fraction, Range, Rules }
 import tasks
 
 test "the gaps of three tables of overlapping tiers are found in little memory" {
@@ -15,4 +15,39 @@ test "the gaps of three tables of overlapping tiers are found in little memory" 
   rules = Rules.parse(text)
   gaps = tasks.isolated(limits: tasks.Limits { memory: 16 << 20 }, () => rules.gaps("cart"))
   expect gaps.map(gap => gap.describe("cart")) == ["cart < 0"]
+}
+
+// Each row of a table starts at a threshold or ends at one, or does both or neither. `Band` says
+// how far apart the two are, and so how many rows overlap.
+type Band = Int where 1 <= it <= 400
+type Rebate = Int where -9 <= it <= 9
+data Shape { has_low: Bool, has_high: Bool, band: Band, rebate: Rebate }
+
+const row_count = 24
+
+// The rebates have a different divisor in each table, so few combinations share a boundary.
+fn Shape.written(self, divisor: Int) -> Text {
+  var text = "table t{divisor}\n"
+  for row in 0..row_count {
+    low = if @has_low { "{row} <= " } else { "" }
+    high = if @has_high { " < {row + @band}" } else { "" }
+    conditions = if @has_low or @has_high { "{low}y{high}" } else { "" }
+    text.add("{row} | {conditions} | y -= {row * @rebate} / {divisor}\n")
+  }
+
+  text
+}
+
+test "however the rows overlap, memory only grows with the number of combinations" (
+  first: Shape,
+  second: Shape,
+) {
+  rules = Rules.parse("input x\nquantity y = x\n{first.written(7)}{second.written(997)}")
+  x = Fraction.from_int(row_count)
+  limits = tasks.Limits { memory: row_count * row_count * 4096 }
+  _ = tasks.isolated(limits, () => rules.solve([("x", x)]).rejections.size)
+  _ = tasks.isolated(limits, () => rules.gaps("x").size)
+
+  // A whole map can list each combination in every stretch, so its answer can be larger than that.
+  _ = tasks.isolated(limits, () => rules.map("x", within: Range.between(x, x)).size)
 }
