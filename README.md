@@ -90,6 +90,10 @@ Time and memory grow with the product of the tables' sizes, and the package sets
 tables of ten rows, or 100,000 combinations, take about 2 seconds and 330 MB to solve, and 4 seconds
 to map. So limit the size of rules that come from strangers.
 
+A map lists every consistent combination in every stretch. Where most rows overlap, as with tiers
+that have no tops, it grows with the square of the combinations: 1,000 take 190 MB, and 10,000 take
+many gigabytes. Narrow it with `within`, or use `gaps`, which doesn't have this cost.
+
 ## What's proved
 These hold for every call that returns. The main claims are on `Rules`, in outcomes.stet. Their
 terms are in rules/promises.stet, and rules/meaning.stet says what "consistent" means. They start

@@ -107,3 +107,42 @@ fn Cells.cell_of(self, cut: Fraction) -> Size {
 
   2 * at + 1
 }
+
+// Returns the parts of `whole` that are in none of the ranges, in order and as few as can be.
+pub fn uncovered(ranges: [Range], whole: Range) -> List<Range> {
+  claim every number: Number {
+    (any part in result { number.is_in(part) })
+      == (number.is_in(whole) and every range in ranges { not number.is_in(range) })
+  }
+
+  cells = Cells.new(ranges + [whole])
+  (start, end) = cells.run_of(whole)
+  runs = ranges.map(range => cells.run_of(range)).sorted_by(run => run.0)
+
+  // Each cell before `next` is in a run or a part, or comes before `whole`.
+  var parts = List<Range>(), next = start
+  for at, (first, last) in runs {
+    invariant next >= start
+    invariant every number: Number {
+      (any part in parts { number.is_in(part) })
+        == (start <= cells.place_of(number) <= end
+          and cells.place_of(number) < next
+          and not is_in_a_run(cells.place_of(number), runs))
+    }
+
+    invariant every run in runs[..at] { run.1 < run.0 or run.1 < next }
+
+    if last < first { continue }
+    if next < first and next <= end { parts.push(cells.range_of_run(next, min(first - 1, end))) }
+    next = max(next, last + 1)
+  }
+
+  if next <= end { parts.push(cells.range_of_run(next, end)) }
+  parts
+}
+
+fn Cells.range_of_run(self, first: Size, last: Size) -> Range {
+  claim every number: Number { number.is_in(result) == (first <= @place_of(number) <= last) }
+
+  Range { low: @range(first).low, high: @range(last).high }
+}

@@ -5,7 +5,7 @@
 
 part proofs/mapping
 
-import ../math/cells { Cells }
+import ../math/cells { Cells, uncovered }
 import ../math/elimination { range_of }
 import ../math/formula { fixed_at }
 import ../math/fraction { Fraction }
@@ -47,19 +47,7 @@ pub fn gaps(model: Model, input: Str, others: [(Str, Fraction)], within: Range) 
   claim if succeeds { are_true_gaps(result, model, input, others, within) }
 
   question = ask(model, input, others, within)
-  gaps_between(model, question, find_reaches(model, question))
-}
-
-fn gaps_between(model: Model, question: Question, reaches: [Reach]) -> List<Range> {
-  proved require question.column < model.width() and are_combinations(reaches, model)
-  claim every number: Number {
-    (any gap in result { number.is_in(gap) })
-      == (number.is_in(question.within)
-        and every reach in reaches { not number.is_in(reach.range) })
-  }
-
-  pieces = find_pieces(model, question, reaches)
-  pieces.filter(piece => piece.count == :no_outcome).map(piece => piece.range)
+  uncovered(find_reaches(model, question).map(reach => reach.range), within)
 }
 
 fn ask(model: Model, input: Str, others: [(Str, Fraction)], within: Range) -> Question {

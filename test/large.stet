@@ -27,6 +27,19 @@ fn long_table(rows: Int) -> Rules {
   Rules.parse(text)
 }
 
+// Tables of ten tiers each, which have no tops, so that nearly all combinations overlap.
+fn stack_of_tiers(count: Size) -> Rules {
+  var text = "input x\nquantity y = x\n"
+  for table in 0..count {
+    text.add("table t{table}\n")
+    for tier in 0..10 {
+      text.add("r{tier} | y >= {tier} | y -= {tier} / 1{"0".repeat(table)}\n")
+    }
+  }
+
+  Rules.parse(text)
+}
+
 fn timed<E>(name: Str, work: fn() -> Bool fails E) {
   start = Clock.monotonic()
   if not work() { panic("wrong answer: {name}") }
@@ -47,5 +60,15 @@ fn main() {
     ring.map("x").first_where(stretch => stretch.range.has(x))?.count == :one
   })
 
-  timed("map a table of 20,000 rows", () => long_table(20_000).gaps("x").size == 20_001)
+  timed("find the gaps of 100,000 overlapping combinations", () => {
+    stack_of_tiers(5).gaps("x").map(gap => gap.describe("x")) == ["x < 0"]
+  })
+
+  timed("find the gaps of a table of 20,000 rows", () => {
+    long_table(20_000).gaps("x").size == 20_001
+  })
+
+  timed("map a table of 20,000 rows", () => {
+    long_table(20_000).map("x").count(stretch => stretch.count == :no_outcome) == 20_001
+  })
 }

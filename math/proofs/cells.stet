@@ -28,3 +28,7 @@ proof fn places_follow_each_cut(cuts: [Fraction]) {
     }
   }
 }
+
+spec fn is_in_a_run(cell: Int, runs: [(Size, Size)]) -> Bool {
+  any run in runs { run.0 <= cell <= run.1 }
+}
