@@ -51,3 +51,31 @@ test "however the rows overlap, memory only grows with the number of combination
   // A whole map can list each combination in every stretch, so its answer can be larger than that.
   _ = tasks.isolated(limits, () => rules.map("x", within: Range.between(x, x)).size)
 }
+
+test "a pot is shared among eight people, with no two shares more than 8 apart" {
+  names = List.filled_by(8, at => "share{at}")
+  var text = "input pot\n", conditions: List<Text> = ["{names.join(" + ")} = pot"]
+  for name in names {
+    text.add("quantity {name} = {name}\n")
+    conditions.push("{name} >= 0")
+    for other in names {
+      if other != name { conditions.push("{name} <= {other} + 8") }
+    }
+  }
+
+  rules = Rules.parse("{text}table split\nfair | {conditions.join(" and ")}")
+  limits = tasks.Limits { cpu: :total(10s), memory: 16 << 20 }
+  answer = tasks.isolated(limits, () => rules.solve([("pot", Fraction.from_int(800))]))
+  :several([outcome], _) = answer.verdict else panic("there are many fair splits")
+  expect outcome.leeway.values().map(range => range.describe("share"))
+    == List.filled(8, "93 <= share <= 107")
+  expect tasks.isolated(limits, () => rules.gaps("pot")).map(gap => gap.describe("pot"))
+    == ["pot < 0"]
+}
+
+test "the gaps of a row with many conditions are found in little memory" {
+  conditions = List.filled_by(500, at => "{at} < x < {at + 1000}")
+  rules = Rules.parse("input x\ntable t\nonly | {conditions.join(" and ")}")
+  gaps = tasks.isolated(limits: tasks.Limits { memory: 16 << 20 }, () => rules.gaps("x"))
+  expect gaps.map(gap => gap.describe("x")) == ["x <= 499", "x >= 1000"]
+}
