@@ -1,5 +1,6 @@
 import big { Integer }
 import random
+import tasks
 import ./formula { fixed_at }
 import ./fraction { Fraction }
 
@@ -106,4 +107,46 @@ test "every value in a range has a solution, with up to five variables" (seed: u
     pinned = system + [fixed_at(width, column, value)]
     expect known.has(value) == (solve(pinned, width) is not :impossible)
   }
+}
+
+// Small coefficients make ties and single points common, and large ones leave nothing to cancel.
+fn drawn_system(edit rng: random.Rng, width: Size) -> List<Constraint> {
+  (largest, slack) = (1 + rng.below(2) * 8, rng.below(4))
+  List.filled_by(rng.below(3 * width), _ => {
+    relation = if rng.below(16) == 0 { Relation.zero } else { Relation.all[1 + rng.below(2)] }
+    weights = List.filled_by(width - 1, _ => rng.below(2 * largest + 1) - largest)
+    says([rng.below(3) - 1 + slack] + weights, relation)
+  })
+}
+
+// Returns values of a range that are at its ends, or as good as at them.
+fn outermost(range: Range) -> List<Fraction> {
+  (one, huge) = (Integer.from_int(1), Integer.from_int(10).pow(60))
+  [(range.low, one), (range.high, one.neg())].map(((end, inward)) => match end {
+    :including(limit) => limit
+    :excluding(limit) => limit.add(ratio(inward, huge))
+    :unbounded => ratio(huge.neg(), inward)
+  })
+}
+
+// It's proved that no solution is outside a range, and `solve` checks each one that it finds. So
+// this shows that the ranges are exact, with no second solver to compare with.
+test "with up to twelve variables, a range is exact and is found in little memory" (seed: u32) {
+  var rng = random.new(seed)
+  width = 2 + rng.below(12)
+  system = drawn_system(edit rng, width)
+  column = 1 + rng.below(width - 1)
+  tasks.isolated(limits: tasks.Limits { cpu: :total(10s), memory: 1 << 20 }, () => {
+    range = range_of(system, width, column)
+    solutions = solve(system, width)
+    expect (range is none) == (solutions is :impossible)
+    for value in outermost(range else return) {
+      expect solve(system + [fixed_at(width, column, value)], width) is not :impossible
+    }
+
+    if solutions is :many(_) {
+      ranges = List.filled_by(width - 1, at => range_of(system, width, at + 1))
+      expect ranges.any(each_range => each_range?.is_single() == false)
+    }
+  })
 }
