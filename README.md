@@ -88,7 +88,9 @@ and round one with `to_decimal` or `to_fixed`.
 
 Time and memory grow with the product of the tables' sizes, and the package sets no limit. Five
 tables of ten rows, or 100,000 combinations, take about 2 seconds and 330 MB to solve, and 4 seconds
-to map. So limit the size of rules that come from strangers.
+to map. A combination costs more if circular formulas leave quantities for the conditions to settle:
+12 such quantities under 150 conditions take 0.2 seconds, and 30 under 90 long ones take 11. So limit
+the size of rules that come from strangers, and the time that they get.
 
 A map lists every consistent combination in every stretch. Where most rows overlap, as with tiers
 that have no tops, it grows with the square of the combinations: 1,000 take 190 MB, and 10,000 take
@@ -138,6 +140,7 @@ from formulas, conditions and adjustments that have been read, so reading their 
 The proofs rely on these checks, each of which panics rather than give a wrong answer.
 - The solver's values fit the inputs and the equations, and for circular formulas the conditions
   too.
+- A sum of conditions that's meant to cancel some quantities does.
 - A common factor divides a number with no remainder.
 - A map's boundaries are in order, and the search for one finds it.
 - The rows that a preference narrows to one value are still consistent there.
@@ -160,4 +163,5 @@ The proofs rely on these checks, each of which panics rather than give a wrong a
 tests/plain_version.tests draws rules with two inputs, two quantities and two tables. It compares
 their outcomes, leeway, rejections and every kind of preference with a separate, plain solver, and
 compares each map with solving at and beside every boundary. math/elimination.tests tries the solver
-on up to five variables, and tests/reading.tests compares drawn formulas with their values.
+on up to twelve variables, with a value at each end of each range that it draws.
+tests/reading.tests compares drawn formulas with their values, and tests/cost.tests limits memory.

@@ -1,17 +1,18 @@
 // Solves linear equations and inequalities exactly, by eliminating one variable at a time.
 //
-// A variable that's in an equation is substituted away, as in Gaussian elimination. Otherwise each
-// of its lower bounds is paired with each upper one, as in Fourier-Motzkin elimination.
+// A variable that's in an equation is substituted away, as in Gaussian elimination. The others drop
+// out of a weighted sum of the inequalities, whose weights simplex.stet finds.
 
 part proofs/elimination
 
-import big { Integer }
+import big { Integer, Nat }
 import ./fraction { Fraction, ratio }
 import ./linear {
-  Constraint, Point, Relation, differ_only_in, dot, dot_along, dot_is_linear, entry, is_met_alike,
-  meets_all, reduced, sum_at, weighted_sum,
+  Constraint, Point, Relation, differ_only_in, dot, dot_along, dot_is_linear, dot_of_unit, entry,
+  is_met_alike, meets_all, reduced, sum_at, weighted_sum,
 }
 import ./range { Bound, Range }
+import ./simplex { Goal, tightest_weights }
 
 // `many` has one of infinitely many.
 pub type Solutions = impossible | one(Point) | many(Point)
@@ -26,29 +27,22 @@ pub fn solve(system: [Constraint], width: Size) -> Solutions {
     :many(example) => meets_all(system, example)
   }
 
-  // bounds[column] limits that variable in terms of the ones before it.
-  var rest = Projection.new(system), bounds = List.filled(width, List<Fact>())
+  // equations[column] gives that variable in terms of the ones before it, or is none if it's free.
+  var rest = copy system, equations = List<Constraint?>.filled(width, none)
   for column in reverse 1..width {
-    invariant bounds.size == width
-    invariant every point: Point {
-      if meets_all(system, point) { meets(rest.facts, point) }
-    }
-
-    invariant every point: Point {
-      every done in column..width {
-        if meets_all(system, point) { meets(bounds[done], point) }
+    invariant equations.size == width and follow_from(rest, system)
+    invariant every done in column..width { equations_lack(rest, done) }
+    invariant every done in column..width {
+      if equations[done] is some(equation) {
+        follow_from([equation], system)
+          and every later in done + 1..width { entry(equation.terms, later) == 0 }
       }
     }
 
-    invariant every done in column..width { lacks(rest.facts, done) }
-    invariant every done in column..width {
-      every later in done + 1..width { lacks(bounds[done], later) }
-    }
-
-    bounds[column] = rest.eliminate(column)
+    equations[column] = substitute(edit rest, column)
   }
 
-  if not rest.is_true(width) { return :impossible }
+  inequalities = inequalities_if_solvable(rest, width) else return :impossible
 
   var point = Point.origin(width), is_only = true
   for column in 1..width {
@@ -58,15 +52,21 @@ pub fn solve(system: [Constraint], width: Size) -> Solutions {
       if is_only and meets_all(system, other) { other.agrees_with(point, column) }
     }
 
-    range = range_along(bounds[column], point, column)
+    bounds: List<Constraint> = if equations[column] is some(equation) {
+      [equation]
+    } else {
+      bounds_on(inequalities, column, point, column)
+    }
+
+    range = range_along(bounds, point, column)
     value = range.example() else panic("elimination leaves a value for each variable")
     if not range.is_single() { is_only = false }
     next = point.with_value(column, value)
     prove every other: Point {
       if is_only and meets_all(system, other) { other.agrees_with(next, column + 1) }
     } by {
-      prove meets(bounds[column], other)
-      prove moves_only(bounds[column], other, point, column)
+      prove meets_all(bounds, other)
+      prove moves_only(bounds, other, point, column)
       prove range.has_ratio(other.at(column), other.at(0))
       prove value.equals_ratio(other.at(column), other.at(0))
       agreement_grows(other, point, next, column, value)
@@ -91,169 +91,199 @@ pub fn range_of(system: [Constraint], width: Size, column: Size) -> Range? {
     }
   }
 
-  var rest = Projection.new(system)
+  var rest = copy system
   for other in reverse 1..width {
-    invariant every point: Point {
-      if meets_all(system, point) { meets(rest.facts, point) }
-    }
+    invariant follow_from(rest, system)
+    invariant every done in other..width { done == column or equations_lack(rest, done) }
 
-    invariant every done in other..width { done == column or lacks(rest.facts, done) }
-
-    if other != column { _ = rest.eliminate(other) }
+    if other != column { _ = substitute(edit rest, other) }
   }
 
-  bounds = rest.eliminate(column)
+  equation = substitute(edit rest, column)
+  inequalities = try inequalities_if_solvable(rest, width)
   origin = Point.origin(width)
-  range = range_along(bounds, origin, column)
-  if rest.is_true(width) { range } else { none }
+  if equation is some(only) { return allowed_by(only, origin, column) }
+  range_along(bounds_on(inequalities, column, origin, 1), origin, column)
 }
 
-// A system that some variables have been eliminated from, `pairings` of them by pairing bounds.
-type Projection { facts: List<Fact>, pairings: Int }
-
-// `sources` has a bit for each original inequality that went into the constraint.
-type Fact { constraint: Constraint, sources: Integer }
-
-fn Projection.new(system: [Constraint]) -> Projection {
-  claim every point: Point {
-    if meets_all(system, point) { meets(result.facts, point) }
-  }
-
-  facts = List.filled_by(system.size, at => {
-    Fact { constraint: system[at], sources: Integer.from_int(1).shl(at) }
-  })
-
-  Projection { facts, pairings: 0 }
-}
-
-// Says whether a system that has no variables left is true.
-fn Projection.is_true(self, width: Size) -> Bool {
-  proved require every column in 1..width { lacks(@facts, column) }
-  claim every point: Point {
-    if meets(@facts, point) { result }
-  }
-
-  origin = Point.origin(width)
-  for fact in @facts {
-    if not fact.constraint.holds_at(origin) {
-      prove every point: Point { not fact.constraint.is_met(point) } by {
-        is_met_alike(fact.constraint, point, origin)
-      }
-
-      return false
-    }
-  }
-
-  true
-}
-
-// Rewrites the system without one variable, so that it allows the same values of the others.
-// Returns the facts that give that variable's range once the others are known.
-fn Projection.eliminate(edit self, column: Size) -> List<Fact> {
-  claim follow_from(@facts, old @facts) and follow_from(result, old @facts)
-  claim lacks(@facts, column)
-
-  var bounds = List<Fact>()
-  for fact in replace(edit @facts, []) {
-    invariant follow_from(@facts, old @facts) and follow_from(bounds, old @facts)
-    invariant every bound in bounds { entry(bound.constraint.terms, column) != 0 }
-
-    if fact.constraint.terms[column].is_zero() { @facts.push(fact) } else { bounds.push(fact) }
-  }
-
-  if bounds.find_where(bound => bound.constraint.relation == :zero) is some(at) {
-    equation = bounds.remove(at)
-    for bound in bounds {
-      constraint = cancel(bound.constraint, equation.constraint, column)
-      @facts.push(Fact { constraint, sources: bound.sources })
-    }
-
-    return [equation]
-  }
-
-  @pairings += 1
-  @facts.append(pair_up(bounds, column, @pairings + 1))
-  bounds
-}
-
-// Pairs each lower bound of a variable with each upper one.
-//
-// Keeping every pair would square the system's size each time. But after n pairings, a fact with
-// more than n + 1 sources follows from the others (Chernikov's rule), and so does a second one with
-// the same sources.
-fn pair_up(bounds: [Fact], column: Size, max_sources: Int) -> List<Fact> {
-  proved require every bound in bounds {
-    bound.constraint.relation != :zero and entry(bound.constraint.terms, column) != 0
-  }
-
-  claim follow_from(result, bounds) and lacks(result, column)
-
-  var pairs = List<Fact>(), seen = Set<Integer>()
-  for lower in bounds {
-    invariant follow_from(pairs, bounds) and lacks(pairs, column)
-
-    if lower.constraint.terms[column].negative { continue }
-    for upper in bounds {
-      if not upper.constraint.terms[column].negative { continue }
-      sources = lower.sources.bit_or(upper.sources)
-      if sources.magnitude.count_ones() > max_sources or not seen.add(sources) { continue }
-      pairs.push(Fact { constraint: cancel(lower.constraint, upper.constraint, column), sources })
-    }
-  }
-
-  pairs
-}
-
-// Adds a multiple of `pivot` to a positive multiple of `target`, so that a variable drops out.
-fn cancel(target: Constraint, pivot: Constraint, column: Size) -> Constraint {
-  proved require entry(pivot.terms, column) != 0
-  proved require pivot.relation == :zero
-    or (target.relation != :zero and entry(pivot.terms, column) < 0 < entry(target.terms, column))
-  claim every point: Point {
-    if target.is_met(point) and pivot.is_met(point) { result.is_met(point) }
-  }
-
-  claim entry(result.terms, column) == 0
+// If an equation has the variable, this removes and returns it, and rewrites the rest of the system
+// without that variable.
+fn substitute(edit system: List<Constraint>, column: Size) -> Constraint? {
+  claim follow_from(system, old system) and equations_lack(system, column)
+  claim if result is some(equation) { equation.relation == :zero and (old system).has(equation) }
   claim every other: Int {
-    if entry(target.terms, other) == 0 and entry(pivot.terms, other) == 0 {
-      entry(result.terms, other) == 0
-    }
+    if equations_lack(old system, other) { equations_lack(system, other) }
   }
 
-  (ours, theirs) = (target.terms[column], pivot.terms[column])
-  pivot_weight = if theirs.negative { ours } else { ours.neg() }
-  terms = weighted_sum(theirs.abs(), target.terms, pivot_weight, pivot.terms)
-  relation = if pivot.relation == :above_zero { Relation.above_zero } else { target.relation }
+  position = try system.find_where(it => it.relation == :zero and not it.terms[column].is_zero())
+  equation = system.remove(position)
+  spec before = system
+  for at, edit constraint in system {
+    invariant every done in 0..at { is_rewritten(system[done], before[done], equation, column) }
+
+    if not constraint.terms[column].is_zero() { constraint = cancel(constraint, equation, column) }
+  }
+
+  equation
+}
+
+// Adds a multiple of an equation to a positive multiple of `target`, so that a variable drops out.
+fn cancel(target: Constraint, equation: Constraint, column: Size) -> Constraint {
+  proved require equation.relation == :zero and entry(equation.terms, column) != 0
+  claim is_rewritten(result, target, equation, column)
+
+  (ours, theirs) = (target.terms[column], equation.terms[column])
+  weight = if theirs.negative { ours } else { ours.neg() }
+  terms = weighted_sum(theirs.abs(), target.terms, weight, equation.terms)
   prove every point: Point {
-    if target.is_met(point) and pivot.is_met(point) {
-      relation.allows(dot(terms, point, terms.size))
+    if target.is_met(point) and equation.is_met(point) {
+      target.relation.allows(dot(terms, point, terms.size))
     }
   } by {
     dot_is_linear(
       terms,
       theirs.value().abs(),
       target.terms,
-      pivot_weight.value(),
-      pivot.terms,
+      weight.value(),
+      equation.terms,
       point,
       terms.size,
     )
   }
 
-  Constraint { terms: reduced(terms), relation }
+  Constraint { terms: reduced(terms), relation: target.relation }
+}
+
+// Given a system whose equations have no variables left, returns the constraints that do have some,
+// or none if there's no solution.
+fn inequalities_if_solvable(take system: List<Constraint>, width: Size) -> List<Constraint>? {
+  claim every point: Point {
+    if meets_all(old system, point) { result is some(rest) and meets_all(rest, point) }
+  }
+
+  origin = Point.origin(width)
+  if system.any(constraint => is_contradiction(constraint, origin)) { return none }
+  system.retain(has_variables)
+  if system.is_empty() { return system }
+  if tightest_sum(system, :constant, origin, 1) is some(sum) and is_contradiction(sum, origin) {
+    return none
+  }
+
+  system
+}
+
+fn has_variables(constraint: Constraint) -> Bool {
+  constraint.terms[1..].any(term => not term.is_zero())
+}
+
+// Says whether a constraint has no variables, and is false. Any point will do to try it at.
+fn is_contradiction(constraint: Constraint, trial: Point) -> Bool {
+  claim every point: Point { not (result and constraint.is_met(point)) }
+
+  if has_variables(constraint) { return false }
+  prove every point: Point { constraint.is_met(point) == constraint.is_met(trial) } by {
+    is_met_alike(constraint, point, trial)
+  }
+
+  not constraint.holds_at(trial)
+}
+
+// Returns the tightest bound on each side of a variable, where it has one. The variables before
+// `first_free` are as at `start`, and the others may have any value.
+fn bounds_on(
+  inequalities: [Constraint],
+  column: Size,
+  start: Point,
+  first_free: Size,
+) -> List<Constraint> {
+  claim follow_from(result, inequalities)
+  claim every other in first_free..start.coordinates.size {
+    other == column or lacks(result, other)
+  }
+
+  var bounds = List<Constraint>()
+  for goal in [Goal.lower_bound(column), Goal.upper_bound(column)] {
+    bounds.push(tightest_sum(inequalities, goal, start, first_free) else continue)
+  }
+
+  bounds
+}
+
+// Adds the inequalities up with the weights that the simplex method proposes.
+fn tightest_sum(
+  inequalities: [Constraint],
+  goal: Goal,
+  start: Point,
+  first_free: Size,
+) -> Constraint? {
+  claim if result is some(sum) {
+    follow_from([sum], inequalities) and every column in first_free..start.coordinates.size {
+      goal.keeps(column) or entry(sum.terms, column) == 0
+    }
+  }
+
+  weights = try tightest_weights(inequalities, goal, start, first_free)
+  width = start.coordinates.size
+  var sum = truism(width)
+  for at, inequality in inequalities {
+    invariant follow_from([sum], inequalities)
+
+    if not weights[at].is_zero() { sum = add(sum, weights[at], inequality) }
+  }
+
+  for column in first_free..width {
+    if not goal.keeps(column) and not sum.terms[column].is_zero() {
+      panic("the weights cancel the free variables")
+    }
+  }
+
+  sum
+}
+
+// Returns the constraint that 0 >= 0.
+fn truism(width: Size) -> Constraint {
+  claim every point: Point { result.is_met(point) }
+
+  terms = List.filled(width, Integer.from_int(0))
+  prove every point: Point { dot(terms, point, width) == 0 } by {
+    dot_of_unit(terms, -1, point, width)
+  }
+
+  Constraint { terms, relation: :at_least_zero }
+}
+
+// Adds a multiple of one inequality to another.
+fn add(sum: Constraint, weight: Nat, inequality: Constraint) -> Constraint {
+  proved require weight.value() > 0
+  claim every point: Point {
+    if sum.is_met(point) and inequality.is_met(point) { result.is_met(point) }
+  }
+
+  terms = weighted_sum(Integer.from_int(1), sum.terms, weight.to_integer(), inequality.terms)
+  is_strict = sum.relation == :above_zero or inequality.relation == :above_zero
+  relation = if is_strict { Relation.above_zero } else { Relation.at_least_zero }
+  prove every point: Point {
+    if sum.is_met(point) and inequality.is_met(point) {
+      relation.allows(dot(terms, point, terms.size))
+    }
+  } by {
+    dot_is_linear(terms, 1, sum.terms, weight.value(), inequality.terms, point, terms.size)
+  }
+
+  Constraint { terms, relation }
 }
 
 // Returns the values of one variable that meet its bounds, with the other variables as they are at
 // `start`. That variable has to be 0 there.
-fn range_along(bounds: [Fact], start: Point, column: Size) -> Range {
+fn range_along(bounds: [Constraint], start: Point, column: Size) -> Range {
   proved require start.at(column) == 0
   claim covers(result, bounds, start, column)
 
   var range = Range {}
-  for fact in bounds {
+  for bound in bounds {
     invariant covers(range, bounds, start, column)
 
-    range = range.intersection(allowed_by(fact.constraint, start, column))
+    range = range.intersection(allowed_by(bound, start, column))
   }
 
   range

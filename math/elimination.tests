@@ -89,7 +89,7 @@ test "six free variables under twenty inequalities don't swamp the solver" {
   expect solve(system, 7) is :many(_)
 }
 
-// Dropping a pair that's needed would make a range too wide, or leave `solve` without a value.
+// A bound that isn't the tightest would make a range too wide, or leave `solve` without a value.
 test "every value in a range has a solution, with up to five variables" (seed: u32) {
   var rng = random.new(seed)
   width = 3 + rng.below(4)

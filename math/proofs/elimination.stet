@@ -2,27 +2,43 @@
 
 part of elimination
 
-spec fn meets(facts: [Fact], point: Point) -> Bool {
-  every fact in facts { fact.constraint.is_met(point) }
-}
-
 // Says whether no fact mentions a variable.
-spec fn lacks(facts: [Fact], column: Int) -> Bool {
-  every fact in facts { entry(fact.constraint.terms, column) == 0 }
+spec fn lacks(facts: [Constraint], column: Int) -> Bool {
+  every fact in facts { entry(fact.terms, column) == 0 }
 }
 
-// The derived facts are true wherever the known ones are, and mention no other variables.
-spec fn follow_from(derived: [Fact], known: [Fact]) -> Bool {
-  (every point: Point {
-    if meets(known, point) { meets(derived, point) }
-  })
-    and every column: Int {
-      if lacks(known, column) { lacks(derived, column) }
+spec fn equations_lack(facts: [Constraint], column: Int) -> Bool {
+  every fact in facts { fact.relation != :zero or entry(fact.terms, column) == 0 }
+}
+
+// The derived facts are true wherever the known ones are.
+spec fn follow_from(derived: [Constraint], known: [Constraint]) -> Bool {
+  every point: Point {
+    if meets_all(known, point) { meets_all(derived, point) }
+  }
+}
+
+// `after` follows from `before` and an equation. It lacks one variable, and has no new ones.
+spec fn is_rewritten(
+  after: Constraint,
+  before: Constraint,
+  equation: Constraint,
+  column: Int,
+) -> Bool {
+  after.relation == before.relation
+    and entry(after.terms, column) == 0
+    and (every point: Point {
+      if before.is_met(point) and equation.is_met(point) { after.is_met(point) }
+    })
+    and every other: Int {
+      if entry(before.terms, other) == 0 and entry(equation.terms, other) == 0 {
+        entry(after.terms, other) == 0
+      }
     }
 }
 
 // Says whether `point` has the values of `start` wherever the facts look, apart from in one column.
-spec fn moves_only(facts: [Fact], point: Point, start: Point, column: Int) -> Bool {
+spec fn moves_only(facts: [Constraint], point: Point, start: Point, column: Int) -> Bool {
   every other in 0..start.coordinates.size {
     other == column
       or lacks(facts, other)
@@ -31,9 +47,9 @@ spec fn moves_only(facts: [Fact], point: Point, start: Point, column: Int) -> Bo
 }
 
 // The range has every value that the bounds allow one variable, with the others as at `start`.
-spec fn covers(range: Range, bounds: [Fact], start: Point, column: Int) -> Bool {
+spec fn covers(range: Range, bounds: [Constraint], start: Point, column: Int) -> Bool {
   every point: Point {
-    if meets(bounds, point) and moves_only(bounds, point, start, column) {
+    if meets_all(bounds, point) and moves_only(bounds, point, start, column) {
       range.has_ratio(point.at(column), point.at(0))
     }
   }
