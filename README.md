@@ -127,6 +127,8 @@ from formulas, conditions and adjustments that have been read, so reading their 
 - Nothing is chosen without a preference. A `:preferred` outcome is consistent, and beats every
   other on the first preference that tells them apart. So if the best tie, none is chosen.
 - `:tied` outcomes are consistent, and each beats or ties with every other. All that tie are listed.
+- `:several` and `:tied` list at least two outcomes, or one with `leeway`. The choice is only
+  `:no_best` if some outcome has `leeway`. This partly rests on a check, below.
 
 **Gaps and maps**
 - A gap is inside `within`, and solving for any value in it finds no outcome (proved.stet).
@@ -143,6 +145,7 @@ The proofs rely on these checks, each of which panics rather than give a wrong a
 - A sum of conditions that's meant to cancel some quantities does.
 - A common factor divides a number with no remainder.
 - A map's boundaries are in order, and the search for one finds it.
+- Rows that the solver finds many values for have `leeway` in some quantity.
 - The rows that a preference narrows to one value are still consistent there.
 - Where a map finds just one combination, it's consistent at a value that's tried.
 
@@ -153,7 +156,7 @@ The proofs rely on these checks, each of which panics rather than give a wrong a
   of a stretch are consistent all through it, and no gap is missed.
 - That one combination said to have infinitely many outcomes does, in a verdict, a tie or a map, and
   that one said to have one outcome in a map has just one all through the stretch.
-- That the choice is `:no_best` only when no outcome is best.
+- Where there's `leeway`, that the choice is `:no_best` only when no outcome is best.
 - That nothing can be left out of a `:conflict` or an `:unsolvable`.
 - The order of outcomes, rejections, gaps and stretches, that no combination is listed twice, and
   that like stretches are joined.

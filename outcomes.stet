@@ -11,8 +11,8 @@ import ./rules/mapping
 import ./rules/meaning { are_complete, follows, is_input }
 import ./rules/model { Model }
 import ./rules/promises {
-  accounts_for_all, are_true_gaps, are_true_outcomes, are_true_rejections, divide, hide_no_rows,
-  hides_nothing, is_fair,
+  accounts_for_all, are_true_gaps, are_true_outcomes, are_true_rejections, divide, has_grounds,
+  hide_no_rows, hides_nothing, is_fair,
 }
 import ./rules/search
 
@@ -66,6 +66,7 @@ pub fn Rules.solve(self, inputs: [(Str, Fraction)]) -> Answer fails InvalidInput
 
   claim if succeeds { hides_nothing(result.verdict, @model, inputs) }
   claim if succeeds and result.verdict is :several(_, choice) { is_fair(choice, @model, inputs) }
+  claim if succeeds { has_grounds(result.verdict) }
   claim if succeeds { accounts_for_all(result, @model) }
   claim if succeeds { are_true_rejections(result.rejections, @model, inputs) }
 

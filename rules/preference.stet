@@ -33,6 +33,11 @@ pub spec fn is_among(candidate: Candidate, matches: [Match]) -> Bool {
   any found in matches { found.has(candidate.combination, candidate.point) }
 }
 
+// Says whether each match has just one outcome.
+pub spec fn are_settled(matches: [Match]) -> Bool {
+  every found in matches { found.fit.is_only }
+}
+
 // Says whether each match that's kept is all or part of one of the others.
 pub spec fn are_parts_of(kept: [Match], matches: [Match]) -> Bool {
   every part in kept {
@@ -52,6 +57,7 @@ pub fn best(matches: [Match], preference: ParsedPreference) -> List<Match>? {
   require not matches.is_empty()
   proved require every found in matches { preference.is_within(found.demands.width) }
   claim if result is some(kept) { kept.size > 0 and are_parts_of(kept, matches) }
+  claim if are_settled(matches) { result is some(kept) and are_settled(kept) }
 
   // What's kept ties, and is better than all that isn't.
   claim if result is some(kept) {
@@ -101,6 +107,7 @@ spec fn Direction.puts_ahead(self, a: Number, b: Number) -> Bool {
 fn furthest(matches: [Match], column: Size, direction: Direction) -> List<Match>? {
   proved require every found in matches { column < found.demands.width }
   claim if result is some(kept) { kept.size > 0 and are_parts_of(kept, matches) }
+  claim if are_settled(matches) { result is some(kept) and are_settled(kept) }
   claim if result is some(kept) {
     every winner: Candidate {
       every rival: Candidate {
@@ -128,6 +135,7 @@ fn furthest(matches: [Match], column: Size, direction: Direction) -> List<Match>
 
   var kept = List<Match>()
   for at, found in matches {
+    invariant if are_settled(matches) { are_settled(kept) }
     invariant kept.size > 0 or every range in ranges[..at] { not Number.of(value).is_in(range) }
     invariant every candidate: Candidate {
       is_among(candidate, kept)
@@ -143,7 +151,8 @@ fn furthest(matches: [Match], column: Size, direction: Direction) -> List<Match>
       equals_lie_alike(point.exact(column), Number.of(value), ranges[at])
     }
 
-    if ranges[at].has(value) { kept.push(found.narrowed(column, value)) }
+    if not ranges[at].has(value) { continue }
+    kept.push(if found.fit.is_only { found } else { found.narrowed(column, value) })
   }
 
   prove every rival: Candidate {

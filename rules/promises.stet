@@ -58,6 +58,23 @@ pub spec fn is_fair(choice: Choice, model: Model, inputs: [(Str, Fraction)]) -> 
   }
 }
 
+// Several outcomes, or a tie, are only reported with more than one to show. And the preferences
+// only find no best if some rows fit a whole range of values.
+pub spec fn has_grounds(verdict: Verdict) -> Bool {
+  :several(outcomes, choice) = verdict else return true
+  are_several(outcomes) and match choice {
+    :tied(tied) => are_several(tied)
+    :no_best => have_leeway(outcomes)
+    :preferred(_) | :no_preference => true
+  }
+}
+
+pub spec fn are_several(outcomes: [Outcome]) -> Bool { outcomes.size > 1 or have_leeway(outcomes) }
+
+spec fn have_leeway(outcomes: [Outcome]) -> Bool {
+  any outcome in outcomes { not outcome.leeway.is_empty() }
+}
+
 pub spec fn are_the_best(best: [Outcome], model: Model, inputs: [(Str, Fraction)]) -> Bool {
   every outcome in best {
     any winner: Candidate { wins(winner, outcome, best, model, inputs) }

@@ -10,10 +10,10 @@ import ./explanation { explain, reason_is_true }
 import ./judge { judge }
 import ./meaning { Candidate, are_complete, beats, is_outcome, picks_from, ties }
 import ./model { Model, ParsedPreference }
-import ./preference { Match, are_parts_of, best, is_among }
+import ./preference { Match, are_parts_of, are_settled, best, is_among }
 import ./promises {
-  accounts_for_all, are_the_best, are_true_outcomes, are_true_rejections, discloses, hides_nothing,
-  is_fair, names_rows, shows_values, wins,
+  accounts_for_all, are_several, are_the_best, are_true_outcomes, are_true_rejections, discloses,
+  has_grounds, hides_nothing, is_fair, names_rows, shows_values, wins,
 }
 
 pub fn solve(model: Model, inputs: [(Str, Fraction)]) -> Answer fails InvalidInput {
@@ -29,6 +29,7 @@ pub fn solve(model: Model, inputs: [(Str, Fraction)]) -> Answer fails InvalidInp
 
   claim if succeeds { hides_nothing(result.verdict, model, inputs) }
   claim if succeeds and result.verdict is :several(_, choice) { is_fair(choice, model, inputs) }
+  claim if succeeds { has_grounds(result.verdict) }
   claim if succeeds { accounts_for_all(result, model) }
   claim if succeeds { are_true_rejections(result.rejections, model, inputs) }
 
@@ -77,6 +78,7 @@ fn verdict(model: Model, matches: [Match]) -> Verdict {
   claim result.disclosed().size == matches.size
   claim every at in 0..matches.size { shows(result.disclosed()[at], matches[at], model) }
   claim if result is :several(_, choice) { is_best_of(choice, matches, model) }
+  claim has_grounds(result)
   claim (result is :no_outcome) == (matches.size == 0)
   claim (result is :one(_)) == (matches.size == 1 and matches[0].fit.is_only)
 
@@ -90,11 +92,14 @@ fn is_one_outcome(matches: [Match]) -> Bool { matches is [only] and only.fit.is_
 fn choose(model: Model, matches: [Match]) -> Choice {
   proved require matches.size > 0 and every found in matches { belongs_to(found, model) }
   claim is_best_of(result, matches, model)
+  claim if result is :tied(tied) { are_several(tied) }
+  claim if are_settled(matches) { result is not :no_best }
 
   if model.preferences.is_empty() { return :no_preference }
   var left = copy matches
   for at, preference in model.preferences {
     invariant left.size > 0 and are_parts_of(left, matches)
+    invariant if are_settled(matches) { are_settled(left) }
     invariant lead(left, matches, model.preferences[..at])
 
     left = best(left, preference) else return :no_best
@@ -127,6 +132,7 @@ fn outcome(model: Model, found: Match) -> Outcome {
     if not range.is_single() { leeway[quantity.name] = range }
   }
 
+  if not found.fit.is_only and leeway.is_empty() { panic("many solutions differ in some quantity") }
   Outcome {
     rows: model.row_names(found.combination),
     values: model.values_at(found.fit.point),

@@ -16,7 +16,7 @@ spec fn belongs_to(found: Match, model: Model) -> Bool {
 spec fn shows(shown: Outcome, found: Match, model: Model) -> Bool {
   names_rows(shown.rows, model, found.combination)
     and shows_values(shown.values, model, found.fit.point)
-    and (not found.fit.is_only or shown.leeway.is_empty())
+    and found.fit.is_only == shown.leeway.is_empty()
     and every point: Point {
       if found.demands.are_met(point) { discloses(shown, model, found.combination, point) }
     }
