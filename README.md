@@ -132,6 +132,7 @@ from formulas, conditions and adjustments that have been read, so reading their 
 
 **Gaps and maps**
 - A gap is inside `within`, and solving for any value in it finds no outcome (proved.stet).
+- The gaps have the same values as a map's `:no_outcome` stretches (proved.stet).
 - Each value of `within` is in exactly one stretch of a map, and no other value is in any.
 - A stretch lists every combination that's consistent anywhere in it. It lists none if its count is
   `:no_outcome`, and one if it's `:one`.

@@ -36,3 +36,19 @@ pub proof fn a_gap_has_no_outcome(
     equals_lie_alike(value_of(model, input, point), Number.of(value), gap)
   }
 }
+
+// `gaps` and `map` are worked out separately, and agree on which values have no outcome.
+pub proof fn a_map_has_the_same_gaps(
+  rules: Rules,
+  input: Str,
+  others: [(Str, Fraction)],
+  within: Range,
+  value: Number,
+) {
+  claim if rules.gaps(input, others, within) returns gaps {
+    if rules.map(input, others, within) returns stretches {
+      (any gap in gaps { value.is_in(gap) })
+        == any stretch in stretches { stretch.count == :no_outcome and value.is_in(stretch.range) }
+    }
+  }
+}
