@@ -29,8 +29,6 @@ pub fn Cells.new(ranges: [Range]) -> Cells {
   limits.sort_with((a, b) => a.compare(b) < 0)
   var cuts = List<Fraction>()
   for limit in take limits {
-    invariant are_rising(cuts)
-
     if cuts.last() is some(last) {
       order = last.compare(limit)
       if order == 0 { continue }

@@ -8,8 +8,8 @@ part proofs/elimination
 import big { Integer, Nat }
 import ./fraction { Fraction, ratio }
 import ./linear {
-  Constraint, Point, Relation, differ_only_in, dot, dot_along, dot_is_linear, dot_of_unit, entry,
-  is_met_alike, meets_all, reduced, sum_at, weighted_sum,
+  Constraint, Point, Relation, differ_only_in, dot, dot_along, dot_is_linear, entry, is_met_alike,
+  meets_all, reduced, sum_at, weighted_sum,
 }
 import ./range { Bound, Range }
 import ./simplex { Goal, tightest_weights }
@@ -65,8 +65,6 @@ pub fn solve(system: [Constraint], width: Size) -> Solutions {
     prove every other: Point {
       if is_only and meets_all(system, other) { other.agrees_with(next, column + 1) }
     } by {
-      prove meets_all(bounds, other)
-      prove moves_only(bounds, other, point, column)
       prove range.has_ratio(other.at(column), other.at(0))
       prove value.equals_ratio(other.at(column), other.at(0))
       agreement_grows(other, point, next, column, value)
@@ -93,7 +91,6 @@ pub fn range_of(system: [Constraint], width: Size, column: Size) -> Range? {
 
   var rest = copy system
   for other in reverse 1..width {
-    invariant follow_from(rest, system)
     invariant every done in other..width { done == column or equations_lack(rest, done) }
 
     if other != column { _ = substitute(edit rest, other) }
@@ -244,12 +241,7 @@ fn tightest_sum(
 fn truism(width: Size) -> Constraint {
   claim every point: Point { result.is_met(point) }
 
-  terms = List.filled(width, Integer.from_int(0))
-  prove every point: Point { dot(terms, point, width) == 0 } by {
-    dot_of_unit(terms, -1, point, width)
-  }
-
-  Constraint { terms, relation: :at_least_zero }
+  Constraint { terms: List.filled(width, Integer.from_int(0)), relation: :at_least_zero }
 }
 
 // Adds a multiple of one inequality to another.

@@ -90,6 +90,7 @@ fn find_pieces(model: Model, question: Question, reaches: [Reach]) -> List<Piece
   (start, end) = cells.run_of(question.within)
   if end < start { return pieces }
   for cell in start..end + 1 {
+    // The pieces so far are right, and cover each earlier cell once.
     invariant every piece in pieces { piece.is_right(reaches) }
     invariant fill(pieces, cells, start, cell)
 
