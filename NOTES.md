@@ -6,6 +6,9 @@ SPEC.md is silent on these. Each has the answer that the package gives today.
 - **Does a formula read a quantity before or after the adjustments?** After, as a condition does, so
   the order of the tables never matters. `total -= 10% * total` takes off a tenth of the *final*
   total. For a tenth of the original amount, name the input: `total -= 10% * cart`.
+- **Should `total -= 10%` be refused?** It's accepted, and takes off 0.1, since `10%` is just a
+  number. Its author probably meant a tenth of something. Refusing it would also refuse
+  `rate += 2%`, where the number is what's meant.
 - **May no row of a table apply?** No. Every outcome has one row from each table, so "no discount"
   has to be a row with its own conditions. An implied fallback would be a row picked silently.
 - **Are two combinations of rows that give the same numbers one outcome or two?** Two, since the
@@ -13,6 +16,9 @@ SPEC.md is silent on these. Each has the answer that the package gives today.
 - **Is money rounded to cents before it's tested?** No. Rounding isn't linear, and a rounded value
   could break the condition that the exact one meets. So the map also reports a gap that's narrower
   than a cent, such as the one between `<= 99.99` and `>= 100`.
+- **Does a map have to list the rows of every stretch?** It does, so a map of 10,000 combinations
+  that nearly all overlap takes many gigabytes. It could give only each stretch's count, and leave
+  the rows to `solve`.
 
 ## Rules that must always hold
 1. An outcome that I'm given meets every condition of its own rows exactly, after all adjustments.
@@ -30,6 +36,8 @@ SPEC.md is silent on these. Each has the answer that the package gives today.
 - A row can't set a quantity with `=`, since two rows could then disagree. `==` in a condition is `=`.
 - The name of an input or a quantity has ASCII letters, digits and `_`. A table's or a row's is any
   text that isn't blank, and differs from the others beside it. In text, it can't have `#` or `|`.
+- In text, a line ends with LF or CR LF, and not with a lone CR. Only ASCII whitespace is trimmed
+  from a table's or a row's name, so a pasted no-break space stays part of it.
 - A table with no rows is refused. Rules with no tables have one combination, which has no rows.
 - Parentheses nest up to 100 deep.
 - Outcomes and rejections are in the order of the rows, with the first table changing most slowly.

@@ -56,7 +56,8 @@ The demo adds a second table, a preference and a full map: `stet run demo/main.s
 | `prefer lowest total` | Chooses among several outcomes. There's also `highest total`, and `earliest discount` for the row nearest that table's top. A later line only breaks ties. |
 
 - A formula has numbers such as `12.5` or `10%`, names, `+ - * /` and parentheses. It has to be
-  linear, so one side of a `*`, and every divisor, is a number.
+  linear, so one side of a `*`, and every divisor, is a number. `10%` is just 0.1, so `total -= 10%`
+  takes off 0.1, and not a tenth.
 - Conditions use `< <= = >= >`, and are joined by `and`, as in `1 < weight <= 2 and cart >= 50`.
 - Adjustments are joined by commas, as in `total -= 5, weight += 0.2`. `#` starts a comment.
 - **A quantity's name always means its final value:** its start plus the adjustments of all the
@@ -89,8 +90,8 @@ and round one with `to_decimal` or `to_fixed`.
 Time and memory grow with the product of the tables' sizes, and the package sets no limit. Five
 tables of ten rows, or 100,000 combinations, take about 2 seconds and 330 MB to solve, and 4 seconds
 to map. A combination costs more if circular formulas leave quantities for the conditions to settle:
-12 such quantities under 150 conditions take 0.2 seconds, and 30 under 90 long ones take 11. So limit
-the size of rules that come from strangers, and the time that they get.
+12 such quantities under 150 conditions take 0.2 seconds, and 30 under 90 long ones take 11. So
+limit the size of rules that come from strangers, and the time that they get.
 
 A map lists every consistent combination in every stretch. Where most rows overlap, as with tiers
 that have no tops, it grows with the square of the combinations: 1,000 take 190 MB, and 10,000 take
@@ -136,7 +137,7 @@ from formulas, conditions and adjustments that have been read, so reading their 
 - Each value of `within` is in exactly one stretch of a map, and no other value is in any.
 - A stretch lists every combination that's consistent anywhere in it. It lists none if its count is
   `:no_outcome`, and one if it's `:one`.
-- The converse, that every other value of `within` has an outcome, is only tested. It needs each
+- That every value of `within` that's in no gap has an outcome is only tested. It needs each
   combination's range to be no wider than it should be, which isn't proved.
 
 ## What's checked on every call
@@ -158,11 +159,12 @@ The proofs rely on these checks, each of which panics rather than give a wrong a
 - That one combination said to have infinitely many outcomes does, in a verdict, a tie or a map, and
   that one said to have one outcome in a map has just one all through the stretch.
 - Where there's `leeway`, that the choice is `:no_best` only when no outcome is best.
-- That nothing can be left out of a `:conflict` or an `:unsolvable`.
+- Which kind of reason a rejection gives, and that nothing can be left out of a `:conflict` or an
+  `:unsolvable`.
 - The order of outcomes, rejections, gaps and stretches, that no combination is listed twice, and
   that like stretches are joined.
 - Printing, rounding, converting decimals, and that a `Fraction` is in lowest terms, as `==` needs.
-- That no call panics.
+- That no call panics, and that each one ends.
 
 tests/plain_version.tests draws rules with two inputs, two quantities and two tables. It compares
 their outcomes, leeway, rejections and every kind of preference with a separate, plain solver, and
