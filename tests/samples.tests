@@ -39,6 +39,11 @@ pub fn solve(rules: Str, input: Str, value: Str) -> Answer {
   Rules.parse(rules).solve([(input, number(value))])
 }
 
+pub fn refusal(rules: Str) -> Text {
+  _ = Rules.parse(rules) catch e { return e.text() }
+  "accepted"
+}
+
 // For example, "box, light: 2.1, 6".
 pub fn brief(outcome: Outcome) -> Text {
   values = outcome.values.map((_, value) => value.text())

@@ -1,0 +1,82 @@
+// A percentage that stands alone can't be added to an input or a quantity. reading.tests tries this
+// on drawn formulas.
+
+import outcomes { Definition, Quantity, Row, Rules, Table }
+import ./samples { brief, refusal, solve }
+
+fn discount(rows: Str, start: Str = "cart") -> Text {
+  "input cart\nquantity total = {start}\ntable discount\n{rows}"
+}
+
+// Returns why these rules are refused, which has to be the same as text and as data.
+fn refusal_of(start: Str = "cart", conditions: Str = "", adjustments: Str = "") -> Text {
+  as_text = refusal(discount("bulk | {conditions} | {adjustments}\nnone | total < 100", start))
+  rows: List<Row> = [
+    Row { name: "bulk", conditions, adjustments },
+    Row { name: "none", conditions: "total < 100" },
+  ]
+
+  _ = Rules.new(Definition {
+    inputs: ["cart"],
+    quantities: [Quantity { name: "total", start }],
+    tables: [Table { name: "discount", rows }],
+  }) catch e {
+    expect "{e}" == as_text
+    return as_text
+  }
+
+  "accepted"
+}
+
+fn total_of_240(adjustments: Str) -> Text {
+  :one(outcome) = solve(discount("only | | {adjustments}"), "cart", "240").verdict
+    else panic("the row always fits")
+  outcome.values["total"].text()
+}
+
+test "a refusal gives the place, the percentage and both remedies" {
+  expect refusal_of(conditions: "total >= 100", adjustments: "total -= 10%")
+    == "table discount, row bulk, adjustments: 10% is a percentage of nothing, so multiply it by "
+      + "what it's a percentage of, as in `10% * ...`, or write the plain number 0.1"
+}
+
+test "starts, conditions and adjustments are all refused" {
+  expect refusal_of(start: "cart - 10%").starts_with("quantity total: 10% is")
+  expect refusal_of(conditions: "total >= 10% + cart")
+    .starts_with("table discount, row bulk, conditions: 10% is")
+  expect refusal_of(adjustments: "total += 0.30 + 2.9%")
+    .starts_with("table discount, row bulk, adjustments: 2.9% is")
+  expect refusal_of(
+    adjustments: each("total -= (10%)", "total += -10%", "total -= (cart - 10%) * 2")
+  ).starts_with("table discount, row bulk, adjustments: 10% is")
+}
+
+test "a name counts even if it cancels out" {
+  expect refusal_of(start: each("0 * cart + 10%", "cart - cart + 10%", "1 / (0 * cart + 2) + 10%"))
+    .starts_with("quantity total: 10% is")
+}
+
+test "the percentage that stands alone is quoted as it's written" {
+  expect refusal_of(adjustments: "total -= 5% * cart, total -= 2% * cart + 7.50 % + 3% * 2")
+    .starts_with("table discount, row bulk, adjustments: 7.50 % is")
+}
+
+test total_of_240 {
+  "total -= cart * (10% + 2%)"       => "211.2"
+  "total -= cart - cart / (1 + 20%)" => "200"
+  "total -= 5% * 200"                => "230"
+  "total -= 2 * 10%"                 => "239.8"
+}
+
+test "a rate can start as a percentage and be compared with one, but not be adjusted by one" {
+  loan = """
+    input ltv
+    quantity rate = 4.5%
+    table risk
+      low  | ltv <= 80%
+      high | ltv > 80% | rate += 0.0025
+    """
+
+  expect solve(loan, "ltv", "0.9").verdict is :one(outcome) and brief(outcome) == "high: 0.0475"
+  expect refusal(loan.replace("0.0025", "0.25%")).ends_with("the plain number 0.0025")
+}
