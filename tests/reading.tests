@@ -2,6 +2,7 @@
 // compares what the package makes of them with their values. Their numbers run far past 64 bits.
 
 import outcomes { Fraction, Rules }
+import ./samples { refusal }
 
 type Digits = Int where it >= 1
 type Places = Int where 0 <= it <= 25
@@ -25,6 +26,23 @@ fn Literal.value(self) -> Fraction {
   value
 }
 
+// What a term is multiplied or divided by.
+type Factor = single(Literal) | pair(Literal, Literal)
+
+fn Factor.written(self) -> Text {
+  match self {
+    :single(a) => a.written()
+    :pair(a, b) => "({a.written()} + {b.written()})"
+  }
+}
+
+fn Factor.value(self) -> Fraction {
+  match self {
+    :single(a) => a.value()
+    :pair(a, b) => a.value().add(b.value())
+  }
+}
+
 type Term =
   | x
   | y
@@ -32,9 +50,9 @@ type Term =
   | negated(Term)
   | sum(Term, Term)
   | difference(Term, Term)
-  | multiple(Literal, Term)
-  | product(Term, Literal)
-  | quotient(Term, Literal)
+  | multiple(Factor, Term)
+  | product(Term, Factor)
+  | quotient(Term, Factor)
 
 // How tightly the text of a term holds together.
 type Grip = sum | product | negation | atom
@@ -69,14 +87,66 @@ fn Term.value(self, inputs: Inputs) -> Fraction {
     :sum(a, b) => a.value(inputs).add(b.value(inputs))
     :difference(a, b) => a.value(inputs).sub(b.value(inputs))
     :multiple(factor, a) | :product(a, factor) => a.value(inputs).mul(factor.value())
-    :quotient(a, divisor) => a.value(inputs).div(divisor.value()) else panic("a literal isn't 0")
+    :quotient(a, divisor) => a.value(inputs).div(divisor.value()) else panic("a factor isn't 0")
+  }
+}
+
+fn Term.has_name(self) -> Bool { @written().has('x') or @written().has('y') }
+
+// Finds each percentage that stands alone and is added to a name, and makes it a plain number.
+// `meets_name` says whether the whole term is added to one.
+fn Term.mended(self, meets_name: Bool, edit found: List<Literal>) -> Term {
+  match self {
+    :literal(literal) if literal.is_percent and meets_name => {
+      found.push(literal)
+      :literal(Literal { ..literal, is_percent: false })
+    }
+    :x | :y | :literal(_) => self
+    :negated(a) => :negated(a.mended(meets_name, edit found))
+    :sum(a, b) | :difference(a, b) => {
+      left = a.mended(meets_name or b.has_name(), edit found)
+      right = b.mended(meets_name or a.has_name(), edit found)
+      if self is :sum(_, _) { :sum(left, right) } else { :difference(left, right) }
+    }
+    :multiple(factor, a) => :multiple(factor, a.mended(false, edit found))
+    :product(a, factor) => :product(a.mended(false, edit found), factor)
+    :quotient(a, divisor) => :quotient(a.mended(false, edit found), divisor)
+  }
+}
+
+fn Term.acceptable(self, is_adjustment: Bool) -> Term {
+  var found = List<Literal>()
+  @mended(is_adjustment, edit found)
+}
+
+// Each place for a formula, which goes at the ?.
+table Place | lines: Str                         | name: Str                     | is_adjustment: Bool {
+  start     | "quantity p = ?"                   | "quantity p"                  | false
+  left      | "table t\nr | ? < q"               | "table t, row r, conditions"  | false
+  right     | "table t\nr | q > 0 and 0 < q < ?" | "table t, row r, conditions"  | false
+  added     | "table t\nr | | q += ?"            | "table t, row r, adjustments" | true
+  taken     | "table t\nr | | q += 1, q -= ?"    | "table t, row r, adjustments" | true
+}
+
+test "a formula is refused exactly when it adds a percentage of nothing to a name" (term: Term) {
+  for place in Place.all {
+    var found = List<Literal>()
+    _ = term.mended(place.is_adjustment, edit found)
+    said = refusal("input x, y\nquantity q\n{place.lines.replace("?", term.written())}")
+    expect (said == "accepted") == found.is_empty()
+    expect found.is_empty() or found.any(percentage => {
+      said.starts_with("{place.name}: {percentage.written()} ")
+        and said.contains("`{percentage.written()} *")
+        and said.ends_with(" {percentage.value()}")
+    })
   }
 }
 
 test "starts and adjustments come to what their text says, with nothing rounded" (
-  terms: [Term; 4],
+  drawn: [Term; 4],
   inputs: Inputs,
 ) {
+  terms = List.filled_by(4, at => drawn[at].acceptable(is_adjustment: at > 0))
   rules = Rules.parse("""
     input x, y
     quantity p
@@ -101,10 +171,11 @@ table Sign | text: Str | if_less: Bool | if_equal: Bool | if_more: Bool {
 }
 
 test "a chain breaks at each comparison that's false of its two neighbors" (
-  terms: [Term; 4],
+  drawn: [Term; 4],
   signs: [Sign; 3],
   inputs: Inputs,
 ) {
+  terms = drawn.map(term => term.acceptable(is_adjustment: false))
   var chain = terms[0].written(), expected = List<(Text, Fraction, Fraction)>()
   for at, sign in signs {
     (left, right) = (terms[at].value(inputs), terms[at + 1].value(inputs))
