@@ -6,9 +6,6 @@ SPEC.md is silent on these. Each has the answer that the package gives today.
 - **Does a formula read a quantity before or after the adjustments?** After, as a condition does, so
   the order of the tables never matters. `total -= 10% * total` takes off a tenth of the *final*
   total. For a tenth of the original amount, name the input: `total -= 10% * cart`.
-- **Should `total -= 10%` be refused?** It's accepted, and takes off 0.1, since `10%` is just a
-  number. Its author probably meant a tenth of something. Refusing it would also refuse
-  `rate += 2%`, where the number is what's meant.
 - **May no row of a table apply?** No. Every outcome has one row from each table, so "no discount"
   has to be a row with its own conditions. An implied fallback would be a row picked silently.
 - **Are two combinations of rows that give the same numbers one outcome or two?** Two, since the
@@ -28,10 +25,14 @@ SPEC.md is silent on these. Each has the answer that the package gives today.
 4. No row is picked silently. Only my preference chooses, and if it ties, nothing is chosen.
 5. The map calls an input's value a gap exactly when solving for that value finds no outcome.
 6. No number is rounded or overflows, unless I ask for it to be rounded.
+7. A percentage is never added to an input or a quantity as if it were a plain amount. That means
+   one that stands alone in its formula, as README.md defines it.
 
 ## Other rules
 - An input times a quantity, such as `rate * total`, is refused as not linear, since a map may vary
   any input.
+- A percentage can't be added to a name even if the name cancels out, as in `0 * cart + 10%`. If
+  there are several such percentages, the refusal quotes one.
 - There's no `or` and no `!=`. Write a row for each alternative.
 - A row can't set a quantity with `=`, since two rows could then disagree. `==` in a condition is `=`.
 - The name of an input or a quantity has ASCII letters, digits and `_`. A table's or a row's is any

@@ -56,8 +56,14 @@ The demo adds a second table, a preference and a full map: `stet run demo/main.s
 | `prefer lowest total` | Chooses among several outcomes. There's also `highest total`, and `earliest discount` for the row nearest that table's top. A later line only breaks ties. |
 
 - A formula has numbers such as `12.5` or `10%`, names, `+ - * /` and parentheses. It has to be
-  linear, so one side of a `*`, and every divisor, is a number. `10%` is just 0.1, so `total -= 10%`
-  takes off 0.1, and not a tenth.
+  linear, so one side of a `*`, and every divisor, is a number.
+- **A percentage has to be of something before it's added to a name.** It stands alone until it's on
+  either side of a `*` or `/`, by itself or inside parentheses. Rules are refused if one that stands
+  alone is added to, or taken from, anything that has the name of an input or a quantity, and an
+  adjustment counts. So `cart - 10%`, `total -= 10%` and `rate += 0.25%` are refused. Multiply it,
+  as in `10% * cart`, or write the plain number, as in `rate += 0.0025`.
+- Anywhere else `10%` is just 0.1, as in `ltv <= 80%` or `cart / (1 + 20%)`. That limits the rule:
+  `total -= 2 * 10%` still takes off 0.2, and after `quantity fee = 10%`, `total += fee` adds 0.1.
 - Conditions use `< <= = >= >`, and are joined by `and`, as in `1 < weight <= 2 and cart >= 50`.
 - Adjustments are joined by commas, as in `total -= 5, weight += 0.2`. `#` starts a comment.
 - **A quantity's name always means its final value:** its start plus the adjustments of all the
@@ -153,7 +159,8 @@ The proofs rely on these checks, each of which panics rather than give a wrong a
 
 ## What's only tested
 - Reading rules and numbers from text, which includes the text that's quoted for a condition. Also
-  that valid rules are accepted, and which mistake a refusal or an `InvalidInput` names.
+  that valid rules are accepted, that a percentage of nothing is refused, and which mistake a
+  refusal or an `InvalidInput` names.
 - That a range is no wider than it should be. So a `leeway` has only values that can occur, the rows
   of a stretch are consistent all through it, and no gap is missed.
 - That one combination said to have infinitely many outcomes does, in a verdict, a tie or a map, and
@@ -170,4 +177,5 @@ tests/plain_version.tests draws rules with two inputs, two quantities and two ta
 their outcomes, leeway, rejections and every kind of preference with a separate, plain solver, and
 compares each map with solving at and beside every boundary. math/elimination.tests tries the solver
 on up to twelve variables, with a value at each end of each range that it draws.
-tests/reading.tests compares drawn formulas with their values, and tests/cost.tests limits memory.
+tests/reading.tests compares drawn formulas with their values, and checks which are refused for
+their percentages. tests/cost.tests limits memory.

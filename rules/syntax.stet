@@ -26,6 +26,17 @@ pub spec fn Condition.is_true(self, point: Point) -> Bool {
 
 pub data Adjustment { column: Size, amount: Formula }
 
+// All or part of a formula, with what's needed to tell whether a percentage is added to a name.
+type Expression {
+  formula: Formula,
+  // This goes by what's written, so it's true of "0 * cart".
+  has_name: Bool,
+  // The first percentage that hasn't been multiplied or divided.
+  lone_percentage: Percentage? = none,
+}
+
+type Percentage { written: Text, value: Fraction }
+
 const name_bytes = ascii_set_where(c => c is 'a'..='z' | 'A'..='Z' | '0'..='9' | '_')
 const number_bytes = ascii_set("0123456789.")
 
@@ -37,7 +48,7 @@ pub fn is_name(text: Str) -> Bool {
 // Reads a formula such as "cart - 10% * (cart + 5)".
 pub fn parse_formula(text: Str, columns: Columns) -> Formula {
   var input = scan.new(text)
-  formula = read_formula(edit input, columns)
+  formula = read_expression(edit input, columns).formula
   expect_end(edit input, "+, -, * or /")
   formula
 }
@@ -68,10 +79,10 @@ fn expect_end(edit input: Scanner, instead: Str) {
 
 fn read_chain(edit input: Scanner, columns: Columns) -> List<Condition> {
   var conditions = List<Condition>(), start = input.offset()
-  var left = read_formula(edit input, columns)
+  var left = read_expression(edit input, columns).formula
   while read_comparison(edit input) is some(comparison) {
     right_start = input.offset()
-    right = read_formula(edit input, columns)
+    right = read_expression(edit input, columns).formula
     constraint = compare(left, comparison, right)
     text = input.text_since(start).trim()
     conditions.push(Condition { text, left, comparison, right, constraint })
@@ -94,12 +105,11 @@ fn read_comparison(edit input: Scanner) -> Comparison? {
 
 fn read_adjustment(edit input: Scanner, columns: Columns) -> Adjustment {
   column = read_name(edit input, columns)
-  if input.eat_token("+=") {
-    return Adjustment { column, amount: read_formula(edit input, columns) }
-  }
-
-  if not input.eat_token("-=") { fail input.error("expected += or -=") }
-  Adjustment { column, amount: read_formula(edit input, columns).negated() }
+  is_added = input.eat_token("+=")
+  if not is_added and not input.eat_token("-=") { fail input.error("expected += or -=") }
+  amount = read_expression(edit input, columns)
+  refuse_lone_percentage(input, amount)
+  Adjustment { column, amount: if is_added { amount.formula } else { amount.formula.negated() } }
 }
 
 fn read_name(edit input: Scanner, columns: Columns) -> Size {
@@ -111,41 +121,57 @@ fn read_name(edit input: Scanner, columns: Columns) -> Size {
   columns.get(name) else fail input.error("{name} isn't an input or a quantity")
 }
 
-fn read_formula(edit input: Scanner, columns: Columns) -> Formula {
+fn read_expression(edit input: Scanner, columns: Columns) -> Expression {
   read_sum(edit input, columns) catch TooDeep(_) {
     fail input.error("parentheses may only nest 100 deep")
   }
 }
 
-fn read_sum(edit input: Scanner, columns: Columns) -> Formula {
+fn read_sum(edit input: Scanner, columns: Columns) -> Expression {
   max_depth 101  // The stack has to have room for this, even in a browser.
 
   var sum = read_product(edit input, columns)
   loop {
-    if input.eat_token("+") {
-      sum = sum.plus(read_product(edit input, columns))
-    } else if input.eat_token("-") {
-      sum = sum.plus(read_product(edit input, columns).negated())
-    } else {
-      return sum
+    is_added = input.eat_token("+")
+    if not is_added and not input.eat_token("-") { return sum }
+    term = read_product(edit input, columns)
+    sum = Expression {
+      formula: sum.formula.plus(if is_added { term.formula } else { term.formula.negated() }),
+      has_name: sum.has_name or term.has_name,
+      lone_percentage: sum.lone_percentage else term.lone_percentage,
     }
+
+    if sum.has_name { refuse_lone_percentage(input, sum) }
   }
 }
 
-fn read_product(edit input: Scanner, columns: Columns) -> Formula {
+// "total -= 10%" would take off 0.1, where its author most likely meant a tenth of something.
+fn refuse_lone_percentage(input: Scanner, expression: Expression) {
+  percentage = expression.lone_percentage else return
+  fail input.error(
+    "{percentage.written} is a percentage of nothing, so multiply it by what it's a percentage of, "
+      + "as in `{percentage.written} * ...`, or write the plain number {percentage.value}"
+  )
+}
+
+fn read_product(edit input: Scanner, columns: Columns) -> Expression {
   var product = read_factor(edit input, columns)
   loop {
-    if input.eat_token("*") {
-      product = multiply(product, read_factor(edit input, columns))
+    is_multiplied = input.eat_token("*")
+    if not is_multiplied and not input.eat_token("/") { return product }
+    factor = read_factor(edit input, columns)
+    formula = if is_multiplied {
+      multiply(product.formula, factor.formula)
         else fail input.error("one side of * has to be a number, or the formula isn't linear")
-    } else if input.eat_token("/") {
-      divisor = read_factor(edit input, columns).as_constant()
+    } else {
+      divisor = factor.formula.as_constant()
         else fail input.error("a divisor has to be a number, or the formula isn't linear")
       inverse = Fraction.from_int(1).div(divisor) else fail input.error("can't divide by 0")
-      product = product.times(inverse)
-    } else {
-      return product
+      product.formula.times(inverse)
     }
+
+    // No percentage on either side stands alone now.
+    product = Expression { formula, has_name: product.has_name or factor.has_name }
   }
 }
 
@@ -153,24 +179,37 @@ fn multiply(a: Formula, b: Formula) -> Formula? {
   if a.as_constant() is some(factor) { b.times(factor) } else { a.times(try b.as_constant()) }
 }
 
-fn read_factor(edit input: Scanner, columns: Columns) -> Formula {
+fn read_factor(edit input: Scanner, columns: Columns) -> Expression {
   is_negated = input.eat_token("-")
   next = input.skip_to_token() else fail input.error("expected a number or a name")
-  factor = if input.eat_token("(") {
+  var factor = if input.eat_token("(") {
     inner = read_sum(edit input, columns)
     input.expect_token(")")
     inner
   } else if number_bytes.has(next) {
-    Formula.constant(columns.size + 1, read_number(edit input))
+    read_number(edit input, columns)
   } else {
-    Formula.variable(columns.size + 1, read_name(edit input, columns))
+    column = read_name(edit input, columns)
+    Expression { formula: Formula.variable(columns.size + 1, column), has_name: true }
   }
 
-  if is_negated { factor.negated() } else { factor }
+  if is_negated { factor.formula = factor.formula.negated() }
+  factor
 }
 
-fn read_number(edit input: Scanner) -> Fraction {
+fn read_number(edit input: Scanner, columns: Columns) -> Expression {
+  start = input.offset()
   digits = input.eat_while(number_bytes)
-  written = if input.eat_token("%") { "{digits}/100" } else { "{digits}" }
-  Fraction.read(written) else fail input.error("{digits} isn't a number")
+  is_percentage = input.eat_token("%")
+  value = Fraction.read(if is_percentage { "{digits}/100" } else { "{digits}" })
+    else fail input.error("{digits} isn't a number")
+  Expression {
+    formula: Formula.constant(columns.size + 1, value),
+    has_name: false,
+    lone_percentage: if is_percentage {
+      Percentage { written: input.text_since(start), value }
+    } else {
+      none
+    },
+  }
 }
