@@ -15,3 +15,49 @@ test "line numbers count every ending, and CR LF as one" {
   expect refusal("input cart\rquantity total = cart\r\n\noops").starts_with("line 4: ")
   expect refusal("\r\r\n\n\r\u{2028}\n\r\u{2029}\noops").starts_with("line 10: ")
 }
+
+// These have every kind of line, and a cart of 200 has two outcomes and two rejections.
+const checkout = """
+  input cart
+  quantity total = cart + fee
+  quantity fee
+  table volume discount
+    bulk order | total >= 100 and cart > 0 | total -= 10 % * cart, fee += 1
+    none | total < 100
+  table post
+    first class | | fee += 5
+    second class |
+  prefer earliest volume discount
+  prefer lowest total
+  """
+
+table Ending          | text: Str {
+  lf                  | "\n"
+  cr_lf               | "\r\n"
+  cr                  | "\r"
+  line_separator      | "\u{2028}"
+  paragraph_separator | "\u{2029}"
+}
+
+// What follows a line. Each ending after the first leaves a blank line, unless it's a CR's LF.
+data Tail { has_comment: Bool, first: Ending, more: List<Ending> }
+
+test "any mix of line endings gives the same answer, and the right line number" (
+  tails: [Tail; 11],
+) {
+  var text = "", line_count = 0
+  for at, line in checkout.lines() {
+    tail = tails[at]
+    text.add("{line}{if tail.has_comment { "# a note" } else { "" }}{tail.first.text}")
+    line_count += 1
+    var last = tail.first
+    for ending in tail.more {
+      text.add(ending.text)
+      if (last, ending) != (:cr, :lf) { line_count += 1 }
+      last = ending
+    }
+  }
+
+  expect solve(text, "cart", "200") == solve(checkout, "cart", "200")
+  expect refusal("{text}oops").starts_with("line {line_count + 1}: ")
+}
