@@ -66,6 +66,7 @@ The demo adds a second table, a preference and a full map: `stet run demo/main.s
   `total -= 2 * 10%` still takes off 0.2, and after `quantity fee = 10%`, `total += fee` adds 0.1.
 - Conditions use `< <= = >= >`, and are joined by `and`, as in `1 < weight <= 2 and cart >= 50`.
 - Adjustments are joined by commas, as in `total -= 5, weight += 0.2`. `#` starts a comment.
+- A line ends with LF, CR LF, a lone CR, U+2028 or U+2029, and line numbers count them all.
 - **A quantity's name always means its final value:** its start plus the adjustments of all the
   chosen rows. So `total -= 10% * total` takes off a tenth of what's left in the end, and
   `total -= 10% * cart` takes off a tenth of the input.

@@ -13,7 +13,8 @@ type BadLine { problem: Text }
 
 pub fn parse(text: Str) -> Definition fails InvalidRules {
   var definition = Definition {}
-  for index, line in text.trim_prefix("\u{feff}").lines() {
+  plain = normalized(text)
+  for index, line in plain.lines() {
     (content, _) = line.cut('#')
     if content.is_blank() { continue }
     add_line(edit definition, content) catch e {
@@ -22,6 +23,15 @@ pub fn parse(text: Str) -> Definition fails InvalidRules {
   }
 
   definition
+}
+
+// Returns the text with no byte order mark, and with LF for every line ending.
+fn normalized(text: Str) -> Text {
+  var plain: Text = text.trim_prefix("\u{feff}")
+
+  // CR LF goes first, so that it's one ending, and a CR before any other ending is its own.
+  for ending in ["\r\n", "\r", "\u{2028}", "\u{2029}"] { plain = plain.replace(ending, "\n") }
+  plain
 }
 
 fn add_line(edit definition: Definition, line: Str) {
