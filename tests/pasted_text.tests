@@ -1,6 +1,7 @@
 // The same rules give the same answers, whichever line endings and spaces their text has.
 
-import ./samples { brief, refusal, solve }
+import outcomes { Definition, Row, Rules, Table }
+import ./samples { brief, refusal, shop, solve }
 
 test "a comment ends with its line" {
   ending = each("\n", "\r\n", "\r", "\u{2028}", "\u{2029}")
@@ -14,6 +15,26 @@ test "a comment ends with its line" {
 test "line numbers count every ending, and CR LF as one" {
   expect refusal("input cart\rquantity total = cart\r\n\noops").starts_with("line 4: ")
   expect refusal("\r\r\n\n\r\u{2028}\n\r\u{2029}\noops").starts_with("line 10: ")
+}
+
+test "a no-break space in text is an ordinary one" {
+  pasted = each(shop.replace("  ", "\u{a0}\u{a0}"), shop.replace(" ", "\u{a0}"))
+  :one(outcome) = solve(pasted, "cart", "200").verdict else panic("only bulk fits")
+  expect brief(outcome) == "bulk: 180"
+  expect outcome.rows.keys() == ["discount"]
+}
+
+test "a no-break space doesn't make a second row's name different" {
+  expect refusal("table discount\nbulk |\nbulk\u{a0}|")
+    == "table discount, row bulk: that name is already in use"
+}
+
+test "names that are given as data stay as they are" {
+  (table, names): (Text, List<Text>) = ("a\u{a0}b", ["bulk", "bulk\u{a0}", "\u{a0}a\r\u{2028}b"])
+  rows = names.map(name => Row { name })
+  rules = Rules.new(Definition { tables: [Table { name: table, rows }] })
+  expect rules.solve([]).verdict is :several(outcomes, _)
+    and outcomes.map(outcome => outcome.rows[table]) == names
 }
 
 // These have every kind of line, and a cart of 200 has two outcomes and two rejections.
