@@ -1,7 +1,7 @@
 // The same rules give the same answers, whichever line endings and spaces their text has.
 
 import outcomes { Definition, Row, Rules, Table }
-import ./samples { brief, refusal, shop, solve }
+import ./samples { brief, number, refusal, shop, solve }
 
 test "a comment ends with its line" {
   ending = each("\n", "\r\n", "\r", "\u{2028}", "\u{2029}")
@@ -81,4 +81,26 @@ test "any mix of line endings gives the same answer, and the right line number" 
 
   expect solve(text, "cart", "200") == solve(checkout, "cart", "200")
   expect refusal("{text}oops").starts_with("line {line_count + 1}: ")
+}
+
+// Returns the answer with its rejections, or else why the rules are refused.
+fn reading(text: Str) -> Text {
+  rules = Rules.parse(text) catch e { return e.text() }
+  answer = rules.solve([("cart", number("200"))]) catch e { return e.text() }
+  "{answer}\n{answer.rejections}"
+}
+
+// The extra space can go anywhere, so it also indents a line, ends one or breaks a word.
+test "any mix of spaces gives the same answer or refusal" (extra_at: u16, is_no_break: [Bool; 64]) {
+  var ordinary: Text = checkout, pasted = ""
+  ordinary.insert(Int(extra_at) % (checkout.size + 1), " ")
+  for at, word in ordinary.split_text(" ") {
+    if at > 0 {
+      pasted.add(if is_no_break[at] { "\u{a0}" } else { " " })
+    }
+
+    pasted.add(word)
+  }
+
+  expect reading(pasted) == reading(ordinary)
 }
