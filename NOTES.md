@@ -27,7 +27,8 @@ SPEC.md is silent on these. Each has the answer that the package gives today.
 6. No number is rounded or overflows, unless I ask for it to be rounded.
 7. A percentage is never added to an input or a quantity as if it were a plain amount. That means
    one that stands alone in its formula, as README.md defines it.
-8. The same rules give the same answers, whichever of README.md's line endings their text has.
+8. The same rules give the same answers, whichever of README.md's line endings and spaces their text
+   has.
 
 ## Other rules
 - An input times a quantity, such as `rate * total`, is refused as not linear, since a map may vary
@@ -38,8 +39,9 @@ SPEC.md is silent on these. Each has the answer that the package gives today.
 - A row can't set a quantity with `=`, since two rows could then disagree. `==` in a condition is `=`.
 - The name of an input or a quantity has ASCII letters, digits and `_`. A table's or a row's is any
   text that isn't blank, and differs from the others beside it. In text, it can't have `#` or `|`.
-- Only ASCII whitespace is trimmed from a table's or a row's name, so a pasted no-break space stays
-  part of it.
+- In text, U+00A0 is the only space outside ASCII that's read as an ordinary one. Any other, such as
+  U+202F, stays part of a table's or a row's name.
+- A formula that's given as data is refused if it has U+00A0, U+2028 or U+2029 in it.
 - A table with no rows is refused. Rules with no tables have one combination, which has no rows.
 - Parentheses nest up to 100 deep.
 - Outcomes and rejections are in the order of the rows, with the first table changing most slowly.

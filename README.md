@@ -67,6 +67,8 @@ The demo adds a second table, a preference and a full map: `stet run demo/main.s
 - Conditions use `< <= = >= >`, and are joined by `and`, as in `1 < weight <= 2 and cart >= 50`.
 - Adjustments are joined by commas, as in `total -= 5, weight += 0.2`. `#` starts a comment.
 - A line ends with LF, CR LF, a lone CR, U+2028 or U+2029, and line numbers count them all.
+- In text, a no-break space (U+00A0) is read as an ordinary space. Names that are given as data stay
+  as they are.
 - **A quantity's name always means its final value:** its start plus the adjustments of all the
   chosen rows. So `total -= 10% * total` takes off a tenth of what's left in the end, and
   `total -= 10% * cart` takes off a tenth of the input.
@@ -159,9 +161,9 @@ The proofs rely on these checks, each of which panics rather than give a wrong a
 - Where a map finds just one combination, it's consistent at a value that's tried.
 
 ## What's only tested
-- Reading rules and numbers from text, which includes the text that's quoted for a condition. Also
-  that valid rules are accepted, that a percentage of nothing is refused, and which mistake a
-  refusal or an `InvalidInput` names.
+- Reading rules and numbers from text, which includes line endings, no-break spaces and the text
+  that's quoted for a condition. Also that valid rules are accepted, that a percentage of nothing is
+  refused, and which mistake a refusal or an `InvalidInput` names.
 - That a range is no wider than it should be. So a `leeway` has only values that can occur, the rows
   of a stretch are consistent all through it, and no gap is missed.
 - That one combination said to have infinitely many outcomes does, in a verdict, a tie or a map, and
@@ -179,4 +181,5 @@ their outcomes, leeway, rejections and every kind of preference with a separate,
 compares each map with solving at and beside every boundary. math/elimination.tests tries the solver
 on up to twelve variables, with a value at each end of each range that it draws.
 tests/reading.tests compares drawn formulas with their values, and checks which are refused for
-their percentages. tests/cost.tests limits memory.
+their percentages. tests/pasted_text.tests draws mixes of line endings and of spaces, and
+tests/cost.tests limits memory.

@@ -25,9 +25,9 @@ pub fn parse(text: Str) -> Definition fails InvalidRules {
   definition
 }
 
-// Returns the text with no byte order mark, and with LF for every line ending.
+// Drops a byte order mark, and makes each no-break space an ordinary one and each line ending LF.
 fn normalized(text: Str) -> Text {
-  var plain: Text = text.trim_prefix("\u{feff}")
+  var plain = text.trim_prefix("\u{feff}").replace("\u{a0}", " ")
 
   // CR LF goes first, so that it's one ending, and a CR before any other ending is its own.
   for ending in ["\r\n", "\r", "\u{2028}", "\u{2029}"] { plain = plain.replace(ending, "\n") }
