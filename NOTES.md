@@ -1,21 +1,7 @@
 # Notes
 
 ## Open questions
-SPEC.md is silent on these. Each has the answer that the package gives today.
-
-- **Does a formula read a quantity before or after the adjustments?** After, as a condition does, so
-  the order of the tables never matters. `total -= 10% * total` takes off a tenth of the *final*
-  total. For a tenth of the original amount, name the input: `total -= 10% * cart`.
-- **May no row of a table apply?** No. Every outcome has one row from each table, so "no discount"
-  has to be a row with its own conditions. An implied fallback would be a row picked silently.
-- **Are two combinations of rows that give the same numbers one outcome or two?** Two, since the
-  caller may act on the rows' names.
-- **Is money rounded to cents before it's tested?** No. Rounding isn't linear, and a rounded value
-  could break the condition that the exact one meets. So the map also reports a gap that's narrower
-  than a cent, such as the one between `<= 99.99` and `>= 100`.
-- **Does a map have to list the rows of every stretch?** It does, so a map of 10,000 combinations
-  that nearly all overlap takes many gigabytes. It could give only each stretch's count, and leave
-  the rows to `solve`.
+None.
 
 ## Rules that must always hold
 1. An outcome that I'm given meets every condition of its own rows exactly, after all adjustments.
@@ -31,6 +17,14 @@ SPEC.md is silent on these. Each has the answer that the package gives today.
    has.
 
 ## Other rules
+- A formula reads final values, as a condition does, so the order of the tables never matters.
+- No fallback row is implied. Every outcome has one row from each table, so "no discount" has to be
+  a row with its own conditions.
+- Different rows that give the same numbers are different outcomes, since the caller may act on the
+  rows' names.
+- Nothing is rounded unless I ask, not even money before it's tested. So a map also reports a gap
+  that's narrower than a cent, such as the one between `<= 99.99` and `>= 100`.
+- A map lists the rows of every stretch, and README.md warns of the cost.
 - An input times a quantity, such as `rate * total`, is refused as not linear, since a map may vary
   any input.
 - A percentage can't be added to a name even if the name cancels out, as in `0 * cart + 10%`. If
