@@ -15,6 +15,9 @@ None.
    one that stands alone in its formula, as README.md defines it.
 8. The same rules give the same answers, whichever of README.md's line endings and spaces their text
    has.
+9. At every value in its range, a schedule says what solving says: the same kind, the same rows and,
+   where it's settled, exactly the same numbers.
+10. A schedule never shows a price where solving chooses nothing, even at a single value.
 
 ## Other rules
 - A formula reads final values, as a condition does, so the order of the tables never matters.
@@ -25,8 +28,8 @@ None.
 - Nothing is rounded unless I ask, not even money before it's tested. So a map also reports a gap
   that's narrower than a cent, such as the one between `<= 99.99` and `>= 100`.
 - A map lists the rows of every stretch, and README.md warns of the cost.
-- An input times a quantity, such as `rate * total`, is refused as not linear, since a map may vary
-  any input.
+- An input times a quantity, such as `rate * total`, is refused as not linear, since a map or a
+  schedule may vary any input.
 - A percentage can't be added to a name even if the name cancels out, as in `0 * cart + 10%`. If
   there are several such percentages, the refusal quotes one.
 - There's no `or` and no `!=`. Write a row for each alternative.
@@ -44,4 +47,8 @@ None.
 - The choice is `:no_best` when a preferred quantity can always be improved, as with the lowest x
   where any x > 0 fits. Later preferences aren't tried then.
 - A map covers all numbers, negative ones too, unless `within` narrows it. It ignores preferences.
+- A schedule covers the same numbers as a map does, and applies every preference.
+- If the preferences leave one combination with leeway, its piece is a tie that lists just those
+  rows, as solving does.
+- A schedule's formula prints with its input first, as in `-cart + 100`.
 - A number prints as a decimal if that's exact, and otherwise as a fraction such as 1000/9.
