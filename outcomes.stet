@@ -3,6 +3,7 @@
 pub module
 
 import ./math/fraction
+import ./math/line
 import ./math/range
 import ./rules/answer
 import ./rules/definition
@@ -19,6 +20,7 @@ import ./rules/search
 pub type Fraction = fraction.Fraction
 pub type Range = range.Range
 pub type Bound = range.Bound
+pub type Line = line.Line
 
 pub type Definition = definition.Definition
 pub type Quantity = definition.Quantity

@@ -1,0 +1,22 @@
+fn number(text: Str) -> Fraction { Fraction.read(text) else panic("not a number: {text}") }
+
+fn line(slope: Str, intercept: Str) -> Line {
+  Line { slope: number(slope), intercept: number(intercept) }
+}
+
+expect line("0.9", "4.99").value_at(number("200")) == number("184.99")
+expect Line.flat(number("7")).value_at(number("-1/3")) == number("7")
+
+fn written(slope: Str, intercept: Str) -> Text { line(slope, intercept).describe("cart") }
+
+test written {
+  "0.9", "4.99"  => "0.9 * cart + 4.99"
+  "1", "-10"     => "cart - 10"
+  "0", "100"     => "100"
+  "0", "0"       => "0"
+  "0", "-0.5"    => "-0.5"
+  "1", "0"       => "cart"
+  "-1", "100"    => "-cart + 100"
+  "10/11", "0"   => "10/11 * cart"
+  "-2/3", "-1/3" => "-2/3 * cart - 1/3"
+}
