@@ -103,6 +103,26 @@ pub fn range_of(system: [Constraint], width: Size, column: Size) -> Range? {
   range_along(bounds_on(inequalities, column, origin, 1), origin, column)
 }
 
+// Returns a bound on one variable in terms of an earlier one, `varied`, or none if it has no bound
+// on that side. Every solution meets the bound, and none is tighter where `varied` has `value`.
+// There has to be a solution with that value, and equations have to fix the variables before it.
+pub fn bound_near(
+  system: [Constraint],
+  width: Size,
+  goal: Goal,
+  varied: Size,
+  value: Fraction,
+) -> Constraint? {
+  :lower_bound(column) | :upper_bound(column) = goal else panic("a bound is on a variable")
+  var rest = copy system
+  for other in reverse 1..width {
+    if other != column and other != varied { _ = substitute(edit rest, other) }
+  }
+
+  substitute(edit rest, column)
+    else tightest_sum(rest, goal, Point.origin(width).with_value(varied, value), varied + 1)
+}
+
 // If an equation has the variable, this removes and returns it, and rewrites the rest of the system
 // without that variable.
 fn substitute(edit system: List<Constraint>, column: Size) -> Constraint? {
