@@ -106,6 +106,13 @@ fn Cells.cell_of(self, cut: Fraction) -> Size {
   2 * at + 1
 }
 
+// Divides a range into its closed ends and what lies between them, in order.
+pub fn cells_of(range: Range) -> List<Range> {
+  cells = Cells.new([range])
+  (first, last) = cells.run_of(range)
+  List.filled_by(max(last + 1 - first, 0), at => cells.range(first + at))
+}
+
 // Returns the parts of `whole` that are in none of the ranges, in order and as few as can be.
 pub fn uncovered(ranges: [Range], whole: Range) -> List<Range> {
   claim every number: Number {

@@ -22,6 +22,14 @@ pub type Limit =
   | approached(Line)  // Solutions come as close as you like, but none is on the line.
   | endless
 
+pub fn Limit.negated(self) -> Limit {
+  match self {
+    :reached(line) => :reached(line.negated())
+    :approached(line) => :approached(line.negated())
+    :endless => :endless
+  }
+}
+
 // Divides a range of x into parts that have one limit on y each, in no particular order. The system
 // has to have a solution all through the range.
 pub fn limits(

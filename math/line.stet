@@ -7,7 +7,15 @@ pub data Line { slope: Fraction, intercept: Fraction }
 
 pub fn Line.flat(value: Fraction) -> Line { Line { slope: Fraction.from_int(0), intercept: value } }
 
+// Returns the line through two points, each an x and a value.
+pub fn Line.through(a: (Fraction, Fraction), b: (Fraction, Fraction)) -> Line {
+  slope = b.1.sub(a.1).div(b.0.sub(a.0)) else panic("the points differ in x")
+  Line { slope, intercept: a.1.sub(slope.mul(a.0)) }
+}
+
 pub fn Line.value_at(self, x: Fraction) -> Fraction { @slope.mul(x).add(@intercept) }
+
+pub fn Line.negated(self) -> Line { Line { slope: @slope.neg(), intercept: @intercept.neg() } }
 
 // Writes the line as a formula in `name` that rules can have, such as "0.9 * cart + 4.99".
 pub fn Line.describe(self, name: Str) -> Text {

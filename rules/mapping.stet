@@ -19,10 +19,10 @@ import ./model { Combination, Model }
 import ./promises { are_true_gaps, divide, hide_no_rows, suits }
 
 // `given` fixes every input but the one in `column`.
-data Question { given: List<Constraint>, column: Size, within: Range }
+pub data Question { given: List<Constraint>, column: Size, within: Range }
 
 // The values of the input at which a combination is consistent.
-data Reach { combination: Combination, range: Range }
+pub data Reach { combination: Combination, range: Range }
 
 // A stretch that refers to its combinations by their positions among the reaches.
 data Piece { range: Range, count: Count, members: List<Size> }
@@ -50,7 +50,7 @@ pub fn gaps(model: Model, input: Str, others: [(Str, Fraction)], within: Range) 
   uncovered(find_reaches(model, question).map(reach => reach.range), within)
 }
 
-fn ask(model: Model, input: Str, others: [(Str, Fraction)], within: Range) -> Question {
+pub fn ask(model: Model, input: Str, others: [(Str, Fraction)], within: Range) -> Question {
   claim succeeds == (are_complete(model, others, input) and is_input(model, input))
   claim if succeeds { result.within == within and result.column < model.width() }
   claim if succeeds {
@@ -63,7 +63,7 @@ fn ask(model: Model, input: Str, others: [(Str, Fraction)], within: Range) -> Qu
   Question { column: model.input_column(input), given: model.given(others, input), within }
 }
 
-fn find_reaches(model: Model, question: Question) -> List<Reach> {
+pub fn find_reaches(model: Model, question: Question) -> List<Reach> {
   claim are_combinations(result, model)
   claim every combination: Combination { is_reached(combination, result, model, question) }
 
