@@ -22,6 +22,13 @@ pub type Limit =
   | approached(Line)  // Solutions come as close as you like, but none is on the line.
   | endless
 
+pub fn Limit.line(self) -> read Line? {
+  match self {
+    :reached(line) | :approached(line) => line
+    :endless => none
+  }
+}
+
 pub fn Limit.negated(self) -> Limit {
   match self {
     :reached(line) => :reached(line.negated())

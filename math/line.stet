@@ -17,6 +17,11 @@ pub fn Line.value_at(self, x: Fraction) -> Fraction { @slope.mul(x).add(@interce
 
 pub fn Line.negated(self) -> Line { Line { slope: @slope.neg(), intercept: @intercept.neg() } }
 
+// Returns the x at which two lines meet, or none if they have the same slope.
+pub fn Line.crossing(self, other: Line) -> Fraction? {
+  other.intercept.sub(@intercept).div(@slope.sub(other.slope))
+}
+
 // Writes the line as a formula in `name` that rules can have, such as "0.9 * cart + 4.99".
 pub fn Line.describe(self, name: Str) -> Text {
   if @slope.numerator.is_zero() { return "{@intercept}" }
