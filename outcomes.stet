@@ -15,6 +15,7 @@ import ./rules/promises {
   accounts_for_all, are_true_gaps, are_true_outcomes, are_true_rejections, divide, has_grounds,
   hide_no_rows, hides_nothing, is_fair,
 }
+import ./rules/scheduling
 import ./rules/search
 
 pub type Fraction = fraction.Fraction
@@ -41,6 +42,9 @@ pub type RowCondition = answer.RowCondition
 pub type Broken = answer.Broken
 pub type Stretch = answer.Stretch
 pub type Count = answer.Count
+pub type Piece = answer.Piece
+pub type Kind = answer.Kind
+pub type Settled = answer.Settled
 pub type InvalidInput = answer.InvalidInput
 
 // Tables that have been checked, and can be solved for any inputs.
@@ -100,4 +104,15 @@ pub fn Rules.map(
   claim if succeeds { hide_no_rows(result, @model, input, others) }
 
   mapping.map(@model, input, others, within)
+}
+
+// Divides the whole of `within` into pieces that say what solving chooses and what it comes to, in
+// order. Each other input needs one value.
+pub fn Rules.schedule(
+  self,
+  input: Str,
+  others: [(Str, Fraction)] = [],
+  within: Range = Range {},
+) -> List<Piece> fails InvalidInput {
+  scheduling.schedule(@model, input, others, within)
 }

@@ -3,6 +3,7 @@
 part wording
 
 import ../math/fraction { Fraction }
+import ../math/line { Line }
 import ../math/range { Range }
 
 // Every combination of rows is either an outcome in the verdict or one of the rejections.
@@ -67,6 +68,30 @@ pub data Stretch { range: Range, count: Count, rows: List<Rows> }
 
 // This is the kind of verdict that solving gives.
 pub type Count = no_outcome | one | several
+
+// A range of one input, all through which solving chooses alike.
+pub data Piece { range: Range, kind: Kind }
+
+// What solving says. All but the first two are said of several outcomes.
+pub type Kind =
+  | no_outcome
+  | only(Settled)
+  | preferred(Settled)
+  // The pieces share these rows, since each of many pieces may list most of the combinations.
+  | tied(List<Frozen<Rows>>)
+  | no_preference
+  | no_best
+
+// The chosen rows, and a formula in the varied input for each quantity's name.
+pub data Settled { rows: Rows, formulas: Map<Text, Line> }
+
+// Returns what's chosen, if anything is.
+pub fn Kind.settled(self) -> read Settled? {
+  match self {
+    :only(settled) | :preferred(settled) => settled
+    :no_outcome | :tied(_) | :no_preference | :no_best => none
+  }
+}
 
 pub type InvalidInput = missing(Text) | unknown(Text) | repeated(Text)
 

@@ -63,9 +63,28 @@ pub fn Stretch.describe(self, input: Str) -> Text {
   "{@range.describe(input)}: {count}{joined(@rows.map(listed_rows))}"
 }
 
+// For example, "cart < 100: one outcome, [discount: none] gives total = cart".
+pub fn Piece.describe(self, input: Str) -> Text {
+  kind = match @kind {
+    :no_outcome => "no outcome"
+    :only(settled) => "one outcome, {settled.describe(input)}"
+    :preferred(settled) => "several outcomes, preferred {settled.describe(input)}"
+    :tied(tied) => "several outcomes, tied {joined(tied.map(rows => listed_rows(rows.value)))}"
+    :no_preference => "several outcomes, with no preference"
+    :no_best => "several outcomes, with no best"
+  }
+
+  "{@range.describe(input)}: {kind}"
+}
+
+fn Settled.describe(self, input: Str) -> Text {
+  formulas = Map.of_pairs(@formulas.map((name, formula) => (name, formula.describe(input))))
+  "{listed_rows(@rows)}{giving(formulas)}"
+}
+
 fn listed_rows(rows: Rows) -> Text { "[{rows.map((table, row) => "{table}: {row}").join(", ")}]" }
 
-fn giving(values: Values) -> Text {
+fn giving<T: Shown + Owned>(values: Map<Text, T>) -> Text {
   if values.is_empty() { return "" }
   " gives {values.map((name, value) => "{name} = {value}").join(", ")}"
 }
