@@ -4,7 +4,7 @@ import ../math/cells { Cells }
 import ../math/fraction { Fraction }
 import ../math/line { Line }
 import ../math/range { Range }
-import ./answer { InvalidInput, Kind, Piece, Rows, Settled }
+import ./answer { InvalidInput, Kind, Piece, Rows, Settled, Values }
 import ./mapping { ask, find_reaches }
 import ./model { Model }
 import ./ranking { Lead, leads_by_cell, rank }
@@ -24,6 +24,7 @@ pub fn schedule(model: Model, input: Str, others: [(Str, Fraction)], within: Ran
     append_piece(edit pieces, Piece { range, kind: narrowed_to(range, kind) })
   }
 
+  for at in 1..pieces.size { pieces[at].jumps = jumps(pieces[at - 1], pieces[at]) }
   pieces
 }
 
@@ -70,4 +71,17 @@ fn append_piece(edit pieces: List<Piece>, take piece: Piece) {
   }
 
   pieces.push(piece)
+}
+
+fn jumps(earlier: Piece, later: Piece) -> Values {
+  var found = Values()
+  before = earlier.kind.settled() else return found
+  after = later.kind.settled() else return found
+  boundary = later.range.low.limit() else panic("a piece starts where the one before it ends")
+  for name, formula in after.formulas {
+    jump = formula.value_at(boundary).sub(before.formulas[name].value_at(boundary))
+    if not jump.numerator.is_zero() { found[name] = jump }
+  }
+
+  found
 }

@@ -74,7 +74,8 @@ pub fn Piece.describe(self, input: Str) -> Text {
     :no_best => "several outcomes, with no best"
   }
 
-  "{@range.describe(input)}: {kind}"
+  jumps = @jumps.map((name, jump) => "; {name} jumps by {jump}")
+  "{@range.describe(input)}: {kind}{jumps.join("")}"
 }
 
 fn Settled.describe(self, input: Str) -> Text {

@@ -56,7 +56,7 @@ const flat_or_share = """
 test "two discounts tie where they change places" {
   expect schedule(discounts("{flat_or_share}\nprefer lowest total")) == [
     "0 <= cart < 50: one outcome, [discount: none] gives total = cart",
-    "50 <= cart < 100: several outcomes, preferred [discount: flat] gives total = cart - 10",
+    "50 <= cart < 100: several outcomes, preferred [discount: flat] gives total = cart - 10; total jumps by -10",
     "cart = 100: several outcomes, tied [discount: flat] and [discount: share]",
     "cart > 100: several outcomes, preferred [discount: share] gives total = 0.9 * cart",
   ]
@@ -65,7 +65,7 @@ test "two discounts tie where they change places" {
 test "a second preference breaks the tie" {
   expect schedule(discounts("{flat_or_share}\nprefer lowest total\nprefer earliest discount")) == [
     "0 <= cart < 50: one outcome, [discount: none] gives total = cart",
-    "50 <= cart <= 100: several outcomes, preferred [discount: flat] gives total = cart - 10",
+    "50 <= cart <= 100: several outcomes, preferred [discount: flat] gives total = cart - 10; total jumps by -10",
     "cart > 100: several outcomes, preferred [discount: share] gives total = 0.9 * cart",
   ]
 }
@@ -92,7 +92,7 @@ test "the other inputs are worked into the formulas" {
   expect printed(Rules.parse(parcel).schedule("kg", [("cart", number("30"))], within), "kg") == [
     "0 < kg <= 1.6: one outcome, [box: small] gives weight = kg + 0.15, total = 35",
     "1.6 < kg <= 1.85: several outcomes, preferred [box: small] gives weight = kg + 0.15, total = 35",
-    "kg > 1.85: one outcome, [box: large] gives weight = kg + 0.4, total = 37",
+    "kg > 1.85: one outcome, [box: large] gives weight = kg + 0.4, total = 37; weight jumps by 0.25; total jumps by 2",
   ]
 }
 
@@ -145,6 +145,13 @@ test "a tie at one value interrupts a price that's the same on both sides of it"
     "cart = 7: several outcomes, tied [discount: usual] and [discount: odd]",
     "cart > 7: one outcome, [discount: usual] gives total = cart",
   ]
+}
+
+test "a piece of one value can jump, and so can the piece after it" {
+  rows = "under | cart < 7\nlucky | cart = 7 | total -= 50% * cart\nover | cart > 7 | total += 1"
+  pieces = Rules.parse(discounts(rows)).schedule("cart")
+  expect pieces.map(piece => piece.jumps.get("total")?.text() else "none")
+    == ["none", "-3.5", "4.5"]
 }
 
 expect schedule("input cart", Range {}) == ["any cart: one outcome, []"]
