@@ -3,6 +3,7 @@
 // no code with the package.
 
 import outcomes { Answer, Bound, Count, Fraction, Outcome, Range, Reason, RowCondition, Rules }
+import ./agreement { expect_schedule_to_agree, probes_for }
 import ./regions { Axis, Direction, Level, Region, Side }
 import ./samples { number }
 
@@ -434,19 +435,6 @@ fn End.bound(self) -> Bound {
   }
 }
 
-// Returns some numbers, with one at and on both sides of each end of these ranges.
-fn probes_for(ranges: [Range]) -> List<Fraction> {
-  var probes = ["-1000", "-1", "0", "0.5", "3", "1000"].map(number)
-  for range in ranges {
-    for bound in [range.low, range.high] {
-      end = bound.limit() else continue
-      for step in ["-0.000001", "0", "0.000001"] { _ = probes.push_unique(end.add(number(step))) }
-    }
-  }
-
-  probes
-}
-
 fn expect_map_to_agree(rules: Rules, varied: Str, other: (Str, Fraction), within: Range) {
   stretches = rules.map(varied, [other], within)
   expect rules.gaps(varied, [other], within)
@@ -487,4 +475,17 @@ test "a map of part of the line agrees with solving, and has nothing outside tha
 ) {
   within = Range { low: low.bound(), high: high.bound() }
   expect_map_to_agree(world.rules(), "x", ("y", Fraction.from_int(y)), within)
+}
+
+test "a schedule agrees with solving, whatever the preferences and the range" (
+  world: World,
+  inputs: Inputs,
+  wishes: Wishes,
+  low: End,
+  high: End,
+) {
+  rules = world.rules(wishes.map(wish => wish.written()).join("\n"))
+  within = Range { low: low.bound(), high: high.bound() }
+  expect_schedule_to_agree(rules, "x", ("y", Fraction.from_int(inputs.y)), within)
+  expect_schedule_to_agree(rules, "y", ("x", Fraction.from_int(inputs.x)), Range {})
 }

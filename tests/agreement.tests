@@ -1,0 +1,83 @@
+// Compares a schedule with solving, and with what README.md says of its pieces.
+
+import outcomes { Fraction, Kind, Outcome, Piece, Range, Rules, Settled, Verdict }
+import ./samples { number }
+
+// Returns some numbers, with one at and on both sides of each end of these ranges.
+pub fn probes_for(ranges: [Range]) -> List<Fraction> {
+  var probes = ["-1000", "-1", "0", "0.5", "3", "1000"].map(number)
+  for range in ranges {
+    for bound in [range.low, range.high] {
+      end = bound.limit() else continue
+      for step in ["-0.000001", "0", "0.000001"] { _ = probes.push_unique(end.add(number(step))) }
+    }
+  }
+
+  probes
+}
+
+fn gives(settled: Settled, value: Fraction, outcome: Outcome) -> Bool {
+  settled.rows == outcome.rows
+    and settled.formulas.map((name, formula) => (name, formula.value_at(value)))
+      == outcome.values.map((name, amount) => (name, amount))
+}
+
+// Says whether a piece of this kind would suit a value, for which solving gave the verdict.
+fn suits(kind: Kind, value: Fraction, verdict: Verdict) -> Bool {
+  match kind {
+    :no_outcome => verdict is :no_outcome
+    :only(settled) => verdict is :one(outcome) and gives(settled, value, outcome)
+    :preferred(settled) =>
+      verdict is :several(_, :preferred(outcome)) and gives(settled, value, outcome)
+    :tied(tied) => verdict is :several(_, :tied(outcomes))
+      and tied.map(rows => rows.value) == outcomes.map(outcome => outcome.rows)
+    :no_preference => verdict is :several(_, :no_preference)
+    :no_best => verdict is :several(_, :no_best)
+  }
+}
+
+pub fn expect_schedule_to_agree(rules: Rules, varied: Str, other: (Str, Fraction), within: Range) {
+  pieces = rules.schedule(varied, [other], within)
+  expect pieces.all(piece => not piece.range.is_empty())
+
+  // A schedule that missed a single value wouldn't point to it, so the map's boundaries and the
+  // simplest fractions are tried too.
+  stretches = rules.map(varied, [other], within)
+  var probes = probes_for(pieces.map(it => it.range) + stretches.map(it => it.range) + [within])
+  for halves in -12..=12 { _ = probes.push_unique(number("{halves}/2")) }
+  for value in probes {
+    around = pieces.filter(piece => piece.range.has(value))
+    expect around.size == if within.has(value) { 1 } else { 0 }
+    piece = around.first() else continue
+    expect suits(piece.kind, value, rules.solve([(varied, value), other]).verdict)
+    if piece.range.is_single() and piece.kind.settled() is some(settled) {
+      expect settled.formulas.all((_, formula) => formula.slope == number("0"))
+    }
+  }
+
+  expect pieces.first_items(1).all(piece => piece.jumps.is_empty())
+  for at in 1..pieces.size {
+    (before, after) = (pieces[at - 1], pieces[at])
+    boundary = before.range.high.limit() else panic("only the last piece has no end")
+    expect after.range.low.limit() == boundary
+    expect_jumps(before, after, boundary)
+
+    // No piece could be longer, and a value that would suit two goes with the lower one.
+    verdict = rules.solve([(varied, boundary), other]).verdict
+    expect before.kind != after.kind
+    expect before.range.has(boundary) == suits(before.kind, boundary, verdict)
+    expect not (before.range.is_single() and suits(after.kind, boundary, verdict))
+  }
+}
+
+fn expect_jumps(before: Piece, after: Piece, boundary: Fraction) {
+  expect after.jumps.all((_, jump) => jump != number("0"))
+  if before.kind.settled() is some(earlier) and after.kind.settled() is some(later) {
+    for name, formula in earlier.formulas {
+      expect formula.value_at(boundary).add(after.jumps.get(name) else number("0"))
+        == later.formulas[name].value_at(boundary)
+    }
+  } else {
+    expect after.jumps.is_empty()
+  }
+}

@@ -1,0 +1,65 @@
+// Draws rules in which rows overlap, cross and tie far more often than in plain_version.tests, and
+// in which preferences often have leeway to settle.
+
+import outcomes { Range, Rules }
+import random
+import ./agreement { expect_schedule_to_agree }
+import ./samples { number }
+
+fn one_of(edit rng: random.Rng, options: [Str]) -> Text { options[rng.below(options.size)] }
+
+fn amount(edit rng: random.Rng) -> Text {
+  "{one_of(edit rng, ["0", "0", "x", "-x", "x / 2", "y"])} + {rng.below(5) - 2}"
+}
+
+// The quantities p and q are whatever the conditions allow, unless the row pins them.
+fn row(edit rng: random.Rng, pins: Bool) -> Text {
+  var conditions = List<Text>()
+  if pins {
+    conditions.push("p = {amount(edit rng)} and q = {one_of(edit rng, ["0", "p"])}")
+  }
+
+  for _ in 0..rng.below(if pins { 2 } else { 5 }) {
+    left = one_of(edit rng, if pins { ["x", "total"] } else { ["total", "p", "p", "q", "p + q"] })
+    sign = one_of(edit rng, ["<=", "<=", "<=", ">=", ">=", ">=", "<", ">", "="])
+    conditions.push("{left} {sign} {amount(edit rng)}")
+  }
+
+  "{conditions.join(" and ")} | total -= {amount(edit rng)}"
+}
+
+fn drawn_rules(edit rng: random.Rng, has_leeway: Bool) -> Rules {
+  var text = "input {one_of(edit rng, ["x, y", "y, x"])}\n"
+  text.add("quantity p = p\nquantity total = x - p\nquantity q = q\ntable first\n")
+  for at in 0..1 + rng.below(4) {
+    pins = not has_leeway or rng.below(3) == 0
+    text.add("{at} | {row(edit rng, pins)}\n")
+  }
+
+  text.add("table second\nusual |\n")
+  if rng.below(2) == 0 {
+    text.add("extra | x > {amount(edit rng)} | total += {amount(edit rng)}\n")
+  }
+
+  for _ in 0..rng.below(5) {
+    wish = if rng.below(4) == 0 {
+      "earliest {one_of(edit rng, ["first", "second"])}"
+    } else {
+      "{one_of(edit rng, ["lowest", "highest"])} {one_of(edit rng, ["total", "p", "q"])}"
+    }
+
+    text.add("prefer {wish}\n")
+  }
+
+  Rules.parse(text)
+}
+
+test "a schedule of overlapping rows agrees with solving" (seed: u32) {
+  var rng = random.new(seed)
+  expect_schedule_to_agree(drawn_rules(edit rng, false), "x", ("y", number("1")), Range {})
+}
+
+test "a schedule of rows with leeway agrees with solving" (seed: u32) {
+  var rng = random.new(seed)
+  expect_schedule_to_agree(drawn_rules(edit rng, true), "x", ("y", number("1")), Range {})
+}
