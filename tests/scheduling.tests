@@ -139,6 +139,31 @@ test "one combination ties with itself if the preferences leave it leeway" {
   ]
 }
 
+test "a preference can settle a row at just the value where its best bends" {
+  rules = """
+    input cart
+    quantity credit = credit
+    quantity gift = gift
+    table store
+      use | credit <= cart and credit <= 5 and 0 <= gift <= cart + 5 - 2 * credit
+    prefer highest credit
+    """
+
+  expect schedule(rules) == [
+    "0 <= cart < 5: several outcomes, tied [store: use]",
+    "cart = 5: several outcomes, preferred [store: use] gives credit = 5, gift = 0",
+    "cart > 5: several outcomes, tied [store: use]",
+  ]
+}
+
+test "a row that reaches a value is preferred to one that only comes close to it" {
+  rules = credit.replace("<= 20 and credit <= 25% * cart", "< 20\nmatch | credit = cart")
+  expect schedule(rules) == [
+    "0 <= cart < 20: several outcomes, with no best",
+    "cart >= 20: several outcomes, preferred [store: match] gives credit = cart, total = 0",
+  ]
+}
+
 test "a tie at one value interrupts a price that's the same on both sides of it" {
   expect schedule(discounts("usual |\nodd | cart = 7\nprefer lowest total")) == [
     "0 <= cart < 7: one outcome, [discount: usual] gives total = cart",
