@@ -7,10 +7,10 @@ pub data Line { slope: Fraction, intercept: Fraction }
 
 pub fn Line.flat(value: Fraction) -> Line { Line { slope: Fraction.from_int(0), intercept: value } }
 
-// Returns the line through two points, each an x and a value.
-pub fn Line.through(a: (Fraction, Fraction), b: (Fraction, Fraction)) -> Line {
-  slope = b.1.sub(a.1).div(b.0.sub(a.0)) else panic("the points differ in x")
-  Line { slope, intercept: a.1.sub(slope.mul(a.0)) }
+// Returns the line through two points.
+pub fn Line.through(x: Fraction, y: Fraction, other_x: Fraction, other_y: Fraction) -> Line {
+  slope = other_y.sub(y).div(other_x.sub(x)) else panic("the points differ in x")
+  Line { slope, intercept: y.sub(slope.mul(x)) }
 }
 
 pub fn Line.value_at(self, x: Fraction) -> Fraction { @slope.mul(x).add(@intercept) }

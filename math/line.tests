@@ -6,7 +6,7 @@ fn line(slope: Str, intercept: Str) -> Line {
 
 expect line("0.9", "4.99").value_at(number("200")) == number("184.99")
 expect Line.flat(number("7")).value_at(number("-1/3")) == number("7")
-expect Line.through((number("2"), number("1")), (number("5"), number("2"))) == line("1/3", "1/3")
+expect Line.through(number("2"), number("1"), number("5"), number("2")) == line("1/3", "1/3")
 expect line("2", "-3").negated() == line("-2", "3")
 expect line("1", "-10").crossing(line("0.9", "0")) == number("100")
 expect line("1", "-10").crossing(line("1", "0")) is none

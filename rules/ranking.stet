@@ -16,7 +16,7 @@ import ./standing { Standing, standings }
 pub data Lead { cell: Range, leaders: Frozen<Leaders>, is_alone: Bool }
 
 // A tie shares its two halves, since many cells can have a large one that's later beaten.
-pub type Leaders = one(Standing) | tie(Frozen<Leaders>, Frozen<Leaders>)
+pub type Leaders = one(Frozen<Standing>) | tie(Frozen<Leaders>, Frozen<Leaders>)
 
 // Any of the leaders has the scores of them all.
 pub fn Leaders.first(self) -> read Standing {
@@ -42,7 +42,8 @@ pub fn rank(model: Model, question: Question, reaches: [Reach]) -> List<Lead> {
   if reaches.is_empty() { return [] }
   if reaches is [only] {
     return standings(model, question, only).map(standing => {
-      Lead { cell: standing.cell, leaders: Frozen.of(Leaders.one(standing)), is_alone: true }
+      leaders = Frozen.of(Leaders.one(Frozen.of(standing)))
+      Lead { cell: standing.cell, leaders, is_alone: true }
     })
   }
 

@@ -40,6 +40,7 @@ fn kind_of(lead: Lead, model: Model) -> Kind {
   if not are_reached(first.scores) { return :no_best }
   var tied = List<Frozen<Rows>>()
   lead.leaders.list_rows(edit tied)
+  tied.shrink_to_fit()  // Many pieces can each keep a long list, so spare room adds up.
   :tied(tied)
 }
 

@@ -69,7 +69,7 @@ fn only_outcome(model: Model, demands: Demands, varied: Size, cell: Range) -> Li
     else return model.quantities.map(quantity => Line.flat(fit.point.value(quantity.column)))
   other = fit_at(demands, varied, later).point
   model.quantities.map(quantity => {
-    Line.through((x, fit.point.value(quantity.column)), (later, other.value(quantity.column)))
+    Line.through(x, fit.point.value(quantity.column), later, other.value(quantity.column))
   })
 }
 

@@ -52,6 +52,17 @@ test "however the rows overlap, memory only grows with the number of combination
   _ = tasks.isolated(limits, () => rules.map("x", within: Range.between(x, x)).size)
 }
 
+test "a schedule doesn't keep the ties that a later row beats" {
+  var text = "input cart\nquantity total = cart\ntable t\n"
+  for tier in 0..2000 { text.add("{tier} | cart >= {tier}\n") }
+  rules = Rules.parse("{text}best | | total -= 1\nprefer lowest total")
+  pieces = tasks.isolated(limits: tasks.Limits { memory: 8 << 20 }, () => rules.schedule("cart"))
+  expect pieces.map(piece => piece.describe("cart")) == [
+    "cart < 0: one outcome, [t: best] gives total = cart - 1",
+    "cart >= 0: several outcomes, preferred [t: best] gives total = cart - 1",
+  ]
+}
+
 test "a pot is shared among eight people, with no two shares more than 8 apart" {
   names = List.filled_by(8, at => "share{at}")
   var text = "input pot\n", conditions: List<Text> = ["{names.join(" + ")} = pot"]
