@@ -12,8 +12,8 @@ import ./rules/mapping
 import ./rules/meaning { are_complete, follows, is_input }
 import ./rules/model { Model }
 import ./rules/promises {
-  accounts_for_all, are_true_gaps, are_true_outcomes, are_true_rejections, divide, has_grounds,
-  hide_no_rows, hides_nothing, is_fair,
+  accounts_for_all, are_true_gaps, are_true_outcomes, are_true_rejections, divide, gaps_among,
+  has_grounds, have_true_jumps, hide_no_rows, hides_nothing, is_fair,
 }
 import ./rules/scheduling
 import ./rules/search
@@ -114,5 +114,13 @@ pub fn Rules.schedule(
   others: [(Str, Fraction)] = [],
   within: Range = Range {},
 ) -> List<Piece> fails InvalidInput {
+  claim succeeds == (are_complete(@model, others, input) and is_input(@model, input))
+  claim if succeeds { divide(result.map(piece => piece.range), within) }
+  claim if succeeds {
+    are_true_gaps(gaps_among(result), @model, input, others, within)
+  }
+
+  claim if succeeds { have_true_jumps(result) }
+
   scheduling.schedule(@model, input, others, within)
 }

@@ -1,6 +1,7 @@
 // Straight lines, which say how one number depends on another.
 
 import ./fraction { Fraction }
+import ./number { Number, equals_add_alike, equals_chains }
 
 // The formula slope * x + intercept.
 pub data Line { slope: Fraction, intercept: Fraction }
@@ -13,7 +14,24 @@ pub fn Line.through(x: Fraction, y: Fraction, other_x: Fraction, other_y: Fracti
   Line { slope, intercept: y.sub(slope.mul(x)) }
 }
 
-pub fn Line.value_at(self, x: Fraction) -> Fraction { @slope.mul(x).add(@intercept) }
+pub spec fn height_at(line: Line, x: Fraction) -> Number {
+  Number.of(line.slope).times(Number.of(x)).plus(Number.of(line.intercept))
+}
+
+pub fn Line.value_at(self, x: Fraction) -> Fraction {
+  claim Number.of(result).equals(height_at(self, x))
+
+  product = @slope.mul(x)
+  value = product.add(@intercept)
+  spec sum = Number.of(product).plus(Number.of(@intercept))
+  proof equals_add_alike(
+    Number.of(product),
+    Number.of(@slope).times(Number.of(x)),
+    Number.of(@intercept),
+  )
+  proof equals_chains(Number.of(value), sum, height_at(self, x))
+  value
+}
 
 pub fn Line.negated(self) -> Line { Line { slope: @slope.neg(), intercept: @intercept.neg() } }
 

@@ -1,12 +1,13 @@
 // What a caller is promised of an answer, for the claims on `Rules`.
 
 import ../math/fraction { Fraction }
+import ../math/line { height_at }
 import ../math/linear { Point }
 import ../math/number { Number }
 import ../math/range { Range }
 import ./answer {
-  Answer, Broken, Choice, Count, Outcome, Reason, Rejection, RowCondition, Rows, Stretch, Values,
-  Verdict,
+  Answer, Broken, Choice, Count, Outcome, Piece, Settled, Reason, Rejection, RowCondition, Rows,
+  Stretch, Values, Verdict,
 }
 import ./meaning {
   Candidate, PlacedCondition, adds_up, beats, conditions_of, has_inputs, is_adjusted, is_outcome,
@@ -248,6 +249,33 @@ pub spec fn suits(count: Count, combinations: Int) -> Bool {
     :one => combinations == 1
     :several => combinations >= 1
   }
+}
+
+pub spec fn gaps_among(pieces: [Piece]) -> [Range] {
+  pieces.filter(piece => piece.kind is :no_outcome).map(piece => piece.range)
+}
+
+pub spec fn have_true_jumps(pieces: [Piece]) -> Bool {
+  every at, piece in pieces {
+    if at == 0 { piece.jumps.size == 0 } else { are_true_jumps(piece.jumps, pieces[at - 1], piece) }
+  }
+}
+
+// Only a settled piece that follows another has jumps. They're measured where it starts, and each
+// quantity has one unless its formulas meet there.
+pub spec fn are_true_jumps(jumps: Values, earlier: Piece, later: Piece) -> Bool {
+  :only(before) | :preferred(before) = earlier.kind else return jumps.size == 0
+  :only(after) | :preferred(after) = later.kind else return jumps.size == 0
+  :including(start) | :excluding(start) = later.range.low else return false
+  (every name, _ in jumps { after.formulas.has(name) }) and every name, formula in after.formulas {
+    before.formulas.get(name) is some(former)
+      and is_jump(jumps.get(name), height_at(former, start), height_at(formula, start))
+  }
+}
+
+pub spec fn is_jump(shown: Fraction?, from: Number, to: Number) -> Bool {
+  jump = shown else return from.equals(to)
+  jump.top() != 0 and from.plus(Number.of(jump)).equals(to)
 }
 
 pub spec fn names_rows(rows: Rows, model: Model, combination: [Size]) -> Bool {

@@ -48,6 +48,8 @@ pub fn rank(model: Model, question: Question, reaches: [Reach]) -> List<Lead> {
   }
 
   half = reaches.size / 2
+
+  // allow(may-not-terminate): each call has half of the reaches, so there are under 64 levels.
   merged(rank(model, question, reaches[..half]), rank(model, question, reaches[half..]))
 }
 

@@ -1,30 +1,60 @@
 // Finds what solving chooses at every value of one input, and what that comes to, without sampling.
 
-import ../math/cells { Cells }
+part proofs/scheduling
+
+import ../math/cells { Cells, uncovered }
+import ../math/number { Number, equals_add_alike, equals_chains }
 import ../math/fraction { Fraction }
-import ../math/line { Line }
+import ../math/line { Line, height_at }
 import ../math/range { Range }
 import ./answer { InvalidInput, Kind, Piece, Rows, Settled, Values }
 import ./mapping { ask, find_reaches }
+import ./meaning { are_complete, is_input }
 import ./model { Model }
+import ./promises { are_true_gaps, are_true_jumps, divide, gaps_among, have_true_jumps, is_jump }
 import ./ranking { Lead, leads_by_cell, rank }
 import ./standing { are_reached }
 
 pub fn schedule(model: Model, input: Str, others: [(Str, Fraction)], within: Range) -> List<Piece>
     fails InvalidInput {
+  claim succeeds == (are_complete(model, others, input) and is_input(model, input))
+  claim if succeeds { divide(result.map(piece => piece.range), within) }
+  claim if succeeds {
+    are_true_gaps(gaps_among(result), model, input, others, within)
+  }
+
+  claim if succeeds { have_true_jumps(result) }
+
   question = ask(model, input, others, within)
-  leads = rank(model, question, find_reaches(model, question))
+  reaches = find_reaches(model, question)
+  pieces = with_jumps(find_pieces(model, rank(model, question, reaches), within))
+  gaps = pieces.filter(piece => piece.kind is :no_outcome).map(piece => piece.range)
+  if gaps != uncovered(reaches.map(reach => reach.range), within) {
+    panic("some combination leads wherever one is consistent, and nowhere else")
+  }
+
+  pieces
+}
+
+fn find_pieces(model: Model, leads: [Lead], within: Range) -> List<Piece> {
+  claim divide(result.map(piece => piece.range), within)
+
   cells = Cells.new(leads.map(lead => lead.cell) + [within])
   positions = leads_by_cell(cells, leads)
   (start, end) = cells.run_of(within)
   var pieces = List<Piece>()
+  if end < start { return pieces }
   for cell in start..end + 1 {
+    invariant fill(pieces, cells, start, cell)
+
     range = cells.range(cell)
     kind = if positions[cell] is some(at) { kind_of(leads[at], model) } else { Kind.no_outcome }
+    spec before = pieces
+    spec added = range
     append_piece(edit pieces, Piece { range, kind: narrowed_to(range, kind) })
+    proof fill_grows(pieces, before, added, cells, start, cell)
   }
 
-  for at in 1..pieces.size { pieces[at].jumps = jumps(pieces[at - 1], pieces[at]) }
   pieces
 }
 
@@ -58,6 +88,8 @@ fn narrowed_to(range: Range, take kind: Kind) -> Kind {
 // Joins a cell's piece to the one before it, if one kind suits both. The cells come in order, so a
 // value that would suit the pieces on both sides of it goes with the lower one.
 fn append_piece(edit pieces: List<Piece>, take piece: Piece) {
+  claim is_appended(pieces, old pieces, (old piece).range)
+
   if edit pieces.last() is some(last) {
     if narrowed_to(piece.range, last.kind) == piece.kind {
       last.range.high = piece.range.high
@@ -74,15 +106,52 @@ fn append_piece(edit pieces: List<Piece>, take piece: Piece) {
   pieces.push(piece)
 }
 
+fn with_jumps(take pieces: List<Piece>) -> List<Piece> {
+  claim result.map(piece => piece.range) == (old pieces).map(piece => piece.range)
+  claim have_true_jumps(result)
+
+  for at in 0..pieces.size {
+    pieces[at].jumps = if at == 0 { Values() } else { jumps(pieces[at - 1], pieces[at]) }
+  }
+
+  pieces
+}
+
 fn jumps(earlier: Piece, later: Piece) -> Values {
+  claim are_true_jumps(result, earlier, later)
+
   var found = Values()
   before = earlier.kind.settled() else return found
   after = later.kind.settled() else return found
   boundary = later.range.low.limit() else panic("a piece starts where the one before it ends")
   for name, formula in after.formulas {
-    jump = formula.value_at(boundary).sub(before.formulas[name].value_at(boundary))
-    if not jump.numerator.is_zero() { found[name] = jump }
+    invariant every known, _ in found { after.formulas.has(known) and not _rest.has(known) }
+    invariant every done, line in after.formulas {
+      _rest.has(done)
+        or (before.formulas.get(done) is some(former)
+          and is_jump(found.get(done), height_at(former, boundary), height_at(line, boundary)))
+    }
+
+    if jump(before.formulas[name], formula, boundary) is some(amount) { found[name] = amount }
   }
 
   found
+}
+
+fn jump(before: Line, after: Line, boundary: Fraction) -> Fraction? {
+  claim is_jump(result, height_at(before, boundary), height_at(after, boundary))
+
+  (from, to) = (before.value_at(boundary), after.value_at(boundary))
+  amount = to.sub(from)
+  spec landing = height_at(before, boundary).plus(Number.of(amount))
+  prove Number.of(from).plus(Number.of(amount)).equals(Number.of(to))
+  proof equals_add_alike(Number.of(from), height_at(before, boundary), Number.of(amount))
+  proof equals_chains(Number.of(from).plus(Number.of(amount)), landing, Number.of(to))
+  proof equals_chains(landing, Number.of(to), height_at(after, boundary))
+  if amount.numerator.is_zero() {
+    proof equals_chains(landing, height_at(before, boundary), height_at(after, boundary))
+    return none
+  }
+
+  amount
 }
