@@ -1,7 +1,7 @@
 // Straight lines, which say how one number depends on another.
 
 import ./fraction { Fraction }
-import ./number { Number, equals_add_alike, equals_chains }
+import ./number { Number, equals_chains }
 
 // The formula slope * x + intercept.
 pub data Line { slope: Fraction, intercept: Fraction }
@@ -24,11 +24,6 @@ pub fn Line.value_at(self, x: Fraction) -> Fraction {
   product = @slope.mul(x)
   value = product.add(@intercept)
   spec sum = Number.of(product).plus(Number.of(@intercept))
-  proof equals_add_alike(
-    Number.of(product),
-    Number.of(@slope).times(Number.of(x)),
-    Number.of(@intercept),
-  )
   proof equals_chains(Number.of(value), sum, height_at(self, x))
   value
 }

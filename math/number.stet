@@ -49,11 +49,6 @@ pub proof fn equals_compare_alike(a: Number, b: Number, c: Number) {
   claim a.is_below(c) == b.is_below(c) and c.is_below(a) == c.is_below(b)
 }
 
-pub proof fn equals_add_alike(a: Number, b: Number, c: Number) {
-  require a.equals(b)
-  claim a.plus(c).equals(b.plus(c))
-}
-
 pub proof fn equals_lie_alike(a: Number, b: Number, range: Range) {
   require a.equals(b)
   claim a.is_in(range) == b.is_in(range)

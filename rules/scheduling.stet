@@ -3,9 +3,9 @@
 part proofs/scheduling
 
 import ../math/cells { Cells, uncovered }
-import ../math/number { Number, equals_add_alike, equals_chains }
 import ../math/fraction { Fraction }
 import ../math/line { Line, height_at }
+import ../math/number { Number, equals_chains }
 import ../math/range { Range }
 import ./answer { InvalidInput, Kind, Piece, Rows, Settled, Values }
 import ./mapping { ask, find_reaches }
@@ -45,6 +45,7 @@ fn find_pieces(model: Model, leads: [Lead], within: Range) -> List<Piece> {
   var pieces = List<Piece>()
   if end < start { return pieces }
   for cell in start..end + 1 {
+    // The pieces so far cover each earlier cell once.
     invariant fill(pieces, cells, start, cell)
 
     range = cells.range(cell)
@@ -145,9 +146,7 @@ fn jump(before: Line, after: Line, boundary: Fraction) -> Fraction? {
   amount = to.sub(from)
   spec landing = height_at(before, boundary).plus(Number.of(amount))
   prove Number.of(from).plus(Number.of(amount)).equals(Number.of(to))
-  proof equals_add_alike(Number.of(from), height_at(before, boundary), Number.of(amount))
   proof equals_chains(Number.of(from).plus(Number.of(amount)), landing, Number.of(to))
-  proof equals_chains(landing, Number.of(to), height_at(after, boundary))
   if amount.numerator.is_zero() {
     proof equals_chains(landing, height_at(before, boundary), height_at(after, boundary))
     return none
