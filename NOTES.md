@@ -51,4 +51,5 @@ None.
 - If the preferences leave one combination with leeway, its piece is a tie that lists just those
   rows, as solving does.
 - A schedule's formula prints with its input first, as in `-cart + 100`.
+- A piece prints names as they are, as a stretch does, even one given as data with a line break.
 - A number prints as a decimal if that's exact, and otherwise as a fraction such as 1000/9.

@@ -46,6 +46,59 @@ No outcome for 100 <= cart < 1000/9
 
 The demo adds a second table, a preference and a full map: `stet run demo/main.stet`.
 
+## Schedules
+A schedule says what solving chooses at every value of one input, and what that comes to. Here's the
+shop's, and then the same with a fallback row, `hold`, that closes its gap. The preference keeps
+`bulk` wherever both fit.
+
+```stet
+import local/outcomes { Fraction, Range, Rules }
+
+const fallback = """
+    hold | cart >= 100 | total -= cart - 100
+  prefer earliest discount
+  """
+
+fn main() {
+  from_zero = Range { low: :including(Fraction.from_int(0)) }
+  for rules in [Rules.parse(shop), Rules.parse("{shop}\n{fallback}")] {
+    for piece in rules.schedule("cart", within: from_zero) { Console.print(piece.describe("cart")) }
+    Console.print("")
+  }
+}
+```
+```
+0 <= cart < 100: one outcome, [discount: none] gives total = cart
+100 <= cart < 1000/9: no outcome
+cart >= 1000/9: one outcome, [discount: bulk] gives total = 0.9 * cart
+
+0 <= cart < 100: one outcome, [discount: none] gives total = cart
+100 <= cart < 1000/9: one outcome, [discount: hold] gives total = 100
+cart >= 1000/9: several outcomes, preferred [discount: bulk] gives total = 0.9 * cart
+```
+
+Each `Piece` has a `range`, a `kind` and `jumps`.
+
+| Kind | What solving says all through the piece |
+|-|-|
+| `:no_outcome` | Nothing is consistent. |
+| `:only(settled)` | There's one outcome. |
+| `:preferred(settled)` | There are several, and the preferences choose this one. |
+| `:tied(rows)` | There are several, and these combinations tie, in solving's order. Each is a `Frozen`, whose `value` has the rows. |
+| `:no_preference` | There are several, and no preference is declared. |
+| `:no_best` | There are several, and each has another that's better. |
+
+- The second and third kinds are *settled*, and `kind.settled()` is none for the others. A `Settled`
+  has `rows`, and `formulas` by each quantity's name.
+- A formula is a `Line`: its `slope` times the input, plus its `intercept`. The other inputs are
+  worked in, and in a piece that has just one value the slope is 0. `value_at(cart)` gives its
+  value, and `describe("cart")` gives text that means the same if it's pasted into rules.
+- A new piece starts only where the kind, the rows or a formula has to change. A value that would
+  suit the pieces on both sides of it goes with the lower one.
+- A settled piece that comes straight after another has the jump in each quantity: its own formula
+  minus the earlier one's, at their boundary. That prints as `total jumps by -10`. Jumps of 0 are
+  left out.
+
 ## Writing rules
 | Line | Meaning |
 |-|-|
@@ -81,8 +134,9 @@ The demo adds a second table, a preference and a full map: `stet run demo/main.s
 | `rules.solve(inputs)` | An `Answer`, with a `verdict` and the `rejections`. |
 | `rules.gaps(input, others, within)` | The `Range`s of one input that have no outcome. `others` fixes any other inputs, and `within` is optional. |
 | `rules.map(input, others, within)` | Every `Stretch` of that input, with its consistent rows and whether it has no outcome, one or several. |
+| `rules.schedule(input, others, within)` | Every `Piece` of that input, in order, with what's chosen there and what it comes to. |
 
-The last three fail with `InvalidInput` if an input is missing, unknown or given twice.
+The last four fail with `InvalidInput` if an input is missing, unknown or given twice.
 
 A verdict is `:no_outcome`, `:one(outcome)` or `:several(outcomes, choice)`. The choice is
 `:preferred(outcome)`, `:tied(outcomes)`, `:no_preference` or `:no_best`. An outcome has `rows` and
@@ -106,6 +160,11 @@ A map lists every consistent combination in every stretch. Where most rows overl
 that have no tops, it grows with the square of the combinations: 1,000 take 190 MB, and 10,000 take
 many gigabytes. Narrow it with `within`, or use `gaps`, which doesn't have this cost.
 
+Nor does a schedule. 10,000 overlapping combinations take about 1.5 seconds and 40 MB, or 5 seconds
+and 70 MB if each has leeway, and 100,000 take 16 seconds and 420 MB. But a piece has to list all
+that tie in it. If the preferences tell none of those 10,000 apart, that takes 14 seconds and 470
+MB, and grows with the square of the combinations.
+
 ## What's proved
 These hold for every call that returns. The main claims are on `Rules`, in outcomes.stet. Their
 terms are in rules/promises.stet, and rules/meaning.stet says what "consistent" means. They start
@@ -114,7 +173,8 @@ from formulas, conditions and adjustments that have been read, so reading their 
 **Rules and inputs**
 - `Rules.new` keeps every input, quantity, table, row and preference of a definition, by its name
   and in its order.
-- `solve`, `gaps` and `map` fail exactly when an input is missing, unknown or given twice.
+- `solve`, `gaps`, `map` and `schedule` fail exactly when an input is missing, unknown or given
+  twice.
 - Adding, subtracting, multiplying, dividing and comparing `Fraction`s is exact, and so is adding
   and scaling formulas.
 
@@ -149,6 +209,15 @@ from formulas, conditions and adjustments that have been read, so reading their 
 - That every value of `within` that's in no gap has an outcome is only tested. It needs each
   combination's range to be no wider than it should be, which isn't proved.
 
+**Schedules**
+- Each value of `within` is in exactly one piece, and no other value is in any.
+- Nothing is consistent anywhere in a `:no_outcome` piece. This rests on a check, below.
+- Only a settled piece that follows another has jumps. Each quantity's is exactly the difference
+  between their formulas where the later piece starts, and is left out just if that's 0.
+- A formula's `value_at` is exact.
+- That the other kinds of piece say what solving says is only tested. That includes their rows and
+  formulas, and that no price is shown where solving chooses nothing.
+
 ## What's checked on every call
 The proofs rely on these checks, each of which panics rather than give a wrong answer.
 - The solver's values fit the inputs and the equations, and for circular formulas the conditions
@@ -159,6 +228,7 @@ The proofs rely on these checks, each of which panics rather than give a wrong a
 - Rows that the solver finds many values for have `leeway` in some quantity.
 - The rows that a preference narrows to one value are still consistent there.
 - Where a map finds just one combination, it's consistent at a value that's tried.
+- A schedule's `:no_outcome` pieces are exactly the gaps.
 
 ## What's only tested
 - Reading rules and numbers from text, which includes line endings, no-break spaces and the text
@@ -171,15 +241,19 @@ The proofs rely on these checks, each of which panics rather than give a wrong a
 - Where there's `leeway`, that the choice is `:no_best` only when no outcome is best.
 - Which kind of reason a rejection gives, and that nothing can be left out of a `:conflict` or an
   `:unsolvable`.
-- The order of outcomes, rejections, gaps and stretches, that no combination is listed twice, and
-  that like stretches are joined.
+- The order of outcomes, rejections, gaps, stretches and pieces, that no combination is listed
+  twice, and that like stretches are joined.
+- That a schedule agrees with solving, that its pieces are as long as they can be, which of two
+  pieces gets a value that suits both, and that a piece with one value has no slope.
 - Printing, rounding, converting decimals, and that a `Fraction` is in lowest terms, as `==` needs.
+  Also that a printed formula means the same in rules.
 - That no call panics, and that each one ends.
 
 tests/plain_version.tests draws rules with two inputs, two quantities and two tables. It compares
 their outcomes, leeway, rejections and every kind of preference with a separate, plain solver, and
-compares each map with solving at and beside every boundary. math/elimination.tests tries the solver
+compares each map and schedule with solving at and beside every boundary. tests/drawn_schedules.tests
+does that for rules whose rows often overlap, cross and tie. math/elimination.tests tries the solver
 on up to twelve variables, with a value at each end of each range that it draws.
 tests/reading.tests compares drawn formulas with their values, and checks which are refused for
 their percentages. tests/pasted_text.tests draws mixes of line endings and of spaces, and
-tests/cost.tests limits memory.
+tests/cost.tests and test/large_schedule.stet limit memory.
