@@ -1,7 +1,9 @@
 # Notes
 
 ## Open questions
-None.
+1. With places, should the two pieces around one that's left out be made to meet? For now each end
+   keeps its sign, as the ticket says. So a tie at 200/3 leaves `cart < 66.67` and then
+   `cart > 66.66`. No cart in cents is in both, but `cart >= 66.67` may read better.
 
 ## Rules that must always hold
 1. An outcome that I'm given meets every condition of its own rows exactly, after all adjustments.
@@ -16,8 +18,10 @@ None.
 8. The same rules give the same answers, whichever of README.md's line endings and spaces their text
    has.
 9. At every value in its range, a schedule says what solving says: the same kind, the same rows and,
-   where it's settled, exactly the same numbers.
+   where it's settled, exactly the same numbers. If I give places, the input has no more than those,
+   so this rule and the next are about the values that it can have.
 10. A schedule never shows a price where solving chooses nothing, even at a single value.
+11. If I give a schedule places, no end of any piece has more than that many.
 
 ## Other rules
 - A formula reads final values, as a condition does, so the order of the tables never matters.
@@ -50,6 +54,15 @@ None.
 - A schedule covers the same numbers as a map does, and applies every preference.
 - If the preferences leave one combination with leeway, its piece is a tie that lists just those
   rows, as solving does.
+- With places, an end is rounded the way that keeps each possible value in its piece, as rules 9 and
+  10 need, even if the other way is nearer. So `cart >= 1000/9` becomes `cart >= 111.12`. The ends of
+  `within` are rounded likewise.
+- With places, a piece that has no possible value is left out, even if its ends fit, as with
+  `99.99 < cart < 100` in cents. The pieces around it are joined if what one says suits both.
+  Otherwise each keeps its own end, and a jump is measured where the later one starts.
+- With places, formulas that meet at a boundary show a small jump once that boundary is rounded.
+- With places, a piece that's rounded to `cart = 100` has no slope, like any other that prints so.
+  One such as `17 <= items < 18` keeps its slope.
 - A schedule's formula prints with its input first, as in `-cart + 100`.
 - A piece prints names as they are, as a stretch does, even one given as data with a line break.
 - A number prints as a decimal if that's exact, and otherwise as a fraction such as 1000/9.
