@@ -49,6 +49,11 @@ pub fn divide_exactly(multiple: Integer, divisor: Integer) -> Integer {
 
 fn power_of_ten(exponent: Size) -> Integer { Integer.from_int(10).pow(exponent) }
 
+// The opposite of `in_units`. With 2 places, a unit is a hundredth.
+internal fn from_units(units: Integer, places: Size) -> Fraction {
+  ratio(units, power_of_ten(places))
+}
+
 pub fn Fraction.add(self, other: Fraction) -> Fraction {
   claim result.equals_ratio(
     @top() * other.bottom() + other.top() * @bottom(),
@@ -113,7 +118,7 @@ pub fn Fraction.to_fixed(self, places: Size, rounding: Round) -> Text {
   if places == 0 { "{sign}{digits}" } else { "{sign}{digits[..point]}.{digits[point..]}" }
 }
 
-fn Fraction.in_units(self, places: Size, rounding: Round) -> Integer {
+internal fn Fraction.in_units(self, places: Size, rounding: Round) -> Integer {
   @numerator.mul(power_of_ten(places)).div_rounded(@denominator, rounding)
     else panic("a denominator isn't 0")
 }
