@@ -107,20 +107,23 @@ pub fn Rules.map(
 }
 
 // Divides the whole of `within` into pieces that say what solving chooses and what it comes to, in
-// order. Each other input needs one value.
+// order. Each other input needs one value. Giving `places` says that the input never has more
+// decimal places than that. No end of a piece then does, and the pieces are only right for such
+// values.
 pub fn Rules.schedule(
   self,
   input: Str,
   others: [(Str, Fraction)] = [],
   within: Range = Range {},
+  places: Size? = none,
 ) -> List<Piece> fails InvalidInput {
   claim succeeds == (are_complete(@model, others, input) and is_input(@model, input))
-  claim if succeeds { divide(result.map(piece => piece.range), within) }
-  claim if succeeds {
+  claim if succeeds and places is none { divide(result.map(piece => piece.range), within) }
+  claim if succeeds and places is none {
     are_true_gaps(gaps_among(result), @model, input, others, within)
   }
 
   claim if succeeds { have_true_jumps(result) }
 
-  scheduling.schedule(@model, input, others, within)
+  scheduling.schedule(@model, input, others, within, places)
 }

@@ -6,6 +6,7 @@ import ../math/cells { Cells, uncovered }
 import ../math/fraction { Fraction }
 import ../math/line { Line, height_at }
 import ../math/number { Number, equals_chains }
+import ../math/places { to_places }
 import ../math/range { Range }
 import ./answer { InvalidInput, Kind, Piece, Rows, Settled, Values }
 import ./mapping { ask, find_reaches }
@@ -15,11 +16,16 @@ import ./promises { are_true_gaps, are_true_jumps, divide, gaps_among, have_true
 import ./ranking { Lead, leads_by_cell, rank }
 import ./standing { are_reached }
 
-pub fn schedule(model: Model, input: Str, others: [(Str, Fraction)], within: Range) -> List<Piece>
-    fails InvalidInput {
+pub fn schedule(
+  model: Model,
+  input: Str,
+  others: [(Str, Fraction)],
+  within: Range,
+  places: Size?,
+) -> List<Piece> fails InvalidInput {
   claim succeeds == (are_complete(model, others, input) and is_input(model, input))
-  claim if succeeds { divide(result.map(piece => piece.range), within) }
-  claim if succeeds {
+  claim if succeeds and places is none { divide(result.map(piece => piece.range), within) }
+  claim if succeeds and places is none {
     are_true_gaps(gaps_among(result), model, input, others, within)
   }
 
@@ -27,13 +33,13 @@ pub fn schedule(model: Model, input: Str, others: [(Str, Fraction)], within: Ran
 
   question = ask(model, input, others, within)
   reaches = find_reaches(model, question)
-  pieces = with_jumps(find_pieces(model, rank(model, question, reaches), within))
+  pieces = find_pieces(model, rank(model, question, reaches), within)
   gaps = pieces.filter(piece => piece.kind is :no_outcome).map(piece => piece.range)
   if gaps != uncovered(reaches.map(reach => reach.range), within) {
     panic("some combination leads wherever one is consistent, and nowhere else")
   }
 
-  pieces
+  with_jumps(if places is some(count) { in_places(pieces, count) } else { pieces })
 }
 
 fn find_pieces(model: Model, leads: [Lead], within: Range) -> List<Piece> {
@@ -86,7 +92,19 @@ fn narrowed_to(range: Range, take kind: Kind) -> Kind {
   kind
 }
 
-// Joins a cell's piece to the one before it, if one kind suits both. The cells come in order, so a
+// Rounds the ends of the pieces, and leaves out any that has no value with these places. That can
+// bring two pieces together that say the same.
+fn in_places(take pieces: List<Piece>, places: Size) -> List<Piece> {
+  var kept = List<Piece>()
+  for piece in take pieces {
+    range = to_places(piece.range, places) else continue
+    append_piece(edit kept, Piece { range, kind: narrowed_to(range, piece.kind) })
+  }
+
+  kept
+}
+
+// Joins a piece to the one before it, if one kind suits both. The pieces come in order, so a
 // value that would suit the pieces on both sides of it goes with the lower one.
 fn append_piece(edit pieces: List<Piece>, take piece: Piece) {
   claim is_appended(pieces, old pieces, (old piece).range)
