@@ -1,6 +1,6 @@
 // Compares a schedule with solving, and with what README.md says of its pieces.
 
-import outcomes { Fraction, Kind, Outcome, Piece, Range, Rules, Settled, Verdict }
+import outcomes { Bound, Fraction, Kind, Outcome, Piece, Range, Rules, Settled, Verdict }
 import ./samples { number }
 
 // Returns some numbers, with one at and on both sides of each end of these ranges.
@@ -67,6 +67,67 @@ pub fn expect_schedule_to_agree(rules: Rules, varied: Str, other: (Str, Fraction
     expect before.kind != after.kind
     expect before.range.has(boundary) == suits(before.kind, boundary, verdict)
     expect not (before.range.is_single() and suits(after.kind, boundary, verdict))
+  }
+}
+
+// Returns the numbers with these places that are at each probe, or within two steps of it.
+fn probes_in_places(ranges: [Range], places: Size) -> List<Fraction> {
+  var probes = List<Fraction>()
+  for probe in probes_for(ranges) {
+    nearest = number(probe.to_fixed(places, :half_even))
+    for steps in -2..=2 {
+      _ = probes.push_unique(nearest.add(number("{steps}/{10.pow(places)}")))
+    }
+  }
+
+  probes
+}
+
+// Says whether an end has the sign of an exact one, and is less than a step from it.
+fn is_rounded_from(shown: Bound, exact: Bound, places: Size) -> Bool {
+  match (shown, exact) {
+    (:unbounded, :unbounded) => true
+    (:including(end), :including(limit)) | (:excluding(end), :excluding(limit)) =>
+      [Round.floor, Round.ceiling].any(way => end == number(limit.to_fixed(places, way)))
+    else => false
+  }
+}
+
+pub fn expect_rounded_schedule_to_agree(
+  rules: Rules,
+  varied: Str,
+  other: (Str, Fraction),
+  within: Range,
+  places: Size,
+) {
+  pieces = rules.schedule(varied, [other], within, places)
+  exact = rules.schedule(varied, [other], within).map(piece => piece.range)
+  probes = probes_in_places(pieces.map(piece => piece.range) + exact + [within], places)
+  for value in probes {
+    around = pieces.filter(piece => piece.range.has(value))
+    expect around.size == if within.has(value) { 1 } else { 0 }
+    piece = around.first() else continue
+    expect suits(piece.kind, value, rules.solve([(varied, value), other]).verdict)
+  }
+
+  for piece in pieces {
+    expect probes.any(value => piece.range.has(value))
+    expect exact.any(range => is_rounded_from(piece.range.low, range.low, places))
+    expect exact.any(range => is_rounded_from(piece.range.high, range.high, places))
+    if piece.range.is_single() and piece.kind.settled() is some(settled) {
+      expect settled.formulas.all((_, formula) => formula.slope == number("0"))
+    }
+  }
+
+  expect pieces.first_items(1).all(piece => piece.jumps.is_empty())
+  for at in 1..pieces.size {
+    (before, after) = (pieces[at - 1], pieces[at])
+    expect before.kind != after.kind
+    expect probes.all(value => {
+      not before.range.has(value) or not Range { low: after.range.low }.has(value)
+    })
+
+    expect_jumps(before, after, after.range.low.limit() else panic("only the first has no start"))
   }
 }
 

@@ -3,7 +3,7 @@
 
 import outcomes { Range, Rules }
 import random
-import ./agreement { expect_schedule_to_agree }
+import ./agreement { expect_rounded_schedule_to_agree, expect_schedule_to_agree }
 import ./samples { number }
 
 fn one_of(edit rng: random.Rng, options: [Str]) -> Text { options[rng.below(options.size)] }
@@ -62,4 +62,13 @@ test "a schedule of overlapping rows agrees with solving" (seed: u32) {
 test "a schedule of rows with leeway agrees with solving" (seed: u32) {
   var rng = random.new(seed)
   expect_schedule_to_agree(drawn_rules(edit rng, true), "x", ("y", number("1")), Range {})
+}
+
+// With y at 1/3, many boundaries fit no count of places, and some pieces lie between two values.
+test "a schedule with places agrees with solving at the values that it can have" (seed: u32) {
+  var rng = random.new(seed)
+  has_leeway = rng.below(2) == 0
+  rules = drawn_rules(edit rng, has_leeway)
+  y = number(one_of(edit rng, ["1", "1/3", "0.995", "-0.04"]))
+  expect_rounded_schedule_to_agree(rules, "x", ("y", y), Range {}, rng.below(3))
 }

@@ -3,7 +3,7 @@
 // no code with the package.
 
 import outcomes { Answer, Bound, Count, Fraction, Outcome, Range, Reason, RowCondition, Rules }
-import ./agreement { expect_schedule_to_agree, probes_for }
+import ./agreement { expect_rounded_schedule_to_agree, expect_schedule_to_agree, probes_for }
 import ./regions { Axis, Direction, Level, Region, Side }
 import ./samples { number }
 
@@ -488,4 +488,16 @@ test "a schedule agrees with solving, whatever the preferences and the range" (
   within = Range { low: low.bound(), high: high.bound() }
   expect_schedule_to_agree(rules, "x", ("y", Fraction.from_int(inputs.y)), within)
   expect_schedule_to_agree(rules, "y", ("x", Fraction.from_int(inputs.x)), Range {})
+}
+
+test "a schedule with places agrees with solving, whatever the preferences and the range" (
+  world: World,
+  y: Amount,
+  wishes: Wishes,
+  low: End,
+  high: End,
+) {
+  rules = world.rules(wishes.map(wish => wish.written()).join("\n"))
+  within = Range { low: low.bound(), high: high.bound() }
+  expect_rounded_schedule_to_agree(rules, "x", ("y", Fraction.from_int(y)), within, each(0, 2))
 }
