@@ -4,8 +4,8 @@ import outcomes { Fraction, Range, Rules }
 import tasks
 
 // Four tables of ten rows, whose combinations take each whole amount up to 9999 off the total.
-fn schedule_of_rebates(preference: Str) -> List<Text> {
-  var text = "input cart\nquantity total = cart\n"
+fn schedule_of_rebates(preference: Str, start: Str = "cart", places: Size? = none) -> List<Text> {
+  var text = "input cart\nquantity total = {start}\n"
   for table in 0..4 {
     text.add("table t{table}\n")
     for row in 0..10 {
@@ -17,7 +17,7 @@ fn schedule_of_rebates(preference: Str) -> List<Text> {
   within = Range { low: :including(Fraction.from_int(0)) }
   limits = tasks.Limits { memory: 100 << 20 }
   tasks
-    .isolated(limits, () => rules.schedule("cart", within: within))
+    .isolated(limits, () => rules.schedule("cart", within: within, places: places))
     .map(piece => piece.describe("cart"))
 }
 
@@ -50,4 +50,10 @@ fn main() {
   // Up to 1,000 combinations tie in each piece.
   tied = schedule_of_rebates("earliest t0")
   if tied.size != 1002 or tied[1001].count(" and ") != 999 { panic("wrong ties") }
+
+  // Two in three boundaries are rounded.
+  in_cents = schedule_of_rebates("lowest total", "3 * cart", 2)
+  if in_cents.size != 10_001 or not in_cents[10_000].starts_with("cart >= 3666.34: ") {
+    panic("wrong cents")
+  }
 }
