@@ -1,5 +1,6 @@
 // Rational numbers for claims, with the arithmetic that's taught in school. No code runs this.
 
+import big { power }
 import ./fraction { Fraction }
 import ./range { Range }
 
@@ -19,6 +20,11 @@ pub spec fn Number.is_below(self, other: Number) -> Bool {
 }
 
 pub spec fn Number.is_in(self, range: Range) -> Bool { range.has_ratio(@top, @bottom) }
+
+// Says whether the number can be written with this many decimal places.
+pub spec fn Number.has_places(self, places: Size) -> Bool {
+  any decimal: Number { decimal.bottom == power(10, places) and @equals(decimal) }
+}
 
 pub spec fn Number.plus(self, other: Number) -> Number {
   Number { top: @top * other.bottom + other.top * @bottom, bottom: @bottom * other.bottom }
