@@ -12,8 +12,9 @@ import ./rules/mapping
 import ./rules/meaning { are_complete, follows, is_input }
 import ./rules/model { Model }
 import ./rules/promises {
-  accounts_for_all, are_true_gaps, are_true_outcomes, are_true_rejections, divide, gaps_among,
-  has_grounds, have_true_jumps, hide_no_rows, hides_nothing, is_fair,
+  accounts_for_all, are_true_gaps, are_true_outcomes, are_true_rejections, divide, divide_in_places,
+  gaps_among, has_grounds, have_true_gaps_in_places, have_true_jumps, hide_no_rows, hides_nothing,
+  is_fair,
 }
 import ./rules/scheduling
 import ./rules/search
@@ -121,6 +122,11 @@ pub fn Rules.schedule(
   claim if succeeds and places is none { divide(result.map(piece => piece.range), within) }
   claim if succeeds and places is none {
     are_true_gaps(gaps_among(result), @model, input, others, within)
+  }
+
+  claim if succeeds and places is some(count) {
+    divide_in_places(result, within, count)
+      and have_true_gaps_in_places(result, @model, input, others, count)
   }
 
   claim if succeeds { have_true_jumps(result) }

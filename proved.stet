@@ -5,6 +5,7 @@ import ./math/number { Number, equals_lie_alike }
 import ./outcomes { Fraction, Range, Rules }
 import ./rules/meaning { has_inputs, is_input, value_of }
 import ./rules/model { Model }
+import ./rules/promises { keep_choices }
 
 // Solving for any value in a gap finds no outcome.
 pub proof fn a_gap_has_no_outcome(
@@ -49,6 +50,21 @@ pub proof fn a_map_has_the_same_gaps(
     if rules.map(input, others, within) returns stretches {
       (any gap in gaps { value.is_in(gap) })
         == any stretch in stretches { stretch.count == :no_outcome and value.is_in(stretch.range) }
+    }
+  }
+}
+
+// Giving places changes neither the kind nor the rows at any value that has no more than those.
+pub proof fn places_change_no_choice(
+  rules: Rules,
+  input: Str,
+  others: [(Str, Fraction)],
+  within: Range,
+  places: Size,
+) {
+  claim if rules.schedule(input, others, within) returns exact {
+    if rules.schedule(input, others, within, places) returns rounded {
+      keep_choices(rounded, exact, places)
     }
   }
 }

@@ -6,13 +6,16 @@ import ../math/cells { Cells, uncovered }
 import ../math/fraction { Fraction }
 import ../math/line { Line, height_at }
 import ../math/number { Number, equals_chains }
-import ../math/places { to_places }
+import ../math/places { ends_fit, lies_alike, to_places }
 import ../math/range { Range }
 import ./answer { InvalidInput, Kind, Piece, Rows, Settled, Values }
 import ./mapping { ask, find_reaches }
 import ./meaning { are_complete, is_input }
 import ./model { Model }
-import ./promises { are_true_gaps, are_true_jumps, divide, gaps_among, have_true_jumps, is_jump }
+import ./promises {
+  are_true_gaps, are_true_jumps, choose_alike, divide, divide_in_places, gaps_among,
+  have_true_gaps_in_places, keep_choices, have_true_jumps, is_jump,
+}
 import ./ranking { Lead, leads_by_cell, rank }
 import ./standing { are_reached }
 
@@ -29,7 +32,43 @@ pub fn schedule(
     are_true_gaps(gaps_among(result), model, input, others, within)
   }
 
+  claim if succeeds and places is some(count) {
+    divide_in_places(result, within, count)
+      and have_true_gaps_in_places(result, model, input, others, count)
+  }
+
   claim if succeeds { have_true_jumps(result) }
+  claim if succeeds and exact_pieces(model, input, others, within) returns exact {
+    if places is some(count) {
+      keep_choices(result, exact, count)
+    } else {
+      differ_only_in_jumps(result, exact)
+    }
+  }
+
+  pieces = exact_pieces(model, input, others, within)
+  prove every piece in pieces {
+    if piece.kind is :no_outcome { gaps_among(pieces).has(piece.range) }
+  }
+
+  prove if places is some(count) {
+    have_true_gaps_in_places(pieces, model, input, others, count)
+  }
+
+  with_jumps(if places is some(count) { in_places(pieces, count) } else { pieces })
+}
+
+// Returns the pieces with no rounding and no jumps.
+fn exact_pieces(model: Model, input: Str, others: [(Str, Fraction)], within: Range) -> List<Piece>
+    fails InvalidInput {
+  claim succeeds == (are_complete(model, others, input) and is_input(model, input))
+  claim if succeeds {
+    divide(result.map(piece => piece.range), within) and are_adjacent(result)
+  }
+
+  claim if succeeds {
+    are_true_gaps(gaps_among(result), model, input, others, within)
+  }
 
   question = ask(model, input, others, within)
   reaches = find_reaches(model, question)
@@ -39,11 +78,11 @@ pub fn schedule(
     panic("some combination leads wherever one is consistent, and nowhere else")
   }
 
-  with_jumps(if places is some(count) { in_places(pieces, count) } else { pieces })
+  pieces
 }
 
 fn find_pieces(model: Model, leads: [Lead], within: Range) -> List<Piece> {
-  claim divide(result.map(piece => piece.range), within)
+  claim divide(result.map(piece => piece.range), within) and are_adjacent(result)
 
   cells = Cells.new(leads.map(lead => lead.cell) + [within])
   positions = leads_by_cell(cells, leads)
@@ -83,6 +122,8 @@ fn kind_of(lead: Lead, model: Model) -> Kind {
 
 // Where the range has just one value, this works that value into the formulas.
 fn narrowed_to(range: Range, take kind: Kind) -> Kind {
+  claim choose_alike(result, old kind)
+
   if range.is_single()
       and range.low.limit() is some(value)
       and edit kind is :only(settled) | :preferred(settled) {
@@ -95,10 +136,26 @@ fn narrowed_to(range: Range, take kind: Kind) -> Kind {
 // Rounds the ends of the pieces, and leaves out any that has no value with these places. That can
 // bring two pieces together that say the same.
 fn in_places(take pieces: List<Piece>, places: Size) -> List<Piece> {
+  proved require are_adjacent(pieces)
+  claim every whole: Range {
+    if divide((old pieces).map(piece => piece.range), whole) {
+      divide_in_places(result, whole, places)
+    }
+  }
+
+  claim keep_choices(result, old pieces, places)
+
   var kept = List<Piece>()
-  for piece in take pieces {
+  for at, piece in take pieces {
+    invariant stand_for(kept, old pieces, at, places)
+    invariant keep_choices(kept, old pieces, places)
+    invariant every done in kept { ends_fit(done.range, places) }
+
     range = to_places(piece.range, places) else continue
+    spec before = kept
+    spec added = range
     append_piece(edit kept, Piece { range, kind: narrowed_to(range, piece.kind) })
+    proof one_more_is_kept(kept, before, added, old pieces, at, places)
   }
 
   kept
@@ -108,6 +165,7 @@ fn in_places(take pieces: List<Piece>, places: Size) -> List<Piece> {
 // value that would suit the pieces on both sides of it goes with the lower one.
 fn append_piece(edit pieces: List<Piece>, take piece: Piece) {
   claim is_appended(pieces, old pieces, (old piece).range)
+  claim keeps_kinds(pieces, old pieces, (old piece).kind)
 
   if edit pieces.last() is some(last) {
     if narrowed_to(piece.range, last.kind) == piece.kind {
@@ -127,6 +185,7 @@ fn append_piece(edit pieces: List<Piece>, take piece: Piece) {
 
 fn with_jumps(take pieces: List<Piece>) -> List<Piece> {
   claim result.map(piece => piece.range) == (old pieces).map(piece => piece.range)
+  claim differ_only_in_jumps(result, old pieces)
   claim have_true_jumps(result)
 
   for at in 0..pieces.size {
