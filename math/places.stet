@@ -53,7 +53,6 @@ fn rounded(value: Fraction, places: Size, rounding: Round) -> Fraction {
   units = value.in_units(places, rounding)
   found = from_units(units, places)
   spec shown = Number { top: units.value(), bottom: power(10, places) }
-  prove Number.of(found).equals(shown)
   prove every number: Number {
     every decimal: Number {
       if decimal.bottom == shown.bottom and number.equals(decimal) {
@@ -63,8 +62,6 @@ fn rounded(value: Fraction, places: Size, rounding: Round) -> Fraction {
   } by {
     rounding_keeps_side(decimal, Number.of(value), shown, rounding)
     equals_compare_alike(Number.of(found), shown, number)
-    equals_compare_alike(number, decimal, shown)
-    equals_compare_alike(number, decimal, Number.of(value))
   }
 
   found
@@ -99,7 +96,6 @@ fn has_any(range: Range, places: Size) -> Bool {
     }
   }
 
-  proof equals_lie_alike(Number.of(first), start, range)
   range.has(first)
 }
 

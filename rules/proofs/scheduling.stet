@@ -150,11 +150,6 @@ proof fn one_more_is_kept(
   } by {
     if at < before.size and number.is_in(before[at].range) {
       choices_chain(piece.kind, before[at].kind)
-      prove any source in exact {
-        number.is_in(source.range) and choose_alike(before[at].kind, source.kind)
-      }
-    } else {
-      prove number.is_in(exact[next].range) and choose_alike(piece.kind, exact[next].kind)
     }
   }
 }
