@@ -99,6 +99,30 @@ Each `Piece` has a `range`, a `kind` and `jumps`.
   minus the earlier one's, at their boundary. That prints as `total jumps by -10`. Jumps of 0 are
   left out.
 
+### A schedule in cents
+Give `places` if the input never has more decimal places than that: 2 for cents, 3 for grams, or 0
+for whole items.
+
+```stet
+for piece in Rules.parse(shop).schedule("cart", within: from_zero, places: 2) {
+  Console.print(piece.describe("cart"))
+}
+```
+```
+0 <= cart < 100: one outcome, [discount: none] gives total = cart
+100 <= cart < 111.12: no outcome
+cart >= 111.12: one outcome, [discount: bulk] gives total = 0.9 * cart
+```
+
+- Each end of a piece keeps its sign, and is rounded so that no cart changes sides. That isn't always
+  to the nearest cent: 1000/9 becomes 111.12, since a cart of 111.11 has no outcome.
+- A piece that no cart can be in is left out, such as a tie at `cart = 200/3`. The pieces around it
+  are joined if they say the same, and otherwise keep their ends, as in `cart < 66.67` and
+  `cart > 66.66`.
+- Formulas and the other inputs stay exact. A jump is measured where its piece is shown to start,
+  and isn't rounded.
+- The schedule is only right for values that have no more places. Don't look up 111.115 in this one.
+
 ## Writing rules
 | Line | Meaning |
 |-|-|
@@ -134,7 +158,7 @@ Each `Piece` has a `range`, a `kind` and `jumps`.
 | `rules.solve(inputs)` | An `Answer`, with a `verdict` and the `rejections`. |
 | `rules.gaps(input, others, within)` | The `Range`s of one input that have no outcome. `others` fixes any other inputs, and `within` is optional. |
 | `rules.map(input, others, within)` | Every `Stretch` of that input, with its consistent rows and whether it has no outcome, one or several. |
-| `rules.schedule(input, others, within)` | Every `Piece` of that input, in order, with what's chosen there and what it comes to. |
+| `rules.schedule(input, others, within, places)` | Every `Piece` of that input, in order, with what's chosen there and what it comes to. `places` is optional, and rounds the boundaries. |
 
 The last four fail with `InvalidInput` if an input is missing, unknown or given twice.
 
@@ -163,7 +187,7 @@ many gigabytes. Narrow it with `within`, or use `gaps`, which doesn't have this 
 Nor does a schedule. 10,000 overlapping combinations take about 1.5 seconds and 40 MB, or 5 seconds
 and 70 MB if each has leeway, and 100,000 take 16 seconds and 420 MB. But a piece has to list all
 that tie in it. If the preferences tell none of those 10,000 apart, that takes 14 seconds and 470
-MB, and grows with the square of the combinations.
+MB, and grows with the square of the combinations. Giving `places` adds a few percent at most.
 
 ## What's proved
 These hold for every call that returns. The main claims are on `Rules`, in outcomes.stet. Their
@@ -212,6 +236,9 @@ from formulas, conditions and adjustments that have been read, so reading their 
 **Schedules**
 - Each value of `within` is in exactly one piece, and no other value is in any.
 - Nothing is consistent anywhere in a `:no_outcome` piece. This rests on a check, below.
+- If you give `places`, no end of a piece has more than that many, and the two lines above are about
+  the values that have no more. Each of those gets the same kind and rows as with no `places`
+  (proved.stet). That its formulas come to the same numbers is only tested.
 - Only a settled piece that follows another has jumps. Each quantity's is exactly the difference
   between their formulas where the later piece starts, and is left out just if that's 0.
 - A formula's `value_at` is exact.
@@ -228,7 +255,7 @@ The proofs rely on these checks, each of which panics rather than give a wrong a
 - Rows that the solver finds many values for have `leeway` in some quantity.
 - The rows that a preference narrows to one value are still consistent there.
 - Where a map finds just one combination, it's consistent at a value that's tried.
-- A schedule's `:no_outcome` pieces are exactly the gaps.
+- Before any rounding, a schedule's `:no_outcome` pieces are exactly the gaps.
 
 ## What's only tested
 - Reading rules and numbers from text, which includes line endings, no-break spaces and the text
@@ -245,15 +272,18 @@ The proofs rely on these checks, each of which panics rather than give a wrong a
   twice, and that like stretches are joined.
 - That a schedule agrees with solving, that its pieces are as long as they can be, which of two
   pieces gets a value that suits both, and that a piece with one value has no slope.
-- Printing, rounding, converting decimals, and that a `Fraction` is in lowest terms, as `==` needs.
+- With `places`, that each end keeps its sign, that every piece has a possible value, and that like
+  pieces are joined.
+- Printing, rounding a `Fraction`, converting decimals, and that one is in lowest terms, as `==` needs.
   Also that a printed formula means the same in rules.
 - That no call panics, and that each one ends.
 
 tests/plain_version.tests draws rules with two inputs, two quantities and two tables. It compares
 their outcomes, leeway, rejections and every kind of preference with a separate, plain solver, and
 compares each map and schedule with solving at and beside every boundary. tests/drawn_schedules.tests
-does that for rules whose rows often overlap, cross and tie. math/elimination.tests tries the solver
-on up to twelve variables, with a value at each end of each range that it draws.
+does that for rules whose rows often overlap, cross and tie. Both also try schedules with `places`.
+math/elimination.tests tries the solver on up to twelve variables, with a value at each end of each
+range that it draws.
 tests/reading.tests compares drawn formulas with their values, and checks which are refused for
 their percentages. tests/pasted_text.tests draws mixes of line endings and of spaces, and
 tests/cost.tests and test/large_schedule.stet limit memory.

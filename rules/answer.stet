@@ -70,7 +70,7 @@ pub data Stretch { range: Range, count: Count, rows: List<Rows> }
 pub type Count = no_outcome | one | several
 
 // A range of one input, all through which solving chooses alike. If this piece and the one before
-// it are settled, `jumps` has its formula minus that one's where they meet, unless that comes to 0.
+// it are settled, `jumps` has its formula minus that one's where it starts, unless that comes to 0.
 pub data Piece { range: Range, kind: Kind, jumps: Values = Values() }
 
 // What solving says. All but the first two are said of several outcomes.
