@@ -187,7 +187,7 @@ many gigabytes. Narrow it with `within`, or use `gaps`, which doesn't have this 
 Nor does a schedule. 10,000 overlapping combinations take about 1.5 seconds and 40 MB, or 5 seconds
 and 70 MB if each has leeway, and 100,000 take 16 seconds and 420 MB. But a piece has to list all
 that tie in it. If the preferences tell none of those 10,000 apart, that takes 14 seconds and 470
-MB, and grows with the square of the combinations. Giving `places` adds a few percent at most.
+MB, and grows with the square of the combinations. Rounding to cents adds a few percent.
 
 ## What's proved
 These hold for every call that returns. The main claims are on `Rules`, in outcomes.stet. Their
