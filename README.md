@@ -190,21 +190,25 @@ that tie in it. If the preferences tell none of those 10,000 apart, that takes 1
 MB, and grows with the square of the combinations. Rounding to cents adds a few percent.
 
 ## What's proved
-These hold for every call that returns. The main claims are on `Rules`, in outcomes.stet. Their
-terms are in rules/promises.stet, and rules/meaning.stet says what "consistent" means. They start
-from formulas, conditions and adjustments that have been read, so reading their text is only tested.
+These hold for every call that returns. They start from rules that have been read, so it's only
+tested that your text is read as you meant it. Many also rely on the checks in the next section.
+
+The main claims are on `Rules`, in outcomes.stet, and those that compare two calls are in
+proved.stet. Their terms are in rules/promises.stet, and rules/meaning.stet says what "consistent"
+means.
 
 **Rules and inputs**
 - `Rules.new` keeps every input, quantity, table, row and preference of a definition, by its name
   and in its order.
 - `solve`, `gaps`, `map` and `schedule` fail exactly when an input is missing, unknown or given
   twice.
-- Adding, subtracting, multiplying, dividing and comparing `Fraction`s is exact, and so is adding
-  and scaling formulas.
+- A `Fraction`'s `add`, `sub`, `mul`, `div` and `compare` are exact, and so is adding and scaling
+  formulas. That `==` compares two fractions rightly is only tested.
 
 **Outcomes**
 - At your inputs, each value of a listed outcome is its quantity's start plus the adjustments of the
-  rows that it names, and every condition of those rows holds. This partly rests on a check, below.
+  rows that it names, and every condition of those rows holds. The sums are checked on every call,
+  and so are the conditions if the formulas are circular.
 - Whatever is consistent is listed, with or without a preference. Each of its values is the one
   shown or is in the `leeway`. If the verdict is `:one`, no other rows or values are consistent, and
   it's `:no_outcome` exactly when nothing is.
@@ -222,28 +226,32 @@ from formulas, conditions and adjustments that have been read, so reading their 
   other on the first preference that tells them apart. So if the best tie, none is chosen.
 - `:tied` outcomes are consistent, and each beats or ties with every other. All that tie are listed.
 - `:several` and `:tied` list at least two outcomes, or one with `leeway`. The choice is only
-  `:no_best` if some outcome has `leeway`. This partly rests on a check, below.
+  `:no_best` if some outcome has `leeway`. That the `leeway` isn't empty is checked on every call.
 
 **Gaps and maps**
-- A gap is inside `within`, and solving for any value in it finds no outcome (proved.stet).
-- The gaps have the same values as a map's `:no_outcome` stretches (proved.stet).
+- A gap is inside `within`, and solving for any value in it finds no outcome.
+- The gaps have the same values as a map's `:no_outcome` stretches.
 - Each value of `within` is in exactly one stretch of a map, and no other value is in any.
 - A stretch lists every combination that's consistent anywhere in it. It lists none if its count is
   `:no_outcome`, and one if it's `:one`.
-- That every value of `within` that's in no gap has an outcome is only tested. It needs each
-  combination's range to be no wider than it should be, which isn't proved.
+- It's only tested that no gap is missed, and that a stretch's rows are consistent all through it.
 
 **Schedules**
+
+If you give `places`, these are only about values that have no more places than that.
 - Each value of `within` is in exactly one piece, and no other value is in any.
-- Nothing is consistent anywhere in a `:no_outcome` piece. This rests on a check, below.
-- If you give `places`, no end of a piece has more than that many, and the two lines above are about
-  the values that have no more. Each of those gets the same kind and rows as with no `places`
-  (proved.stet). That its formulas come to the same numbers is only tested.
-- Only a settled piece that follows another has jumps. Each quantity's is exactly the difference
-  between their formulas where the later piece starts, and is left out just if that's 0.
+- Nothing is consistent anywhere in a `:no_outcome` piece. This is checked on every call, against
+  the gaps.
+- With `places`, no end of a piece has more than that many, and each value gets the same kind and
+  rows as it does without them.
+- A piece has jumps only if it and the one before it are settled. A jump is exactly the later
+  formula minus the earlier one, where the later piece starts, and is left out only if that's 0.
+  This goes by the formulas and ends that are shown, so `places` can change a jump, or add one where
+  the exact schedule has none.
 - A formula's `value_at` is exact.
-- That the other kinds of piece say what solving says is only tested. That includes their rows and
-  formulas, and that no price is shown where solving chooses nothing.
+- **A schedule's prices are only tested,** with or without `places`. It isn't proved that a piece
+  has the kind, rows and numbers that solving gives, or that no price is shown where solving chooses
+  nothing.
 
 ## What's checked on every call
 The proofs rely on these checks, each of which panics rather than give a wrong answer.
