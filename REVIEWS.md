@@ -62,3 +62,70 @@ Each of these is as README.md or NOTES.md says, but could hurt a user.
    `total += fee` adds 0.1 after `quantity fee = 10%`.
 5. **A row whose name starts with `#` is dropped as a comment.** With
    `#1 | cart >= 100 | total -= 5` and `none | |`, a cart of 200 has "one outcome", at full price.
+
+## 2027-01-08, of bc26c30
+One small bug, in a schedule with places. I saw no wrong price and no panic. The code is as it was
+for the review above, so that review's bug is still open.
+
+### What I tried
+I called the package from a program of my own, and looked where the review above didn't.
+
+- 10,000 drawn rules with up to six quantities, most of them circular, and up to six preferences.
+  Their schedules, exact and with 0 places, agreed with solving when the printed formulas were read
+  back. Shuffling the inputs, quantities, tables and conditions changed no exact schedule. By a
+  separate solver, each of 40,000 conflicts and unsolvables was true and had nothing to leave out.
+- Definitions given as data, with line breaks, `#`, NUL, blank names, a million parentheses and
+  200,000 terms. Also README.md's examples, rounding at a `Decimal`'s limits, an empty `within`, and
+  rows that are left out by places.
+- Sizes: 100,000 combinations whose prices cross (3 to 15 s to schedule), up to 100 inputs, a tax
+  with 200 brackets, and a loan with a quantity for each of 360 months.
+
+### Bug: with places, one row at one rate is split into pieces, with jumps that aren't there
+```
+input items
+quantity total = 6 * items
+table price
+  part1 | 1 < items < 2 | total += 1
+  part2 | 2 < items < 3 | total += 1
+  whole | |
+prefer earliest price
+```
+
+Ask for the schedule of `items`, for `items >= 1`, with 0 places. Every whole number gets just
+`whole`, at 6 each, so the right answer is one piece:
+
+```
+items >= 1: one outcome, [price: whole] gives total = 6 * items
+```
+
+README.md says that a new piece starts only where the kind, the rows or a formula has to change.
+NOTES.md says that the pieces around one that's left out are joined if what one says suits both. The
+program gave two pieces, though the second's formula suits the first, and a jump between them:
+
+```
+items = 1: one outcome, [price: whole] gives total = 6
+items >= 2: one outcome, [price: whole] gives total = 6 * items; total jumps by 6
+```
+
+It gives one piece for `items >= 0`, for `items >= 2`, or without `part2`. With five such rows, from
+`0 < items < 1` up, `items >= 0` has five pieces and four jumps. Each price is right.
+
+### For the owner to decide
+None of these goes against README.md or NOTES.md, but each could hurt a user.
+
+1. **Inputs and quantities cost far more than README.md's figures suggest.** It gives 330 MB to
+   solve five tables of ten rows, and warns only of more rows and of circular formulas. If all
+   100,000 combinations fit, one input and one quantity took 420 MB, five of each took 1.9 GB, and
+   ten of each took 4.8 GB. With 100 inputs, just 10,000 combinations passed 4.7 GB, and I stopped
+   the run. The 360-month loan, with a row for each month in which it could be paid off, took 14 s
+   to solve, and 87 s to schedule and print.
+2. **A fraction before `%` divides by the percentage.** `total -= 1/2% * cart`, meant as half a
+   percent, takes a cart of 200 to -9800. The package prints a rate such as 100/3 in this form, so a
+   program that puts one into `"{rate}% * cart"` meets this too.
+3. **A percentage of the quantity that it adjusts isn't what a shop would expect.** On a cart of
+   100, `total += 20% * total` gives 125, and `total -= 100% * total` gives 50.
+4. **A `within` whose ends are swapped has no gaps.** README.md's shop returns none from 200 to 100,
+   which reads as "all is well", though it has a gap from 100 to 1000/9.
+5. **A declaration with a stray `|` becomes a row that always fits.** After an earlier table,
+   `table postage | |` is a row of that table, and so are the postage rows. An order can then get
+   its discount and no postage. `prefer lowest total |` likewise fills a gap, at full price.
