@@ -47,3 +47,62 @@ test "a row that's given as data can have any name" {
   rules = Rules.new(Definition { tables: [Table { name: "t", rows: [Row { name }] }] })
   expect rules.solve([]).verdict is :one(outcome) and outcome.rows["t"] == name
 }
+
+table Opening | text: Str             | is_declaration: Bool {
+  input       | "input"               | true
+  inputs      | "input kg, items"     | true
+  quantity    | "quantity\tfee = 5"   | true
+  table       | "table postage"       | true
+  prefer      | "prefer lowest total" | true
+  longer      | "tables"              | false
+  capital     | "Table postage"       | false
+  later       | "round table"         | false
+}
+
+// A cell with any of these has no condition and no adjustment.
+table Blank | text: Str {
+  nothing   | ""
+  spaces    | " \t "
+  no_break  | "\u{a0}"
+  narrow    | "\u{202f}"
+  no_width  | "\u{200b}"
+}
+
+data Spacing { indent: Bool, gap: Bool, has_comment: Bool }
+
+fn Spacing.line(self, opening: Opening, cells: [Str]) -> Text {
+  (indent, gap) = (if @indent { " \t" } else { "" }, if @gap { " " } else { "" })
+  comment = if @has_comment { "# a | x > 0 | total += 1" } else { "" }
+  "{indent}{opening.text}{gap}|{cells.join("|")}{comment}"
+}
+
+const first_table = "input x\nquantity total\ntable t\n"
+
+fn is_only_row(line: Str, name: Str) -> Bool {
+  solve("{first_table}{line}", "x", "1").verdict is :one(outcome) and outcome.rows["t"] == name
+}
+
+test "a declaration with nothing after it but | is refused, wherever it is" (
+  opening: Opening,
+  spacing: Spacing,
+  first: Blank,
+  more: List<Blank>,
+) {
+  line = spacing.line(opening, [first.text] + more.map(blank => blank.text))
+  if opening.is_declaration {
+    expect refusal(line) == "line 1: a declaration takes no |"
+    expect refusal("{first_table}{line}\nlast |") == "line 4: a declaration takes no |"
+  } else if more.size <= 1 {
+    expect is_only_row(line, opening.text)
+  }
+}
+
+test "with a condition or an adjustment, a line is a row however it starts" (
+  opening: Opening,
+  spacing: Spacing,
+  blank: Blank,
+) {
+  expect is_only_row(spacing.line(opening, ["x > 0"]), opening.text)
+  expect is_only_row(spacing.line(opening, ["x > 0", blank.text]), opening.text)
+  expect is_only_row(spacing.line(opening, [blank.text, "total += 1"]), opening.text)
+}
