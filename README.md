@@ -132,6 +132,11 @@ cart >= 111.12: one outcome, [discount: bulk] gives total = 0.9 * cart
 | `name \| conditions \| adjustments` | A row. With no conditions it always fits, and it needn't adjust anything. |
 | `prefer lowest total` | Chooses among several outcomes. There's also `highest total`, and `earliest discount` for the row nearest that table's top. A later line only breaks ties. |
 
+- **A declaration takes no `|`.** A line whose first word is `input`, `quantity`, `table` or `prefer`
+  is refused if it has a `|` but no condition and no adjustment, as `table postage | |` does. With
+  either, it's a row, so `quantity discount | cart >= 200` is one, but so is
+  `table postage | | total += 5`. A `|` in a comment doesn't count, and a row that's given as data
+  can have any name.
 - A formula has numbers such as `12.5` or `10%`, names, `+ - * /` and parentheses. It has to be
   linear, so one side of a `*`, and every divisor, is a number.
 - **A percentage has to be of something before it's added to a name.** It stands alone until it's on

@@ -11,6 +11,9 @@ import ./definition { Definition, InvalidRules, Preference, Quantity, Row, Table
 
 type BadLine { problem: Text }
 
+// The first word of a declaration.
+type Keyword = input | quantity | table | prefer
+
 pub fn parse(text: Str) -> Definition fails InvalidRules {
   var definition = Definition {}
   plain = normalized(text)
@@ -35,18 +38,27 @@ fn normalized(text: Str) -> Text {
 }
 
 fn add_line(edit definition: Definition, line: Str) {
-  if line.has('|') { return add_row(edit definition, line) }
+  (head, after_bar) = line.cut('|')
+  (word, rest) = first_word(head)
+  keyword = Keyword.from_name(word)
+  if after_bar is some(cells) {
+    // As a row, this would always fit, and what it was meant to declare would be lost.
+    if keyword is not none and cells.split('|').all(cell => cell.is_blank()) {
+      fail BadLine { problem: "a declaration takes no |" }
+    }
 
-  (keyword, rest) = first_word(line)
+    return add_row(edit definition, line)
+  }
+
   match keyword {
-    "input" => for name in rest.split(',') { definition.inputs.push(name.trim()) }
-    "quantity" => {
+    some(:input) => for name in rest.split(',') { definition.inputs.push(name.trim()) }
+    some(:quantity) => {
       (name, start) = rest.cut('=')
       definition.quantities.push(Quantity { name: name.trim(), start: (start else "0").trim() })
     }
-    "table" => definition.tables.push(Table { name: rest, rows: [] })
-    "prefer" => definition.preferences.push(parse_preference(rest))
-    else => fail BadLine { problem: "expected input, quantity, table, prefer, or a row with a |" }
+    some(:table) => definition.tables.push(Table { name: rest, rows: [] })
+    some(:prefer) => definition.preferences.push(parse_preference(rest))
+    none => fail BadLine { problem: "expected input, quantity, table, prefer, or a row with a |" }
   }
 }
 
