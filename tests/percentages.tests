@@ -1,5 +1,5 @@
 // A percentage that stands alone can't be added to an input or a quantity. reading.tests tries this
-// on drawn formulas.
+// on drawn formulas. Nor can a percentage follow a plain number and a /.
 
 import outcomes { Definition, Quantity, Row, Rules, Table }
 import ./samples { brief, refusal, solve }
@@ -79,4 +79,26 @@ test "a rate can start as a percentage and be compared with one, but not be adju
 
   expect solve(loan, "ltv", "0.9").verdict is :one(outcome) and brief(outcome) == "high: 0.0475"
   expect refusal(loan.replace("0.0025", "0.25%")).ends_with("the plain number 0.0025")
+}
+
+test "a fraction before % is refused, with the place and how to write either meaning" {
+  expect refusal_of(adjustments: "total -= 1/2% * cart")
+    == "table discount, row bulk, adjustments: 1/2% has two meanings, so write `(1/2 * 1%)` for "
+      + "1/2 of a percent, or `1 / (2%)` to divide by 2%"
+  expect refusal_of(adjustments: "total -= cart * 1 / 2%")
+    .starts_with("table discount, row bulk, adjustments: 1/2% has")
+  expect refusal_of(conditions: "total >= 100 / 125%")
+    .starts_with("table discount, row bulk, conditions: 100/125% has")
+  expect refusal_of(start: "cart * 1/2 %").starts_with("quantity total: 1/2% has")
+}
+
+test "any other division by a percentage stays" {
+  rules = """
+    input cart
+    quantity a = 1/2 * 1% * cart
+    quantity b = cart / 125%
+    quantity c = 100 / (125%)
+    """
+
+  expect solve(rules, "cart", "200").verdict is :one(outcome) and brief(outcome) == ": 1, 160, 80"
 }
