@@ -2,7 +2,7 @@
 // on drawn formulas. Nor can a percentage follow a plain number and a /.
 
 import outcomes { Definition, Quantity, Row, Rules, Table }
-import ./samples { brief, refusal, solve }
+import ./samples { brief, number, refusal, solve }
 
 fn discount(rows: Str, start: Str = "cart") -> Text {
   "input cart\nquantity total = {start}\ntable discount\n{rows}"
@@ -101,4 +101,71 @@ test "any other division by a percentage stays" {
     """
 
   expect solve(rules, "cart", "200").verdict is :one(outcome) and brief(outcome) == ": 1, 160, 80"
+}
+
+// A number in a product. A minus sign or a parenthesis keeps a percentage apart from a /.
+table Operand         | text: Str | value: Str | ends_plain: Bool | starts_percent: Bool {
+  whole               | "3"       | "3"        | true             | false
+  decimal             | "0.5"     | "0.5"      | true             | false
+  negative            | "-7"      | "-7"       | true             | false
+  percentage          | "2%"      | "0.02"     | false            | true
+  spaced              | "12.5 %"  | "0.125"    | false            | true
+  minus_percentage    | "-2%"     | "-0.02"    | false            | false
+  enclosed            | "(3)"     | "3"        | false            | false
+  enclosed_percentage | "(2%)"    | "0.02"     | false            | false
+}
+
+data Step { is_division: Bool, operand: Operand, space_before: Bool, space_after: Bool }
+
+fn Step.written(self) -> Text {
+  (before, after) = (if @space_before { " " } else { "" }, if @space_after { " \t" } else { "" })
+  "{before}{if @is_division { "/" } else { "*" }}{after}{@operand.text}"
+}
+
+test "a product is refused exactly when a plain number, / and a percentage are in a row" (
+  first: Operand?,
+  steps: [Step; 3],
+) {
+  var text: Text = first?.text else "cart", value = number(first?.value else "240")
+  var follows_plain = first?.ends_plain else false, is_ambiguous = false
+  for step in steps {
+    text.add(step.written())
+    operand = number(step.operand.value)
+    value = if step.is_division {
+      value.div(operand) else panic("none is 0")
+    } else {
+      value.mul(operand)
+    }
+
+    if follows_plain and step.is_division and step.operand.starts_percent { is_ambiguous = true }
+    follows_plain = step.operand.ends_plain
+  }
+
+  for said in [
+    refusal_of(start: "1 + {text}"),
+    refusal_of(conditions: "0 < total <= ({text})"),
+    refusal_of(adjustments: "total += 1, total -= {text}"),
+  ] {
+    expect if is_ambiguous { said.contains(" has two meanings") } else { said == "accepted" }
+  }
+
+  if not is_ambiguous {
+    expect total_of_240("total += {text} - cart") == value.text()
+  }
+}
+
+test "each remedy can be pasted in, and has its meaning whatever comes before it" (
+  top: u8,
+  bottom: u8,
+) {
+  (a, b) = (Int(top) + 1, Int(bottom) + 1)
+  [_, as_fraction, _, as_division, _] =
+    refusal_of(start: "{a}/{b}%").split('`').list() else panic("a refusal has two remedies")
+  for (before, fraction, division) in [
+    ("cart *", "{240 * a}/{100 * b}", "{24000 * a}/{b}"),
+    ("cart /", "{24000 * b}/{a}", "24000/{a * b}"),
+  ] {
+    expect total_of_240("total += {before} {as_fraction} - cart") == number(fraction).text()
+    expect total_of_240("total += {before} {as_division} - cart") == number(division).text()
+  }
 }
