@@ -23,6 +23,7 @@
 10. A schedule never shows a price where solving chooses nothing, even at a single value.
 11. If I give a schedule places, no end of any piece has more than that many.
 12. A declaration with nothing after it but `|` is never taken for a row.
+13. `1/2%` is never taken for 50.
 
 ## Other rules
 - A formula reads final values, as a condition does, so the order of the tables never matters.

@@ -146,6 +146,10 @@ cart >= 111.12: one outcome, [discount: bulk] gives total = 0.9 * cart
   as in `10% * cart`, or write the plain number, as in `rate += 0.0025`.
 - Anywhere else `10%` is just 0.1, as in `ltv <= 80%` or `cart / (1 + 20%)`. That limits the rule:
   `total -= 2 * 10%` still takes off 0.2, and after `quantity fee = 10%`, `total += fee` adds 0.1.
+- **A plain number, `/` and a percentage can't come in a row,** with or without spaces. So `1/2%`,
+  `cart * 1 / 2%` and `100 / 125%` are refused. Write `1/2 * 1%` or `0.5%` for half a percent, and
+  `100 / (125%)` to divide. Any other division by a percentage is just that, as in `cart / 125%`.
+  That limits the rule: `(1)/2%` is still 50, and `1/-2%` is -50.
 - Conditions use `< <= = >= >`, and are joined by `and`, as in `1 < weight <= 2 and cart >= 50`.
 - Adjustments are joined by commas, as in `total -= 5, weight += 0.2`. `#` starts a comment.
 - A line ends with LF, CR LF, a lone CR, U+2028 or U+2029, and line numbers count them all.

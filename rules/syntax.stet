@@ -203,6 +203,7 @@ fn read_number(edit input: Scanner, columns: Columns) -> Expression {
   is_percentage = input.eat_token("%")
   value = Fraction.read(if is_percentage { "{digits}/100" } else { "{digits}" })
     else fail input.error("{digits} isn't a number")
+  if not is_percentage { refuse_fraction_before_percent(input, digits) }
   Expression {
     formula: Formula.constant(columns.size + 1, value),
     has_name: false,
@@ -211,5 +212,19 @@ fn read_number(edit input: Scanner, columns: Columns) -> Expression {
     } else {
       none
     },
+  }
+}
+
+// "1/2%" would come to 50, where its author may have meant half a percent. `top` is a plain number
+// that has just been read.
+fn refuse_fraction_before_percent(input: Scanner, top: Str) {
+  var ahead = copy input
+  if not ahead.eat_token("/") { return }
+  bottom = ahead.eat_word(number_bytes)
+  if ahead.eat_token("%") and Fraction.read(bottom) is not none {
+    fail input.error(
+      "{top}/{bottom}% has two meanings, so write `({top}/{bottom} * 1%)` for {top}/{bottom} of a "
+        + "percent, or `{top} / ({bottom}%)` to divide by {bottom}%"
+    )
   }
 }

@@ -68,10 +68,18 @@ fn Term.written(self, needed: Grip = :sum) -> Text {
     :difference(a, b) => (:sum, "{a.written()}-{b.written(:product)}")
     :multiple(factor, a) => (:product, "{factor.written()} * {a.written(:negation)}")
     :product(a, factor) => (:product, "{a.written(:product)}*{factor.written()}")
-    :quotient(a, divisor) => (:product, "{a.written(:product)} / {divisor.written()}")
+    :quotient(a, divisor) => (:product, divided(a.written(:product), divisor))
   }
 
   if Int(grip) < Int(needed) { "({text})" } else { text }
+}
+
+// After a plain number and a /, a percentage needs parentheses too. percentages.tests leaves them
+// out.
+fn divided(dividend: Str, divisor: Factor) -> Text {
+  text = divisor.written()
+  is_ambiguous = dividend[dividend.size - 1].is_digit() and text.ends_with("%")
+  if is_ambiguous { "{dividend} / ({text})" } else { "{dividend} / {text}" }
 }
 
 data Inputs { x: Literal, y: Literal }
