@@ -1,6 +1,8 @@
 // Compares a schedule with solving, and with what README.md says of its pieces.
 
-import outcomes { Bound, Fraction, Kind, Outcome, Piece, Range, Rules, Settled, Verdict }
+import outcomes {
+  Bound, Fraction, Kind, Outcome, Piece, Range, Rows, Rules, Settled, Values, Verdict,
+}
 import ./samples { number }
 
 // Returns some numbers, with one at and on both sides of each end of these ranges.
@@ -93,13 +95,39 @@ fn is_rounded_from(shown: Bound, exact: Bound, places: Size) -> Bool {
   }
 }
 
+// Returns the same rules with no conditions.
+fn unconditional(text: Str) -> Rules {
+  lines = text.lines().map(line => match line.split('|').list()[..] {
+    [name, _, adjustments] => "{name}||{adjustments}"
+    [name, _] => "{name}|"
+    else => "{line}"
+  })
+
+  Rules.parse(lines.join("\n"))
+}
+
+// Returns the value that solving gives each quantity with these rows, unless it has none or many.
+fn solved_values(rules: Rules, inputs: [(Str, Fraction)], rows: Rows) -> Values {
+  outcomes: List<Outcome> = match rules.solve(inputs).verdict {
+    :no_outcome => []
+    :one(outcome) => [outcome]
+    :several(all, _) => all
+  }
+
+  outcome = outcomes.first_where(it => it.rows == rows) else return Values()
+  var values = copy outcome.values
+  values.retain((name, _) => not outcome.leeway.has(name))
+  values
+}
+
 pub fn expect_rounded_schedule_to_agree(
-  rules: Rules,
+  text: Str,
   varied: Str,
   other: (Str, Fraction),
   within: Range,
   places: Size,
 ) {
+  rules = Rules.parse(text)
   pieces = rules.schedule(varied, [other], within, places)
   exact = rules.schedule(varied, [other], within).map(piece => piece.range)
   probes = probes_in_places(pieces.map(piece => piece.range) + exact + [within], places)
@@ -127,15 +155,22 @@ pub fn expect_rounded_schedule_to_agree(
       not before.range.has(value) or not Range { low: after.range.low }.has(value)
     })
 
-    expect_jumps(before, after, after.range.low.limit() else panic("only the first has no start"))
+    // Whatever the earlier piece shows, a jump is from what its rows come to, if that isn't open.
+    start = after.range.low.limit() else panic("only the first has no start")
+    continued = before.kind.settled().map(settled => {
+      solved_values(unconditional(text), [(varied, start), other], settled.rows)
+    })
+
+    expect_jumps(before, after, start, continued else Values())
   }
 }
 
-fn expect_jumps(before: Piece, after: Piece, boundary: Fraction) {
+fn expect_jumps(before: Piece, after: Piece, boundary: Fraction, continued: Values = Values()) {
   expect after.jumps.all((_, jump) => jump != number("0"))
   if before.kind.settled() is some(earlier) and after.kind.settled() is some(later) {
     for name, formula in earlier.formulas {
-      expect formula.value_at(boundary).add(after.jumps.get(name) else number("0"))
+      from = continued.get(name) else formula.value_at(boundary)
+      expect from.add(after.jumps.get(name) else number("0"))
         == later.formulas[name].value_at(boundary)
     }
   } else {

@@ -28,7 +28,7 @@ fn row(edit rng: random.Rng, pins: Bool) -> Text {
   "{conditions.join(" and ")} | total -= {amount(edit rng)}"
 }
 
-fn drawn_rules(edit rng: random.Rng, has_leeway: Bool) -> Rules {
+fn drawn_rules(edit rng: random.Rng, has_leeway: Bool) -> Text {
   var text = "input {one_of(edit rng, ["x, y", "y, x"])}\n"
   text.add("quantity p = p\nquantity total = x - p\nquantity q = q\ntable first\n")
   for at in 0..1 + rng.below(4) {
@@ -51,17 +51,19 @@ fn drawn_rules(edit rng: random.Rng, has_leeway: Bool) -> Rules {
     text.add("prefer {wish}\n")
   }
 
-  Rules.parse(text)
+  text
 }
 
 test "a schedule of overlapping rows agrees with solving" (seed: u32) {
   var rng = random.new(seed)
-  expect_schedule_to_agree(drawn_rules(edit rng, false), "x", ("y", number("1")), Range {})
+  rules = Rules.parse(drawn_rules(edit rng, false))
+  expect_schedule_to_agree(rules, "x", ("y", number("1")), Range {})
 }
 
 test "a schedule of rows with leeway agrees with solving" (seed: u32) {
   var rng = random.new(seed)
-  expect_schedule_to_agree(drawn_rules(edit rng, true), "x", ("y", number("1")), Range {})
+  rules = Rules.parse(drawn_rules(edit rng, true))
+  expect_schedule_to_agree(rules, "x", ("y", number("1")), Range {})
 }
 
 // With y at 1/3, many boundaries fit no count of places, and some pieces lie between two values.
@@ -71,4 +73,38 @@ test "a schedule with places agrees with solving at the values that it can have"
   rules = drawn_rules(edit rng, has_leeway)
   y = number(one_of(edit rng, ["1", "1/3", "0.995", "-0.04"]))
   expect_rounded_schedule_to_agree(rules, "x", ("y", y), Range {}, rng.below(3))
+}
+
+// A band of about one whole number, or one between two of them, or one with no end.
+fn band(edit rng: random.Rng) -> Text {
+  n = rng.below(5)
+  one_of(edit rng, [
+    "x = {n}",
+    "x = {n}",
+    "{n} <= x < {n}.5",
+    "{n} - 0.5 < x < {n}.5",
+    "{n} < x < {n + 1}",
+    "{n}.5 <= x < {n + 1}",
+    "x >= {n}",
+    "x <= {n}",
+  ])
+}
+
+// The formulas leave `credit` open, and settle `total` unless the row adds the credit to it.
+fn banded_rules(edit rng: random.Rng) -> Text {
+  var text = "input x, y\nquantity total = 6 * x + y\nquantity credit = credit\ntable price\n"
+  count = 2 + rng.below(6)
+  for at in 0..count {
+    credit = one_of(edit rng, ["credit = 0", "credit = x", "credit <= x and credit <= 2"])
+    charge = one_of(edit rng, ["5", "5", "x", "-total / 2", "-credit"])
+    limits = if at == count - 1 and rng.below(2) == 0 { "0 < 1" } else { band(edit rng) }
+    text.add("{at} | {limits} and {credit} | total += {charge}\n")
+  }
+
+  text + "table post\nflat | | total += x / 4\nprefer earliest price\nprefer highest credit"
+}
+
+test "a schedule of narrow bands agrees with solving at whole numbers" (seed: u32) {
+  var rng = random.new(seed)
+  expect_rounded_schedule_to_agree(banded_rules(edit rng), "x", ("y", number("1/3")), Range {}, 0)
 }

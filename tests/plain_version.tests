@@ -49,7 +49,7 @@ const nothing = Sum { constant: 0, x: 0, y: 0, a: 0, b: 0 }
 
 fn Line.present_tests(self) -> List<Test> { @tests.filter_map(test => test) }
 
-fn World.rules(self, preferences: Str = "") -> Rules {
+fn World.written(self, preferences: Str) -> Text {
   var text = "input x, y\nquantity a = x\nquantity b\n"
   for (name, lines) in [("first", @first[..]), ("second", @second[..])] {
     text.add("table {name}\n")
@@ -60,8 +60,10 @@ fn World.rules(self, preferences: Str = "") -> Rules {
     }
   }
 
-  Rules.parse(text + preferences)
+  text + preferences
 }
+
+fn World.rules(self, preferences: Str = "") -> Rules { Rules.parse(@written(preferences)) }
 
 fn World.solve(self, inputs: Inputs, preferences: Str = "") -> Answer {
   @rules(preferences)
@@ -497,7 +499,7 @@ test "a schedule with places agrees with solving, whatever the preferences and t
   low: End,
   high: End,
 ) {
-  rules = world.rules(wishes.map(wish => wish.written()).join("\n"))
+  rules = world.written(wishes.map(wish => wish.written()).join("\n"))
   within = Range { low: low.bound(), high: high.bound() }
   expect_rounded_schedule_to_agree(rules, "x", ("y", Fraction.from_int(y)), within, each(0, 2))
 }
