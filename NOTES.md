@@ -24,6 +24,8 @@
 11. If I give a schedule places, no end of any piece has more than that many.
 12. A declaration with nothing after it but `|` is never taken for a row.
 13. `1/2%` is never taken for 50.
+14. With places, neighbors whose rows make the same adjustments have no jump between them, unless
+    circular formulas leave their values open.
 
 ## Other rules
 - A formula reads final values, as a condition does, so the order of the tables never matters.
@@ -63,6 +65,8 @@
   `99.99 < cart < 100` in cents. The pieces around it are joined if what one says suits both.
   Otherwise each keeps its own end, and a jump is measured where the later one starts.
 - With places, formulas that meet at a boundary show a small jump once that boundary is rounded.
+- With places, each quantity's jump after a piece of one value is judged by itself. Only one that
+  circular formulas give many values, or none, is measured from the value that's shown.
 - With places, a piece that's rounded to `cart = 100` has no slope, like any other that prints so.
   One such as `17 <= items < 18` keeps its slope.
 - A schedule's formula prints with its input first, as in `-cart + 100`.

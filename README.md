@@ -121,6 +121,10 @@ cart >= 111.12: one outcome, [discount: bulk] gives total = 0.9 * cart
   `cart > 66.66`.
 - Formulas and the other inputs stay exact. A jump is measured where its piece is shown to start,
   and isn't rounded.
+- A piece of one value shows no slope. So the jump after it is measured from what its rows would
+  come to where the later piece starts, with their conditions aside. At 6 an item, `items = 1` and
+  `items >= 2` have no jump between them if their rows charge alike. If circular formulas leave a
+  quantity open there, its jump is from the value that's shown.
 - The schedule is only right for values that have no more places. Don't look up 111.115 in this one.
 
 ## Writing rules
@@ -257,6 +261,9 @@ If you give `places`, these are only about values that have no more places than 
   formula minus the earlier one, where the later piece starts, and is left out only if that's 0.
   This goes by the formulas and ends that are shown, so `places` can change a jump, or add one where
   the exact schedule has none.
+- With `places`, a jump after a piece of one value may instead be from the only value that its rows'
+  adjustments lead to there. It's only tested that this is done whenever there's such a value, and
+  so that rows with the same adjustments have no jump between them.
 - A formula's `value_at` is exact.
 - **A schedule's prices are only tested,** with or without `places`. It isn't proved that a piece
   has the kind, rows and numbers that solving gives, or that no price is shown where solving chooses
@@ -276,8 +283,9 @@ The proofs rely on these checks, each of which panics rather than give a wrong a
 
 ## What's only tested
 - Reading rules and numbers from text, which includes line endings, no-break spaces and the text
-  that's quoted for a condition. Also that valid rules are accepted, that a percentage of nothing is
-  refused, and which mistake a refusal or an `InvalidInput` names.
+  that's quoted for a condition. Also that valid rules are accepted, that a percentage of nothing, a
+  fraction before `%` and a declaration with a `|` are refused, and which mistake a refusal or an
+  `InvalidInput` names.
 - That a range is no wider than it should be. So a `leeway` has only values that can occur, the rows
   of a stretch are consistent all through it, and no gap is missed.
 - That one combination said to have infinitely many outcomes does, in a verdict, a tie or a map, and

@@ -13,8 +13,8 @@ import ./rules/meaning { are_complete, follows, is_input }
 import ./rules/model { Model }
 import ./rules/promises {
   accounts_for_all, are_true_gaps, are_true_outcomes, are_true_rejections, divide, divide_in_places,
-  gaps_among, has_grounds, have_true_gaps_in_places, have_true_jumps, hide_no_rows, hides_nothing,
-  is_fair,
+  gaps_among, has_grounds, have_true_gaps_in_places, have_true_jumps, have_true_jumps_in_places,
+  hide_no_rows, hides_nothing, is_fair,
 }
 import ./rules/scheduling
 import ./rules/search
@@ -129,7 +129,10 @@ pub fn Rules.schedule(
       and have_true_gaps_in_places(result, @model, input, others, count)
   }
 
-  claim if succeeds { have_true_jumps(result) }
+  claim if succeeds and places is none { have_true_jumps(result) }
+  claim if succeeds and places is not none {
+    have_true_jumps_in_places(result, @model, input, others)
+  }
 
   scheduling.schedule(@model, input, others, within, places)
 }

@@ -24,13 +24,16 @@ pub type Model {
   claim are_distinct(@inputs) and are_distinct(@quantities.map(quantity => quantity.name))
   claim are_distinct(@tables.map(table => table.name))
   claim every table in @tables { are_distinct(table.rows.map(row => row.name)) }
+  claim every table in @tables {
+    are_positions(table.positions, table.rows.map(row => row.name))
+  }
   claim every at, quantity in @quantities { quantity.column == 1 + @inputs.size + at }
   claim every preference in @preferences {
     preference.is_within(1 + @inputs.size + @quantities.size)
   }
 
 pub data ParsedQuantity { name: Text, column: Size, start: Formula }
-pub data ParsedTable { name: Text, rows: List<ParsedRow> }
+pub data ParsedTable { name: Text, rows: List<ParsedRow>, positions: Map<Text, Size> }
 pub data ParsedRow { name: Text, conditions: List<Condition>, adjustments: List<Adjustment> }
 
 // Each has a quantity's column, or for `earliest`, a table's position.
@@ -62,7 +65,7 @@ pub fn Model.new(definition: Definition) -> Model fails InvalidRules {
     quantities.push(ParsedQuantity { name: quantity.name, column: columns[quantity.name], start })
   }
 
-  check_names("table", definition.tables.map(table => table.name))
+  _ = positions_by_name("table", definition.tables.map(table => table.name))
   tables = definition.tables.map(table => parse_table(table, columns, definition.inputs))
   preferences = definition.preferences.map(wish => parse_preference(wish, quantities, tables))
   Model { inputs: definition.inputs, quantities, tables, preferences }
@@ -101,32 +104,42 @@ spec fn are_distinct(names: [Text]) -> Bool {
   }
 }
 
-// An answer identifies tables and rows by name, so two with the same one couldn't be told apart.
-fn check_names(kind: Str, names: [Text]) {
-  claim if succeeds { are_distinct(names) }
+spec fn are_positions(positions: Map<Text, Size>, names: [Text]) -> Bool {
+  every name, at in positions { at < names.size and names[at] == name }
+}
 
-  var seen = Set<Text>()
+// An answer identifies tables and rows by name, so two with the same one couldn't be told apart.
+fn positions_by_name(kind: Str, names: [Text]) -> Map<Text, Size> {
+  claim if succeeds { are_distinct(names) and are_positions(result, names) }
+
+  var positions = Map<Text, Size>()
   for at, name in names {
     if name.is_blank() {
       fail InvalidRules { place: "{kind} {at + 1}", problem: "it needs a name" }
     }
 
-    if not seen.add(name) {
+    if positions.has(name) {
       fail InvalidRules { place: "{kind} {name}", problem: "that name is already in use" }
     }
+
+    positions[name] = at
   }
+
+  positions
 }
 
 fn parse_table(table: Table, columns: Columns, inputs: [Text]) -> ParsedTable {
   claim if succeeds {
-    has_rows_of(result, table) and are_distinct(result.rows.map(row => row.name))
+    has_rows_of(result, table)
+      and are_distinct(result.rows.map(row => row.name))
+      and are_positions(result.positions, result.rows.map(row => row.name))
   }
 
   place = "table {table.name}"
   if table.rows.is_empty() { fail InvalidRules { place, problem: "it has no rows" } }
-  check_names("{place}, row", table.rows.map(row => row.name))
+  positions = positions_by_name("{place}, row", table.rows.map(row => row.name))
   rows = table.rows.map(row => parse_row("{place}, row {row.name}", row, columns, inputs))
-  ParsedTable { name: table.name, rows }
+  ParsedTable { name: table.name, rows, positions }
 }
 
 fn parse_row(place: Str, row: Row, columns: Columns, inputs: [Text]) -> ParsedRow {
@@ -231,6 +244,14 @@ pub fn Model.row_names(self, combination: [Size]) -> Rows {
   }
 
   names
+}
+
+// The opposite of `row_names`.
+pub fn Model.combination_of(self, rows: Rows) -> Combination {
+  require rows.size == @tables.size
+  claim names_rows(rows, self, result)
+
+  @tables.map(table => table.positions[rows[table.name]])
 }
 
 pub fn Model.values_at(self, point: Point) -> Values {

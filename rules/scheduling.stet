@@ -12,9 +12,11 @@ import ./answer { InvalidInput, Kind, Piece, Rows, Settled, Values }
 import ./mapping { ask, find_reaches }
 import ./meaning { are_complete, is_input }
 import ./model { Model }
+import ./probing { unconditional_values }
 import ./promises {
-  are_true_gaps, are_true_jumps, choose_alike, divide, divide_in_places, gaps_among,
-  have_true_gaps_in_places, keep_choices, have_true_jumps, is_jump,
+  are_continued, are_true_gaps, are_true_jumps, choose_alike, divide, divide_in_places, gaps_among,
+  have_true_gaps_in_places, keep_choices, have_true_jumps, have_true_jumps_in_places, is_jump,
+  origin,
 }
 import ./ranking { Lead, leads_by_cell, rank }
 import ./standing { are_reached }
@@ -37,7 +39,11 @@ pub fn schedule(
       and have_true_gaps_in_places(result, model, input, others, count)
   }
 
-  claim if succeeds { have_true_jumps(result) }
+  claim if succeeds and places is none { have_true_jumps(result) }
+  claim if succeeds and places is not none {
+    have_true_jumps_in_places(result, model, input, others)
+  }
+
   claim if succeeds and exact_pieces(model, input, others, within) returns exact {
     if places is some(count) {
       keep_choices(result, exact, count)
@@ -55,7 +61,8 @@ pub fn schedule(
     have_true_gaps_in_places(pieces, model, input, others, count)
   }
 
-  with_jumps(if places is some(count) { in_places(pieces, count) } else { pieces })
+  shown = if places is some(count) { in_places(pieces, count) } else { pieces }
+  with_jumps(shown, model, input, others, is_rounded: places is not none)
 }
 
 // Returns the pieces with no rounding and no jumps.
@@ -183,20 +190,61 @@ fn append_piece(edit pieces: List<Piece>, take piece: Piece) {
   pieces.push(piece)
 }
 
-fn with_jumps(take pieces: List<Piece>) -> List<Piece> {
+fn with_jumps(
+  take pieces: List<Piece>,
+  model: Model,
+  input: Str,
+  others: [(Str, Fraction)],
+  is_rounded: Bool,
+) -> List<Piece> {
   claim result.map(piece => piece.range) == (old pieces).map(piece => piece.range)
   claim differ_only_in_jumps(result, old pieces)
-  claim have_true_jumps(result)
+  claim if is_rounded {
+    have_true_jumps_in_places(result, model, input, others)
+  } else {
+    have_true_jumps(result)
+  }
 
   for at in 0..pieces.size {
-    pieces[at].jumps = if at == 0 { Values() } else { jumps(pieces[at - 1], pieces[at]) }
+    pieces[at].jumps = if at == 0 {
+      Values()
+    } else {
+      (earlier, later) = (pieces[at - 1], pieces[at])
+      jumps(
+        earlier,
+        later,
+        if is_rounded { continued_values(earlier, later, model, input, others) } else { Values() },
+      )
+    }
   }
 
   pieces
 }
 
-fn jumps(earlier: Piece, later: Piece) -> Values {
-  claim are_true_jumps(result, earlier, later)
+// A piece of one value shows no slope, and with places the next one can start a step later. So
+// this returns what such a piece's rows come to there.
+fn continued_values(
+  earlier: Piece,
+  later: Piece,
+  model: Model,
+  input: Str,
+  others: [(Str, Fraction)],
+) -> Values {
+  claim are_continued(result, earlier, later, model, input, others)
+
+  if earlier.range.is_single()
+      and earlier.kind.settled() is some(before)
+      and later.kind.settled() is not none
+      and later.range.low.limit() is some(start)
+      and not earlier.range.has(start) {
+    unconditional_values(model, before.rows, others + [(input, start)])
+  } else {
+    Values()
+  }
+}
+
+fn jumps(earlier: Piece, later: Piece, continued: Values) -> Values {
+  claim are_true_jumps(result, earlier, later, continued)
 
   var found = Values()
   before = earlier.kind.settled() else return found
@@ -207,25 +255,31 @@ fn jumps(earlier: Piece, later: Piece) -> Values {
     invariant every done, line in after.formulas {
       _rest.has(done)
         or (before.formulas.get(done) is some(former)
-          and is_jump(found.get(done), height_at(former, boundary), height_at(line, boundary)))
+          and is_jump(
+            found.get(done),
+            origin(continued.get(done), former, boundary),
+            height_at(line, boundary),
+          ))
     }
 
-    if jump(before.formulas[name], formula, boundary) is some(amount) { found[name] = amount }
+    if jump(continued.get(name), before.formulas[name], formula, boundary) is some(amount) {
+      found[name] = amount
+    }
   }
 
   found
 }
 
-fn jump(before: Line, after: Line, boundary: Fraction) -> Fraction? {
-  claim is_jump(result, height_at(before, boundary), height_at(after, boundary))
+fn jump(continued: Fraction?, before: Line, after: Line, boundary: Fraction) -> Fraction? {
+  claim is_jump(result, origin(continued, before, boundary), height_at(after, boundary))
 
-  (from, to) = (before.value_at(boundary), after.value_at(boundary))
+  (from, to) = (continued else before.value_at(boundary), after.value_at(boundary))
   amount = to.sub(from)
-  spec landing = height_at(before, boundary).plus(Number.of(amount))
+  spec landing = origin(continued, before, boundary).plus(Number.of(amount))
   prove Number.of(from).plus(Number.of(amount)).equals(Number.of(to))
   proof equals_chains(Number.of(from).plus(Number.of(amount)), landing, Number.of(to))
   if amount.numerator.is_zero() {
-    proof equals_chains(landing, height_at(before, boundary), height_at(after, boundary))
+    proof equals_chains(landing, origin(continued, before, boundary), height_at(after, boundary))
     return none
   }
 

@@ -1,0 +1,36 @@
+// Finds what some rows come to at inputs that aren't in their piece of a schedule.
+
+import ../math/fraction { Fraction }
+import ../math/linear { Point }
+import ./answer { Rows, Values }
+import ./judge { Demands, judge }
+import ./model { Model }
+import ./preference { Match }
+import ./promises { are_forced, shows_some_values }
+
+// Sets the rows' conditions aside. A quantity is left out if circular formulas then give it many
+// values, or none.
+pub fn unconditional_values(model: Model, rows: Rows, inputs: [(Str, Fraction)]) -> Values {
+  claim are_forced(result, model, rows, inputs)
+
+  combination = model.combination_of(rows)
+  given = model.given(inputs) catch _ { panic("a schedule has checked its inputs") }
+  demands = Demands { ..model.demands(combination, given), conditions: [] }
+  :fits(fit) = judge(demands) else return Values()
+  values_without_leeway(model, Match(combination, demands, fit))
+}
+
+fn values_without_leeway(model: Model, found: Match) -> Values {
+  proved require found.demands.width == model.width()
+  claim every point: Point {
+    if found.demands.are_met(point) { shows_some_values(result, model, point) }
+  }
+
+  var values = Values()
+  for quantity in model.quantities {
+    range = found.range(quantity.column)
+    if range.is_single() and range.low.limit() is some(value) { values[quantity.name] = value }
+  }
+
+  values
+}
