@@ -52,3 +52,57 @@ test "rows whose formulas only hold at their one value jump from what's shown" {
   expect schedule(prices(rows))[1]
     == "items >= 2: one outcome, [price: more] gives total = 6 * items, credit = 0; total jumps by 6"
 }
+
+const fractions = """
+  part1 | 1 < items < 2 | total += 1
+  part2 | 2 < items < 3 | total += 1
+  whole | |
+  prefer earliest price
+  """
+
+fn one_to_two() -> Range { Range.between(number("1"), number("2")) }
+
+test "one row at one rate is one piece, however many were left out" {
+  expect schedule(prices(fractions))
+    == ["items >= 1: one outcome, [price: whole] gives total = 6 * items"]
+  expect schedule(prices(fractions), one_to_two())
+    == ["1 <= items <= 2: one outcome, [price: whole] gives total = 6 * items"]
+}
+
+// The credit is left to the conditions of `whole`, and then to a preference.
+fn with_credit(conditions: Str) -> Text {
+  rows = fractions.replace("whole |", "whole | {conditions}")
+  prices("{rows}\nquantity credit = credit\nprefer highest credit")
+}
+
+test "a rate that conditions or a preference settle is one piece too" {
+  expect schedule(with_credit("credit = 2 * items"), one_to_two())
+    == ["1 <= items <= 2: one outcome, [price: whole] gives total = 6 * items, credit = 2 * items"]
+  expect schedule(with_credit("credit <= 2 * items"), one_to_two()) == [
+    "1 <= items <= 2: several outcomes, preferred [price: whole] gives total = 6 * items, credit = 2 * items",
+  ]
+}
+
+test "two values aren't joined by a rate that their rows don't have" {
+  expect schedule(with_credit("credit <= 2 * items and credit <= 3")) == [
+    "items = 1: several outcomes, preferred [price: whole] gives total = 6, credit = 2",
+    "items >= 2: several outcomes, preferred [price: whole] gives total = 6 * items, credit = 3; credit jumps by 1",
+  ]
+}
+
+test "a piece with a slope and one possible value is joined to a formula that suits that value" {
+  within = Range { low: :including(number("0")), high: :excluding(number("2.5")) }
+  rules = with_credit("credit <= 2 * items and credit <= 4").replace("2 < items < 3", "items = 9")
+  expect schedule(rules, within) == [
+    "0 <= items < 3: several outcomes, preferred [price: whole] gives total = 6 * items, credit = 2 * items",
+  ]
+}
+
+test "values are joined if their rows have leeway between them, and the same formulas at both" {
+  rules =
+    prices("whole | 0 <= credit <= items - 1 and credit <= 2 - items\nquantity credit = credit")
+  expect schedule(rules) == [
+    "1 <= items <= 2: one outcome, [price: whole] gives total = 6 * items, credit = 0",
+    "items > 2: no outcome",
+  ]
+}
