@@ -1,7 +1,7 @@
 // Compares a schedule with solving, and with what README.md says of its pieces.
 
 import outcomes {
-  Bound, Fraction, Kind, Outcome, Piece, Range, Rows, Rules, Settled, Values, Verdict,
+  Bound, Fraction, Kind, Line, Outcome, Piece, Range, Rows, Rules, Settled, Values, Verdict,
 }
 import ./samples { number }
 
@@ -151,6 +151,7 @@ pub fn expect_rounded_schedule_to_agree(
   for at in 1..pieces.size {
     (before, after) = (pieces[at - 1], pieces[at])
     expect before.kind != after.kind
+    expect_a_change(rules, varied, other, before, after, probes)
     expect probes.all(value => {
       not before.range.has(value) or not Range { low: after.range.low }.has(value)
     })
@@ -163,6 +164,34 @@ pub fn expect_rounded_schedule_to_agree(
 
     expect_jumps(before, after, start, continued else Values())
   }
+}
+
+// Neighbors with the same kind and rows need different formulas. So neither's suit the other's
+// values, and the rows don't keep to one line from the first of those values to the last.
+fn expect_a_change(
+  rules: Rules,
+  varied: Str,
+  other: (Str, Fraction),
+  before: Piece,
+  after: Piece,
+  probes: [Fraction],
+) {
+  (:only(ours), :only(theirs)) | (:preferred(ours), :preferred(theirs)) = (before.kind, after.kind)
+    else return
+  if ours.rows != theirs.rows { return }
+  var values = probes.filter(value => before.range.has(value) or after.range.has(value))
+  values.sort_with((a, b) => a.compare(b) < 0)
+  for kind in [before.kind, after.kind] {
+    expect not values.all(x => suits(kind, x, rules.solve([(varied, x), other]).verdict))
+  }
+
+  (first, last) = (values[0], values[values.size - 1])
+  inputs = values + [first.add(last).mul(number("1/2"))]
+  solved = inputs.map(x => solved_values(rules, [(varied, x), other], ours.rows))
+  expect ours.formulas.any((name, formula) => {
+    line = Line.through(first, formula.value_at(first), last, theirs.formulas[name].value_at(last))
+    solved.map(found => found.get(name)) != inputs.map(x => some(line.value_at(x)))
+  })
 }
 
 fn expect_jumps(before: Piece, after: Piece, boundary: Fraction, continued: Values = Values()) {

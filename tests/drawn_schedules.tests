@@ -108,3 +108,28 @@ test "a schedule of narrow bands agrees with solving at whole numbers" (seed: u3
   var rng = random.new(seed)
   expect_rounded_schedule_to_agree(banded_rules(edit rng), "x", ("y", number("1/3")), Range {}, 0)
 }
+
+// Each range between two whole numbers may go to a row of its own, which leaves the other row with
+// single values. That one's credit can bend at a whole number or between two.
+test "a row that's interrupted between whole numbers is split only where it has to be" (seed: u32) {
+  var rng = random.new(seed)
+  var text = "input x, y\nquantity total = 6 * x + y\nquantity credit = credit\ntable price\n"
+  for n in 0..5 {
+    if rng.below(4) == 0 { continue }
+    text.add("{n} | {n}{one_of(edit rng, ["", "", "", ".25"])} < x < {n + 1} and credit = 0\n")
+  }
+
+  bend = "{rng.below(10)} / 2"
+  credit = one_of(edit rng, [
+    "credit = x",
+    "credit <= x",
+    "credit <= x and credit <= {bend}",
+    "credit <= x and credit <= 2 * {bend} - x",
+  ])
+
+  text.add("whole | {credit} | total -= {one_of(edit rng, ["0", "total / 2", "credit"])}\n")
+  text.add("prefer earliest price\nprefer highest credit")
+  low = rng.below(3)
+  within = Range.between(number("{low}"), number("{2 * low + rng.below(9)}/2"))
+  expect_rounded_schedule_to_agree(text, "x", ("y", number("1/3")), within, 0)
+}
