@@ -26,6 +26,7 @@
 13. `1/2%` is never taken for 50.
 14. With places, neighbors whose rows make the same adjustments have no jump between them, unless
     circular formulas leave their values open.
+15. With places, a new piece starts only where the kind, the rows or a formula has to change.
 
 ## Other rules
 - A formula reads final values, as a condition does, so the order of the tables never matters.
@@ -62,8 +63,9 @@
   10 need, even if the other way is nearer. So `cart >= 1000/9` becomes `cart >= 111.12`. The ends of
   `within` are rounded likewise.
 - With places, a piece that has no possible value is left out, even if its ends fit, as with
-  `99.99 < cart < 100` in cents. The pieces around it are joined if what one says suits both.
-  Otherwise each keeps its own end, and a jump is measured where the later one starts.
+  `99.99 < cart < 100` in cents.
+- With places, neighbors that have one possible value each are joined by a formula that either has,
+  or that their rows have between them. No other line through the two values is made up.
 - With places, formulas that meet at a boundary show a small jump once that boundary is rounded.
 - With places, each quantity's jump after a piece of one value is judged by itself. Only one that
   circular formulas give many values, or none, is measured from the value that's shown.

@@ -116,9 +116,9 @@ cart >= 111.12: one outcome, [discount: bulk] gives total = 0.9 * cart
 
 - Each end of a piece keeps its sign, and is rounded so that no cart changes sides. That isn't always
   to the nearest cent: 1000/9 becomes 111.12, since a cart of 111.11 has no outcome.
-- A piece that no cart can be in is left out, such as a tie at `cart = 200/3`. The pieces around it
-  are joined if they say the same, and otherwise keep their ends, as in `cart < 66.67` and
-  `cart > 66.66`.
+- A piece that no cart can be in is left out, such as a tie at `cart = 200/3`. Neighbors that have
+  the same kind and rows are then one piece wherever those rows' formulas suit them all. Others keep
+  their ends, as in `cart < 66.67` and `cart > 66.66`.
 - Formulas and the other inputs stay exact. A jump is measured where its piece is shown to start,
   and isn't rounded.
 - A piece of one value shows no slope. So the jump after it is measured from what its rows would
@@ -306,7 +306,8 @@ The proofs rely on these checks, each of which panics rather than give a wrong a
 tests/plain_version.tests draws rules with two inputs, two quantities and two tables. It compares
 their outcomes, leeway, rejections and every kind of preference with a separate, plain solver, and
 compares each map and schedule with solving at and beside every boundary. tests/drawn_schedules.tests
-does that for rules whose rows often overlap, cross and tie. Both also try schedules with `places`.
+does that for rules whose rows often overlap, cross and tie. Both also try schedules with `places`,
+whose jumps they compare with solving the same rules with no conditions.
 math/elimination.tests tries the solver on up to twelve variables, with a value at each end of each
 range that it draws.
 tests/reading.tests compares drawn formulas with their values, and checks which are refused for

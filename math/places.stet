@@ -1,6 +1,6 @@
 // Writes a range for a variable that has no more than some count of decimal places.
 
-import big { is_rounded_quotient, power }
+import big { Integer, is_rounded_quotient, power }
 import ./fraction { Fraction, from_units }
 import ./number { Number, are_chained, equals_compare_alike, equals_lie_alike }
 import ./range { Bound, Range }
@@ -73,12 +73,7 @@ fn has_any(range: Range, places: Size) -> Bool {
     if number.has_places(places) and number.is_in(range) { result }
   }
 
-  units = match range.low {
-    :unbounded => return true
-    :including(limit) => limit.in_units(places, :ceiling)
-    :excluding(limit) => limit.in_units(places, :floor).add_int(1)
-  }
-
+  units = first_units(range.low, places) else return true
   first = from_units(units, places)
   spec start = Number { top: units.value(), bottom: power(10, places) }
   prove start.is_in(Range { low: range.low })
@@ -97,6 +92,24 @@ fn has_any(range: Range, places: Size) -> Bool {
   }
 
   range.has(first)
+}
+
+// Returns the number in a range that isn't empty, or none if it has several. If there are `places`,
+// only numbers with no more than those count.
+pub fn only_value(range: Range, places: Size?) -> Fraction? {
+  if range.is_single() { return range.low.limit() }
+  count = try places
+  units = try first_units(range.low, count)
+  if range.has(from_units(units.add_int(1), count)) { none } else { from_units(units, count) }
+}
+
+// Returns the first number with these places that a low end lets in, in units of its last place.
+fn first_units(low: Bound, places: Size) -> Integer? {
+  match low {
+    :unbounded => none
+    :including(limit) => limit.in_units(places, :ceiling)
+    :excluding(limit) => limit.in_units(places, :floor).add_int(1)
+  }
 }
 
 // Rounding up doesn't change whether the number is below, nor rounding down whether it's above.

@@ -33,6 +33,8 @@ test "a rounded range has the same whole numbers, and is none if there are none"
   members = wholes.filter(whole => range.has(whole))
   if to_places(range, 0) is some(shown) {
     expect not members.is_empty() and wholes.filter(whole => shown.has(whole)) == members
+    expect only_value(shown, 0)
+      == if members is [only] and only != wholes[0] and only != wholes[4] { only } else { none }
   } else {
     expect members.is_empty()
   }

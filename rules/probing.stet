@@ -1,11 +1,11 @@
 // Finds what some rows come to at inputs that aren't in their piece of a schedule.
 
 import ../math/fraction { Fraction }
-import ../math/linear { Point }
+import ../math/linear { Constraint, Point }
 import ./answer { Rows, Values }
 import ./judge { Demands, judge }
 import ./model { Model }
-import ./preference { Match }
+import ./preference { Match, best }
 import ./promises { are_forced, shows_some_values }
 
 // Sets the rows' conditions aside. A quantity is left out if circular formulas then give it many
@@ -14,10 +14,24 @@ pub fn unconditional_values(model: Model, rows: Rows, inputs: [(Str, Fraction)])
   claim are_forced(result, model, rows, inputs)
 
   combination = model.combination_of(rows)
-  given = model.given(inputs) catch _ { panic("a schedule has checked its inputs") }
-  demands = Demands { ..model.demands(combination, given), conditions: [] }
+  demands = Demands { ..model.demands(combination, given(model, inputs)), conditions: [] }
   :fits(fit) = judge(demands) else return Values()
   values_without_leeway(model, Match(combination, demands, fit))
+}
+
+// The rows have to be consistent at these inputs. A quantity is left out if it still has leeway in
+// the outcomes of theirs that the preferences like best.
+pub fn best_values(model: Model, rows: Rows, inputs: [(Str, Fraction)]) -> Values {
+  combination = model.combination_of(rows)
+  demands = model.demands(combination, given(model, inputs))
+  :fits(fit) = judge(demands) else panic("rows that fit at two values fit between them")
+  var left: List<Match> = [Match(combination, demands, fit)]
+  for preference in model.preferences { left = best(left, preference) else break }
+  values_without_leeway(model, left[0])
+}
+
+fn given(model: Model, inputs: [(Str, Fraction)]) -> List<Constraint> {
+  model.given(inputs) catch _ { panic("a schedule has checked its inputs") }
 }
 
 fn values_without_leeway(model: Model, found: Match) -> Values {

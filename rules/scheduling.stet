@@ -9,6 +9,7 @@ import ../math/number { Number, equals_chains }
 import ../math/places { ends_fit, lies_alike, to_places }
 import ../math/range { Range }
 import ./answer { InvalidInput, Kind, Piece, Rows, Settled, Values }
+import ./joining { Joiner }
 import ./mapping { ask, find_reaches }
 import ./meaning { are_complete, is_input }
 import ./model { Model }
@@ -61,7 +62,8 @@ pub fn schedule(
     have_true_gaps_in_places(pieces, model, input, others, count)
   }
 
-  shown = if places is some(count) { in_places(pieces, count) } else { pieces }
+  joiner = Joiner { model, input, others, places }
+  shown = if places is some(count) { in_places(pieces, count, joiner) } else { pieces }
   with_jumps(shown, model, input, others, is_rounded: places is not none)
 }
 
@@ -79,7 +81,8 @@ fn exact_pieces(model: Model, input: Str, others: [(Str, Fraction)], within: Ran
 
   question = ask(model, input, others, within)
   reaches = find_reaches(model, question)
-  pieces = find_pieces(model, rank(model, question, reaches), within)
+  joiner = Joiner { model, input, others, places: none }
+  pieces = find_pieces(model, rank(model, question, reaches), within, joiner)
   gaps = pieces.filter(piece => piece.kind is :no_outcome).map(piece => piece.range)
   if gaps != uncovered(reaches.map(reach => reach.range), within) {
     panic("some combination leads wherever one is consistent, and nowhere else")
@@ -88,7 +91,7 @@ fn exact_pieces(model: Model, input: Str, others: [(Str, Fraction)], within: Ran
   pieces
 }
 
-fn find_pieces(model: Model, leads: [Lead], within: Range) -> List<Piece> {
+fn find_pieces(model: Model, leads: [Lead], within: Range, joiner: Joiner) -> List<Piece> {
   claim divide(result.map(piece => piece.range), within) and are_adjacent(result)
 
   cells = Cells.new(leads.map(lead => lead.cell) + [within])
@@ -104,7 +107,7 @@ fn find_pieces(model: Model, leads: [Lead], within: Range) -> List<Piece> {
     kind = if positions[cell] is some(at) { kind_of(leads[at], model) } else { Kind.no_outcome }
     spec before = pieces
     spec added = range
-    append_piece(edit pieces, Piece { range, kind: narrowed_to(range, kind) })
+    append_piece(edit pieces, Piece { range, kind: narrowed_to(range, kind) }, joiner)
     proof fill_grows(pieces, before, added, cells, start, cell)
   }
 
@@ -142,7 +145,7 @@ fn narrowed_to(range: Range, take kind: Kind) -> Kind {
 
 // Rounds the ends of the pieces, and leaves out any that has no value with these places. That can
 // bring two pieces together that say the same.
-fn in_places(take pieces: List<Piece>, places: Size) -> List<Piece> {
+fn in_places(take pieces: List<Piece>, places: Size, joiner: Joiner) -> List<Piece> {
   proved require are_adjacent(pieces)
   claim every whole: Range {
     if divide((old pieces).map(piece => piece.range), whole) {
@@ -161,7 +164,7 @@ fn in_places(take pieces: List<Piece>, places: Size) -> List<Piece> {
     range = to_places(piece.range, places) else continue
     spec before = kept
     spec added = range
-    append_piece(edit kept, Piece { range, kind: narrowed_to(range, piece.kind) })
+    append_piece(edit kept, Piece { range, kind: narrowed_to(range, piece.kind) }, joiner)
     proof one_more_is_kept(kept, before, added, old pieces, at, places)
   }
 
@@ -170,24 +173,15 @@ fn in_places(take pieces: List<Piece>, places: Size) -> List<Piece> {
 
 // Joins a piece to the one before it, if one kind suits both. The pieces come in order, so a
 // value that would suit the pieces on both sides of it goes with the lower one.
-fn append_piece(edit pieces: List<Piece>, take piece: Piece) {
+fn append_piece(edit pieces: List<Piece>, take piece: Piece, joiner: Joiner) {
   claim is_appended(pieces, old pieces, (old piece).range)
   claim keeps_kinds(pieces, old pieces, (old piece).kind)
 
-  if edit pieces.last() is some(last) {
-    if narrowed_to(piece.range, last.kind) == piece.kind {
-      last.range.high = piece.range.high
-      return
-    }
-
-    // A piece that has one value so far takes its slopes from what follows.
-    if last.range.is_single() and narrowed_to(last.range, piece.kind) == last.kind {
-      last = Piece { ..piece, range: Range { low: last.range.low, high: piece.range.high } }
-      return
-    }
+  if edit pieces.last() is some(last) and joiner.joint_kind(last, piece) is some(kind) {
+    last = Piece { range: Range { low: last.range.low, high: piece.range.high }, kind }
+  } else {
+    pieces.push(piece)
   }
-
-  pieces.push(piece)
 }
 
 fn with_jumps(

@@ -176,8 +176,8 @@ fn expect_a_change(
   after: Piece,
   probes: [Fraction],
 ) {
-  (:only(ours), :only(theirs)) | (:preferred(ours), :preferred(theirs)) = (before.kind, after.kind)
-    else return
+  (:only(ours), :only(theirs)) | (:preferred(ours), :preferred(theirs)) =
+    (before.kind, after.kind) else return
   if ours.rows != theirs.rows { return }
   var values = probes.filter(value => before.range.has(value) or after.range.has(value))
   values.sort_with((a, b) => a.compare(b) < 0)
