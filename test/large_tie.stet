@@ -1,0 +1,40 @@
+// Schedules a tie of 10,000 combinations that beats rows with many boundaries.
+
+import outcomes { Fraction, Range, Rules }
+import tasks
+
+// Row n takes n percent off a total of at least n hundred.
+fn promo(count: Int) -> Text {
+  rows =
+    List.filled_by(count, at => "p{at + 1} | total >= {at + 1}00 | total -= {at + 1}% * cart\n")
+  "table promo\nstandard | |\n{rows.join("")}"
+}
+
+// Four tables of ten rows, whose combinations add each amount in cents up to 99.99.
+fn fees() -> List<Text> {
+  List.filled_by(4, table => {
+    rows = List.filled_by(10, row => "r{row} | | total += {row * 10.pow(table)} / 100\n")
+    "table t{table}\n{rows.join("")}"
+  })
+}
+
+fn schedule(lines: Str, places: Size? = none) -> List<Text> {
+  within = Range { low: :including(Fraction.from_int(0)) }
+  Rules.parse("input cart\nquantity total = cart\n{lines}")
+    .schedule("cart", within: within, places: places)
+    .map(piece => piece.describe("cart"))
+}
+
+fn standard_tie() -> Text {
+  rows = List.filled_by(10_000, n => {
+    "[promo: standard, t0: r{n / 1000}, t1: r{n / 100 % 10}, t2: r{n / 10 % 10}, t3: r{n % 10}]"
+  })
+
+  "cart >= 0: several outcomes, tied {rows.join(" and ")}"
+}
+
+fn main() {
+  lines = "{promo(1)}{fees().join("")}prefer earliest promo"
+  pieces = tasks.isolated(limits: tasks.Limits { cpu: :total(10s) }, () => schedule(lines))
+  if pieces != [standard_tie()] { panic("wrong tie") }
+}
