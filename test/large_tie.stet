@@ -33,8 +33,24 @@ fn standard_tie() -> Text {
   "cart >= 0: several outcomes, tied {rows.join(" and ")}"
 }
 
+// A tie that's one piece has to take about as long as it does once a last preference breaks it.
+fn check_cost(lines: Str, places: Size? = none) {
+  start = Clock.monotonic()
+  _ = schedule("{lines}\nprefer lowest total", places)
+  limits = tasks.Limits { cpu: :total((Clock.monotonic() - start) * 4) }
+  pieces = tasks.isolated(limits, () => schedule(lines, places))
+  if pieces.size != 1 or not pieces[0].contains(" tied ") { panic("the tie isn't one piece") }
+}
+
 fn main() {
   lines = "{promo(1)}{fees().join("")}prefer earliest promo"
   pieces = tasks.isolated(limits: tasks.Limits { cpu: :total(10s) }, () => schedule(lines))
   if pieces != [standard_tie()] { panic("wrong tie") }
+
+  // The combinations that tie can come together in solving's order, in runs, or one by one.
+  for (position, places) in [(0, none), (2, some(2)), (4, none)] {
+    var tables = fees()
+    tables.insert(position, promo(1))
+    check_cost("{tables.join("")}prefer earliest promo", places)
+  }
 }
