@@ -200,7 +200,9 @@ many gigabytes. Narrow it with `within`, or use `gaps`, which doesn't have this 
 Nor does a schedule. 10,000 overlapping combinations take about 1.5 seconds and 40 MB, or 5 seconds
 and 70 MB if each has leeway, and 100,000 take 16 seconds and 420 MB. But a piece has to list all
 that tie in it. If the preferences tell none of those 10,000 apart, that takes 14 seconds and 470
-MB, and grows with the square of the combinations. Rounding to cents adds a few percent.
+MB, and grows with the square of the combinations. A tie is listed once for each exact piece that
+has it, whatever it beats, and that's before `places` joins any. Rounding to cents adds a few
+percent, or about a tenth if most pieces have one value.
 
 ## What's proved
 These hold for every call that returns. They start from rules that have been read, so it's only
@@ -312,4 +314,4 @@ math/elimination.tests tries the solver on up to twelve variables, with a value 
 range that it draws.
 tests/reading.tests compares drawn formulas with their values, and checks which are refused for
 their percentages. tests/pasted_text.tests draws mixes of line endings and of spaces, and
-tests/cost.tests and test/large_schedule.stet limit memory.
+tests/cost.tests and test/large_schedule.stet limit memory. test/large_tie.stet limits a tie's time.

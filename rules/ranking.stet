@@ -13,7 +13,26 @@ import ./model { Model }
 import ./standing { Standing, standings }
 
 // The best combinations all through a cell. `is_alone` says that only one is consistent there.
-pub data Lead { cell: Range, leaders: Frozen<Leaders>, is_alone: Bool }
+// Neighbors have the same `number` exactly when the same combinations lead in both. That tells
+// whether a tie goes on, without going through it.
+pub data Lead { cell: Range, leaders: Frozen<Leaders>, number: Size, is_alone: Bool }
+
+// `count` is the last number that was given. If that went to a tie, `last_tie` has its halves'.
+type Numbering { count: Size = 0, last_tie: (Size, Size)? = none }
+
+fn Numbering.of_one(edit self) -> Size {
+  @last_tie = none
+  @count += 1
+  @count
+}
+
+// Ties are made in the order of their cells, so one that goes on has the same halves as the last.
+fn Numbering.of_tie(edit self, earlier: Lead, later: Lead) -> Size {
+  halves = (earlier.number, later.number)
+  if @last_tie != halves { @count += 1 }
+  @last_tie = halves
+  @count
+}
 
 // A tie shares its two halves, since many cells can have a large one that's later beaten.
 pub type Leaders = one(Frozen<Standing>) | tie(Frozen<Leaders>, Frozen<Leaders>)
@@ -39,28 +58,41 @@ pub fn Leaders.list_rows(self, edit rows: List<Frozen<Rows>>) {
 
 // Divides the values that are in some reach into cells with one lead each, in no particular order.
 pub fn rank(model: Model, question: Question, reaches: [Reach]) -> List<Lead> {
+  var numbering = Numbering {}
+  ranked(model, question, reaches, edit numbering)
+}
+
+fn ranked(
+  model: Model,
+  question: Question,
+  reaches: [Reach],
+  edit numbering: Numbering,
+) -> List<Lead> {
   if reaches.is_empty() { return [] }
   if reaches is [only] {
+    number = numbering.of_one()
     return standings(model, question, only).map(standing => {
       leaders = Frozen.of(Leaders.one(Frozen.of(standing)))
-      Lead { cell: standing.cell, leaders, is_alone: true }
+      Lead { cell: standing.cell, leaders, number, is_alone: true }
     })
   }
 
   half = reaches.size / 2
 
   // allow(may-not-terminate): each call has half of the reaches, so there are under 64 levels.
-  merged(rank(model, question, reaches[..half]), rank(model, question, reaches[half..]))
+  earlier = ranked(model, question, reaches[..half], edit numbering)
+  later = ranked(model, question, reaches[half..], edit numbering)
+  merged(earlier, later, edit numbering)
 }
 
-fn merged(earlier: [Lead], later: [Lead]) -> List<Lead> {
+fn merged(earlier: [Lead], later: [Lead], edit numbering: Numbering) -> List<Lead> {
   cells = Cells.new(earlier.map(lead => lead.cell) + later.map(lead => lead.cell))
   (ours, theirs) = (leads_by_cell(cells, earlier), leads_by_cell(cells, later))
   var leads = List<Lead>()
   for at in 0..cells.count() {
     cell = cells.range(at)
     match (ours[at], theirs[at]) {
-      (some(a), some(b)) => leads.append(contest(earlier[a].leaders, later[b].leaders, cell))
+      (some(a), some(b)) => leads.append(contest(earlier[a], later[b], cell, edit numbering))
       (some(a), none) => leads.push(Lead { ..earlier[a], cell })
       (none, some(b)) => leads.push(Lead { ..later[b], cell })
       (none, none) => {}
@@ -82,19 +114,19 @@ pub fn leads_by_cell(cells: Cells, leads: [Lead]) -> List<Size?> {
 }
 
 // Says who leads in each part of a cell in which both of these are consistent.
-fn contest(earlier: Frozen<Leaders>, later: Frozen<Leaders>, cell: Range) -> List<Lead> {
-  (ours, theirs) = (earlier.first().scores, later.first().scores)
+fn contest(earlier: Lead, later: Lead, cell: Range, edit numbering: Numbering) -> List<Lead> {
+  (ours, theirs) = (earlier.leaders.first().scores, later.leaders.first().scores)
   parts_of(cell, turning_point(ours, theirs)).map(part => {
     order = compare_scores(ours, theirs, part.example() else panic("a cell isn't empty"))
-    leaders = if order < 0 {
-      earlier
+    (leaders, number) = if order < 0 {
+      (earlier.leaders, earlier.number)
     } else if order > 0 {
-      later
+      (later.leaders, later.number)
     } else {
-      Frozen.of(Leaders.tie(earlier, later))
+      (Frozen.of(Leaders.tie(earlier.leaders, later.leaders)), numbering.of_tie(earlier, later))
     }
 
-    Lead { cell: part, leaders, is_alone: false }
+    Lead { cell: part, leaders, number, is_alone: false }
   })
 }
 

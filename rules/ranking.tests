@@ -1,16 +1,19 @@
 import ./layout
 import ./mapping { ask, find_reaches }
 
+fn Lead.names(self) -> Text {
+  var listed = List<Frozen<Rows>>()
+  @leaders.list_rows(edit listed)
+  listed.map(names => names.value["t"]).join(" ")
+}
+
 // Only the rows' conditions limit the quantities y and z.
 fn leaders(rows: Str, preferences: Str) -> List<Text> {
   text = "input x\nquantity y = y\nquantity z = z\ntable t\n{rows}\n{preferences}"
   model = Model.new(layout.parse(text))
   question = ask(model, "x", [], Range {})
   rank(model, question, find_reaches(model, question)).map(lead => {
-    var listed = List<Frozen<Rows>>()
-    lead.leaders.list_rows(edit listed)
-    names = listed.map(names => names.value["t"]).join(" ")
-    "{lead.cell.describe("x")}: {names}{if lead.is_alone { " alone" } else { "" }}"
+    "{lead.cell.describe("x")}: {lead.names()}{if lead.is_alone { " alone" } else { "" }}"
   })
 }
 
@@ -30,4 +33,24 @@ test "a later preference decides only where the earlier ones tie" {
 test "a score that isn't reached loses to one that is, unless it's lower" {
   expect leaders("a | y > x\nb | y = 0", "prefer lowest y") == ["x < 0: a", "x = 0: b", "x > 0: b"]
   expect leaders("a | y = x\nb | y < 0", "prefer lowest y") == ["any x: b"]
+}
+
+// Any of these rows can beat a tie, join it, or just put a boundary in it.
+test "neighbors have the same number exactly when they have the same leaders" (
+  rows: [(u8, u8, Bool); 7],
+) {
+  var text = "input x\nquantity y\ntable t\n"
+  for at, (start, length, is_sloped) in rows {
+    (low, high) = (Int(start) % 4, Int(start) % 4 + Int(length) % 6)
+    text.add("{at} | {low} <= x <= {high} | y += {if is_sloped { "x" } else { "2" }}\n")
+  }
+
+  model = Model.new(layout.parse("{text}prefer lowest y"))
+  question = ask(model, "x", [], Range {})
+  leads = rank(model, question, find_reaches(model, question))
+  for at in 1..leads.size {
+    (earlier, later) = (leads[at - 1], leads[at])
+    if earlier.cell.high.limit() != later.cell.low.limit() { continue }
+    expect (earlier.number == later.number) == (earlier.names() == later.names())
+  }
 }

@@ -104,14 +104,29 @@ fn find_pieces(model: Model, leads: [Lead], within: Range, joiner: Joiner) -> Li
     invariant fill(pieces, cells, start, cell)
 
     range = cells.range(cell)
-    kind = if positions[cell] is some(at) { kind_of(leads[at], model) } else { Kind.no_outcome }
     spec before = pieces
     spec added = range
-    append_piece(edit pieces, Piece { range, kind: narrowed_to(range, kind) }, joiner)
+    if cell > start
+        and positions[cell - 1] is some(previous)
+        and positions[cell] is some(at)
+        and is_same_tie(leads[previous], leads[at]) {
+      pieces[pieces.size - 1].range.high = range.high
+    } else {
+      kind = if positions[cell] is some(at) { kind_of(leads[at], model) } else { Kind.no_outcome }
+      append_piece(edit pieces, Piece { range, kind: narrowed_to(range, kind) }, joiner)
+    }
+
     proof fill_grows(pieces, before, added, cells, start, cell)
   }
 
   pieces
+}
+
+// A large tie can go on through many cells, so it's only listed in the first.
+fn is_same_tie(earlier: Lead, later: Lead) -> Bool {
+  earlier.number == later.number
+    and later.leaders is :tie(_, _)
+    and are_reached(earlier.leaders.first().scores) == are_reached(later.leaders.first().scores)
 }
 
 fn kind_of(lead: Lead, model: Model) -> Kind {

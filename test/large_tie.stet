@@ -3,12 +3,7 @@
 import outcomes { Fraction, Range, Rules }
 import tasks
 
-// Row n takes n percent off a total of at least n hundred.
-fn promo(count: Int) -> Text {
-  rows =
-    List.filled_by(count, at => "p{at + 1} | total >= {at + 1}00 | total -= {at + 1}% * cart\n")
-  "table promo\nstandard | |\n{rows.join("")}"
-}
+const promo = "table promo\nstandard | |\np1 | total >= 100 | total -= 1% * cart\n"
 
 // Four tables of ten rows, whose combinations add each amount in cents up to 99.99.
 fn fees() -> List<Text> {
@@ -18,7 +13,7 @@ fn fees() -> List<Text> {
   })
 }
 
-fn schedule(lines: Str, places: Size? = none) -> List<Text> {
+fn schedule(lines: Str, places: Size?) -> List<Text> {
   within = Range { low: :including(Fraction.from_int(0)) }
   Rules.parse("input cart\nquantity total = cart\n{lines}")
     .schedule("cart", within: within, places: places)
@@ -33,24 +28,21 @@ fn standard_tie() -> Text {
   "cart >= 0: several outcomes, tied {rows.join(" and ")}"
 }
 
-// A tie that's one piece has to take about as long as it does once a last preference breaks it.
-fn check_cost(lines: Str, places: Size? = none) {
+// Returns the schedule, which has to take about as long as it does once the tie is broken.
+fn timely_schedule(promo_at: Size, places: Size? = none) -> List<Text> {
+  var tables = fees()
+  tables.insert(promo_at, promo)
+  lines = "{tables.join("")}prefer earliest promo"
   start = Clock.monotonic()
   _ = schedule("{lines}\nprefer lowest total", places)
   limits = tasks.Limits { cpu: :total((Clock.monotonic() - start) * 4) }
-  pieces = tasks.isolated(limits, () => schedule(lines, places))
-  if pieces.size != 1 or not pieces[0].contains(" tied ") { panic("the tie isn't one piece") }
+  tasks.isolated(limits, () => schedule(lines, places))
 }
 
 fn main() {
-  lines = "{promo(1)}{fees().join("")}prefer earliest promo"
-  pieces = tasks.isolated(limits: tasks.Limits { cpu: :total(10s) }, () => schedule(lines))
-  if pieces != [standard_tie()] { panic("wrong tie") }
-
   // The combinations that tie can come together in solving's order, in runs, or one by one.
-  for (position, places) in [(0, none), (2, some(2)), (4, none)] {
-    var tables = fees()
-    tables.insert(position, promo(1))
-    check_cost("{tables.join("")}prefer earliest promo", places)
+  if timely_schedule(0) != [standard_tie()] { panic("wrong tie") }
+  for pieces in [timely_schedule(2, places: 2), timely_schedule(4)] {
+    if pieces.size != 1 or pieces[0].count("promo: standard") != 10_000 { panic("wrong tie") }
   }
 }
