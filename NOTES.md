@@ -1,9 +1,11 @@
 # Notes
 
 ## Open questions
-1. With places, should the two pieces around one that's left out be made to meet? For now each end
-   keeps its sign, as the ticket says. So a tie at 200/3 leaves `cart < 66.67` and then
-   `cart > 66.66`. No cart in cents is in both, but `cart >= 66.67` may read better.
+1. Should a sign hide a percentage from the rule about `1/2%`? For now `1/-2%` counts as "any other
+   division", since a `-` follows the `/`, and so it's -50.
+2. With places, some line goes through any two neighbors that have one value each. Should that join
+   them, if their rows' own formula bends between them? For now they stay apart, since the line
+   would show a rate that the rules don't have. Only circular formulas can bend.
 
 ## Rules that must always hold
 1. An outcome that I'm given meets every condition of its own rows exactly, after all adjustments.
@@ -62,6 +64,8 @@
 - With places, an end is rounded the way that keeps each possible value in its piece, as rules 9 and
   10 need, even if the other way is nearer. So `cart >= 1000/9` becomes `cart >= 111.12`. The ends of
   `within` are rounded likewise.
+- With places, each end keeps its sign, even beside a piece that's left out. So a tie at 200/3
+  leaves `cart < 66.67` and then `cart > 66.66`, and no cart in cents is in both.
 - With places, a piece that has no possible value is left out, even if its ends fit, as with
   `99.99 < cart < 100` in cents.
 - With places, neighbors that have one possible value each are joined by a formula that either has,
