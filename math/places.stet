@@ -86,9 +86,6 @@ fn has_any(range: Range, places: Size) -> Bool {
   } by {
     equals_lie_alike(number, decimal, range)
     prove decimal.top >= start.top
-    prove if range.high is :including(end) | :excluding(end) {
-      are_chained(start, decimal, Number.of(end))
-    }
   }
 
   range.has(first)
