@@ -299,8 +299,8 @@ The proofs rely on these checks, each of which panics rather than give a wrong a
   twice, and that like stretches are joined.
 - That a schedule agrees with solving, that its pieces are as long as they can be, which of two
   pieces gets a value that suits both, and that a piece with one value has no slope.
-- With `places`, that each end keeps its sign, that every piece has a possible value, and that like
-  pieces are joined.
+- With `places`, that each end keeps its sign, that every piece has a possible value, and that
+  neighbors are joined wherever their rows' formulas suit both.
 - Printing, rounding a `Fraction`, converting decimals, and that one is in lowest terms, as `==` needs.
   Also that a printed formula means the same in rules.
 - That no call panics, and that each one ends.

@@ -71,6 +71,7 @@ pub type Count = no_outcome | one | several
 
 // A range of one input, all through which solving chooses alike. If this piece and the one before
 // it are settled, `jumps` has its formula minus that one's where it starts, unless that comes to 0.
+// A piece of one value shows no slope, so a jump after it is from what its rows come to there.
 pub data Piece { range: Range, kind: Kind, jumps: Values = Values() }
 
 // What solving says. All but the first two are said of several outcomes.
