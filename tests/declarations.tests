@@ -27,6 +27,19 @@ test "a | in a comment doesn't count" {
     and brief(outcome) == "bulk, post: 185"
 }
 
+test "a # in a row's name starts a comment" {
+  rules = """
+    input cart
+    quantity total = cart
+    table discount
+      #1 | cart >= 100 | total -= 5
+      none | |
+    """
+
+  expect solve(rules, "cart", "200").verdict is :one(outcome) and brief(outcome) == "none: 200"
+  expect refusal(rules.replace("#1", "deal #1")).starts_with("line 4: ")
+}
+
 test "a row's name can start like a declaration" {
   rules = """
     input cart

@@ -65,3 +65,10 @@ test "the other inputs count in whether there's one outcome or several" {
   expect stretches.map(stretch => "{stretch.range.describe("pot")}: {stretch.count}")
     == ["pot < 11: no_outcome", "pot = 11: one", "pot > 11: several"]
 }
+
+test "a range whose ends are swapped is empty, so it has no gaps and no pieces" {
+  (low, high) = (number("100"), number("200"))
+  expect gaps(shop, "cart", Range.between(low, high)) == ["100 <= cart < 1000/9"]
+  expect gaps(shop, "cart", Range.between(high, low)).is_empty()
+  expect Rules.parse(shop).schedule("cart", [], Range.between(high, low), 2).is_empty()
+}

@@ -1,6 +1,6 @@
 // The same rules give the same answers, whichever line endings and spaces their text has.
 
-import outcomes { Definition, Row, Rules, Table }
+import outcomes { Definition, InvalidRules, Quantity, Row, Rules, Table }
 import ./samples { brief, number, refusal, shop, solve }
 
 test "a comment ends with its line" {
@@ -35,6 +35,18 @@ test "names that are given as data stay as they are" {
   rules = Rules.new(Definition { tables: [Table { name: table, rows }] })
   expect rules.solve([]).verdict is :several(outcomes, _)
     and outcomes.map(outcome => outcome.rows[table]) == names
+}
+
+fn starting_as(start: Str) -> Rules {
+  Rules.new(Definition { inputs: ["cart"], quantities: [Quantity { name: "total", start }] })
+}
+
+test "a formula that's given as data can't have the spaces and line endings that text can" {
+  expect starting_as("cart + 5").solve([("cart", number("200"))]).verdict is :one(outcome)
+    and outcome.rows.is_empty()
+    and outcome.values["total"] == number("205")
+  space = each("\u{a0}", "\u{2028}", "\u{2029}")
+  expect starting_as("cart{space}+ 5") fails InvalidRules { place: "quantity total", .. }
 }
 
 // These have every kind of line, and a cart of 200 has two outcomes and two rejections.

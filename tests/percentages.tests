@@ -68,6 +68,16 @@ test total_of_240 {
   "total -= 2 * 10%"                 => "239.8"
 }
 
+test "a percentage that's taken from a plain number is a plain number too" {
+  rules = discount("near | total >= 100 - 10%")
+  expect solve(rules, "cart", "99.9").verdict is :one(outcome) and brief(outcome) == "near: 99.9"
+  answer = solve(rules, "cart", "95")
+  expect answer.verdict is :no_outcome
+  expect answer.rejections.map(rejection => rejection.text()) == [
+    "[discount: near] gives total = 95, which breaks total >= 100 - 10% in discount: near (95 against 99.9)",
+  ]
+}
+
 test "a rate can start as a percentage and be compared with one, but not be adjusted by one" {
   loan = """
     input ltv

@@ -143,3 +143,23 @@ test "a piece that's rounded to one value has no slope" {
     "cart > 1: no outcome",
   ]
 }
+
+test "a tie is one piece, once the value that interrupts it is left out" {
+  rules = discounts("a | |\nb | |\nodd | cart = 1/3 | total -= 1\nprefer lowest total")
+  expect schedule(rules, none) == [
+    "0 <= cart < 1/3: several outcomes, tied [discount: a] and [discount: b]",
+    "cart = 1/3: several outcomes, preferred [discount: odd] gives total = -2/3",
+    "cart > 1/3: several outcomes, tied [discount: a] and [discount: b]",
+  ]
+
+  expect schedule(rules) == ["cart >= 0: several outcomes, tied [discount: a] and [discount: b]"]
+}
+
+test "a boundary below 0 is rounded so that no cart changes sides" {
+  rules = discounts("refund | total <= -100 | total -= 10% * cart\nnone | total > -100")
+  expect schedule(rules, 2, Range {}) == [
+    "cart <= -111.12: one outcome, [discount: refund] gives total = 0.9 * cart",
+    "-111.12 < cart <= -100: no outcome",
+    "cart > -100: one outcome, [discount: none] gives total = cart",
+  ]
+}

@@ -53,6 +53,23 @@ test "rows whose formulas only hold at their one value jump from what's shown" {
     == "items >= 2: one outcome, [price: more] gives total = 6 * items, credit = 0; total jumps by 6"
 }
 
+test "formulas that meet at a boundary show a small jump once it's rounded" {
+  rows = "few | total <= 100\nmany | total > 100 | total += 10% * (6 * items - 100)"
+  expect schedule(prices(rows), Range { low: :including(number("0")) }) == [
+    "0 <= items <= 16: one outcome, [price: few] gives total = 6 * items",
+    "items > 16: one outcome, [price: many] gives total = 6.6 * items - 10; total jumps by -0.4",
+  ]
+}
+
+test "a piece with an open end keeps its slope, though it has one possible value" {
+  rows = "odd | 100 <= total < 105 | total += 1"
+  expect schedule(prices(rows), Range { low: :including(number("0")) }) == [
+    "0 <= items < 17: no outcome",
+    "17 <= items < 18: one outcome, [price: odd] gives total = 6 * items + 1",
+    "items >= 18: no outcome",
+  ]
+}
+
 const fractions = """
   part1 | 1 < items < 2 | total += 1
   part2 | 2 < items < 3 | total += 1
