@@ -17,7 +17,7 @@ spec fn are_rising(cuts: [Fraction]) -> Bool {
 }
 
 // The cell that a number is in.
-pub spec fn Cells.place_of(self, number: Number) -> Int { place_among(@cuts, number) }
+pub spec fn Cells.cell_of(self, number: Number) -> Int { cell_among(@cuts, number) }
 
 pub fn Cells.new(ranges: [Range]) -> Cells {
   var limits = List<Fraction>()
@@ -45,19 +45,19 @@ pub fn Cells.new(ranges: [Range]) -> Cells {
 }
 
 pub fn Cells.count(self) -> Size {
-  claim every number: Number { 0 <= @place_of(number) < result }
+  claim every number: Number { 0 <= @cell_of(number) < result }
 
   2 * @cuts.size + 1
 }
 
 pub fn Cells.range(self, cell: Size) -> Range {
   claim every number: Number {
-    number.is_in(Range { low: result.low }) == (@place_of(number) >= cell)
-      and number.is_in(Range { high: result.high }) == (@place_of(number) <= cell)
+    number.is_in(Range { low: result.low }) == (@cell_of(number) >= cell)
+      and number.is_in(Range { high: result.high }) == (@cell_of(number) <= cell)
   }
 
   next = cell / 2
-  proof places_follow_each_cut(@cuts)
+  proof cells_follow_each_cut(@cuts)
   if cell % 2 == 1 { return Range.between(@cuts[next], @cuts[next]) }
   Range {
     low: if next == 0 { :unbounded } else { :excluding(@cuts[next - 1]) },
@@ -69,37 +69,37 @@ pub fn Cells.range(self, cell: Size) -> Range {
 // last comes before the first.
 pub fn Cells.run_of(self, range: Range) -> (Size, Size) {
   claim every number: Number {
-    number.is_in(range) == (result.0 <= @place_of(number) <= result.1)
+    number.is_in(range) == (result.0 <= @cell_of(number) <= result.1)
   }
 
   first = match range.low {
     :unbounded => 0
-    :including(cut) => @cell_of(cut)
-    :excluding(cut) => @cell_of(cut) + 1
+    :including(cut) => @cell_of_cut(cut)
+    :excluding(cut) => @cell_of_cut(cut) + 1
   }
 
   last = match range.high {
     :unbounded => @count() - 1
-    :including(cut) => @cell_of(cut)
-    :excluding(cut) => @cell_of(cut) - 1
+    :including(cut) => @cell_of_cut(cut)
+    :excluding(cut) => @cell_of_cut(cut) - 1
   }
 
   (first, last)
 }
 
-fn Cells.cell_of(self, cut: Fraction) -> Size {
+fn Cells.cell_of_cut(self, cut: Fraction) -> Size {
   claim every number: Number {
-    Number.of(cut).is_below(number) == (@place_of(number) > result)
-      and number.is_below(Number.of(cut)) == (@place_of(number) < result)
+    Number.of(cut).is_below(number) == (@cell_of(number) > result)
+      and number.is_below(Number.of(cut)) == (@cell_of(number) < result)
   }
 
   at = @cuts.partition_point(other => other.compare(cut) < 0)
   if @cuts[at].compare(cut) != 0 { panic("the line was cut at each end of the range") }
   prove every number: Number {
-    Number.of(cut).is_below(number) == (@place_of(number) > 2 * at + 1)
-      and number.is_below(Number.of(cut)) == (@place_of(number) < 2 * at + 1)
+    Number.of(cut).is_below(number) == (@cell_of(number) > 2 * at + 1)
+      and number.is_below(Number.of(cut)) == (@cell_of(number) < 2 * at + 1)
   } by {
-    places_follow_cuts(@cuts, at, number)
+    cells_follow_cuts(@cuts, at, number)
     equals_compare_alike(Number.of(@cuts[at]), Number.of(cut), number)
   }
 
@@ -130,9 +130,9 @@ pub fn uncovered(ranges: [Range], whole: Range) -> List<Range> {
     invariant next >= start
     invariant every number: Number {
       (any part in parts { number.is_in(part) })
-        == (start <= cells.place_of(number) <= end
-          and cells.place_of(number) < next
-          and not is_in_a_run(cells.place_of(number), runs))
+        == (start <= cells.cell_of(number) <= end
+          and cells.cell_of(number) < next
+          and not is_in_a_run(cells.cell_of(number), runs))
     }
 
     invariant every run in runs[..at] { run.1 < run.0 or run.1 < next }
@@ -147,7 +147,7 @@ pub fn uncovered(ranges: [Range], whole: Range) -> List<Range> {
 }
 
 fn Cells.range_of_run(self, first: Size, last: Size) -> Range {
-  claim every number: Number { number.is_in(result) == (first <= @place_of(number) <= last) }
+  claim every number: Number { number.is_in(result) == (first <= @cell_of(number) <= last) }
 
   Range { low: @range(first).low, high: @range(last).high }
 }

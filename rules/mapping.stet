@@ -1,7 +1,7 @@
 // Finds how many outcomes there are at every value of one input, without sampling.
 //
 // That input is left as a variable. Each combination of rows is then consistent on one range of it,
-// and the ends of those ranges are the only places where anything changes.
+// and the ends of those ranges are the only values at which anything changes.
 
 part proofs/mapping
 

@@ -34,7 +34,7 @@ pub spec fn is_among(candidate: Candidate, matches: [Match]) -> Bool {
 }
 
 // Says whether each match has just one outcome.
-pub spec fn are_settled(matches: [Match]) -> Bool {
+pub spec fn have_no_leeway(matches: [Match]) -> Bool {
   every found in matches { found.fit.is_only }
 }
 
@@ -57,7 +57,7 @@ pub fn best(matches: [Match], preference: ParsedPreference) -> List<Match>? {
   require not matches.is_empty()
   proved require every found in matches { preference.is_within(found.demands.width) }
   claim if result is some(kept) { kept.size > 0 and are_parts_of(kept, matches) }
-  claim if are_settled(matches) { result is some(kept) and are_settled(kept) }
+  claim if have_no_leeway(matches) { result is some(kept) and have_no_leeway(kept) }
 
   // What's kept ties, and is better than all that isn't.
   claim if result is some(kept) {
@@ -107,7 +107,7 @@ spec fn Direction.puts_ahead(self, a: Number, b: Number) -> Bool {
 fn furthest(matches: [Match], column: Size, direction: Direction) -> List<Match>? {
   proved require every found in matches { column < found.demands.width }
   claim if result is some(kept) { kept.size > 0 and are_parts_of(kept, matches) }
-  claim if are_settled(matches) { result is some(kept) and are_settled(kept) }
+  claim if have_no_leeway(matches) { result is some(kept) and have_no_leeway(kept) }
   claim if result is some(kept) {
     every winner: Candidate {
       every rival: Candidate {
@@ -135,7 +135,7 @@ fn furthest(matches: [Match], column: Size, direction: Direction) -> List<Match>
 
   var kept = List<Match>()
   for at, found in matches {
-    invariant if are_settled(matches) { are_settled(kept) }
+    invariant if have_no_leeway(matches) { have_no_leeway(kept) }
     invariant kept.size > 0 or every range in ranges[..at] { not Number.of(value).is_in(range) }
     invariant every candidate: Candidate {
       is_among(candidate, kept)

@@ -130,7 +130,7 @@ fn contest(earlier: Lead, later: Lead, cell: Range, edit numbering: Numbering) -
   })
 }
 
-// Returns the one value, if any, at which two combinations can change places. The first preference
+// Returns the one value, if any, at which two combinations can change order. The first preference
 // whose lines differ decides everywhere but where they cross.
 fn turning_point(ours: [Limit], theirs: [Limit]) -> Fraction? {
   for at, score in ours {

@@ -10,7 +10,7 @@ import ./explanation { explain, reason_is_true }
 import ./judge { judge }
 import ./meaning { Candidate, are_complete, beats, is_outcome, picks_from, ties }
 import ./model { Model, ParsedPreference }
-import ./preference { Match, are_parts_of, are_settled, best, is_among }
+import ./preference { Match, are_parts_of, have_no_leeway, best, is_among }
 import ./promises {
   accounts_for_all, are_several, are_the_best, are_true_outcomes, are_true_rejections, discloses,
   has_grounds, hides_nothing, is_fair, names_rows, shows_values, wins,
@@ -93,13 +93,13 @@ fn choose(model: Model, matches: [Match]) -> Choice {
   proved require matches.size > 0 and every found in matches { belongs_to(found, model) }
   claim is_best_of(result, matches, model)
   claim if result is :tied(tied) { are_several(tied) }
-  claim if are_settled(matches) { result is not :no_best }
+  claim if have_no_leeway(matches) { result is not :no_best }
 
   if model.preferences.is_empty() { return :no_preference }
   var left = copy matches
   for at, preference in model.preferences {
     invariant left.size > 0 and are_parts_of(left, matches)
-    invariant if are_settled(matches) { are_settled(left) }
+    invariant if have_no_leeway(matches) { have_no_leeway(left) }
     invariant lead(left, matches, model.preferences[..at])
 
     left = best(left, preference) else return :no_best

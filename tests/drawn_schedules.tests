@@ -90,7 +90,7 @@ fn band(edit rng: random.Rng) -> Text {
   ])
 }
 
-// The formulas leave `credit` open, and settle `total` unless the row adds the credit to it.
+// The formulas leave `credit` open, and fix `total` unless the row adds the credit to it.
 fn banded_rules(edit rng: random.Rng) -> Text {
   var text = "input x, y\nquantity total = 6 * x + y\nquantity credit = credit\ntable price\n"
   count = 2 + rng.below(6)

@@ -18,7 +18,7 @@ data Sum { constant: Amount, x: Weight, y: Weight, a: Weight, b: Weight }
 // Compares a sum with 0.
 data Test { sum: Sum, sign: Sign }
 
-// With `is_circular`, both adjustments cancel their own quantity, and leave the tests to settle it.
+// With `is_circular`, both adjustments cancel their own quantity, and leave the tests to limit it.
 data Line { tests: [Test?; 2], add_to_a: Sum?, add_to_b: Sum?, is_circular: Bool }
 
 // a starts as x, and b as 0.
@@ -249,7 +249,7 @@ fn expect_outcomes(found: [Outcome], candidates: [Candidate]) {
     expect region.at(:a, Level { top: spot.a, bottom: spot.denominator })
       .reaches(:b, Level { top: spot.b, bottom: spot.denominator })
     for axis in Axis.all {
-      expect outcome.leeway.has(axis.name) == not region.is_settled(axis)
+      expect outcome.leeway.has(axis.name) == not region.has_one_level(axis)
       for limit in region.limits(axis) + [Level { top: 0, bottom: 1 }] {
         for step in [-1, 0, 1] {
           level = Level { top: limit.top * 1000 + step, bottom: limit.bottom * 1000 }

@@ -88,8 +88,8 @@ pub fn Region.goes_past(self, axis: Axis, level: Level, direction: Direction) ->
 }
 
 // Says whether a region that isn't empty has just one value on this axis.
-pub fn Region.is_settled(self, axis: Axis) -> Bool {
+pub fn Region.has_one_level(self, axis: Axis) -> Bool {
   @limits(axis).any(level => Direction.all.all(way => not @goes_past(axis, level, way)))
 }
 
-pub fn Region.is_point(self) -> Bool { @is_settled(:a) and @is_settled(:b) }
+pub fn Region.is_point(self) -> Bool { @has_one_level(:a) and @has_one_level(:b) }

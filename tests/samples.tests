@@ -24,7 +24,7 @@ pub const post = """
     heavy | weight > 2.25  | price += 2 * weight
   """
 
-// Each share is whatever the other leaves, so the formulas alone don't settle them.
+// Each share is whatever the other leaves, so the formulas alone leave them open.
 pub const shares = """
   input pot
   quantity mine = pot - yours

@@ -41,7 +41,7 @@ spec fn are_members_at(members: [Size], number: Number, reaches: [Reach]) -> Boo
 
 spec fn are_members_of(members: [Size], cell: Int, cells: Cells, reaches: [Reach]) -> Bool {
   every number: Number {
-    if cells.place_of(number) == cell { are_members_at(members, number, reaches) }
+    if cells.cell_of(number) == cell { are_members_at(members, number, reaches) }
   }
 }
 
@@ -55,15 +55,15 @@ spec fn Piece.is_right(self, reaches: [Reach]) -> Bool {
 // there.
 spec fn fill(pieces: [Piece], cells: Cells, start: Int, end: Int) -> Bool {
   every number: Number {
-    (start <= cells.place_of(number) < end) == (any piece in pieces { number.is_in(piece.range) })
+    (start <= cells.cell_of(number) < end) == (any piece in pieces { number.is_in(piece.range) })
       and (every later in 0..pieces.size {
         every at in 0..later {
           not (number.is_in(pieces[at].range) and number.is_in(pieces[later].range))
         }
       })
       and if pieces.last() is some(last) {
-        number.is_in(Range { high: last.range.high }) == (cells.place_of(number) < end)
-          and (cells.place_of(number) < end or number.is_in(Range { low: last.range.low }))
+        number.is_in(Range { high: last.range.high }) == (cells.cell_of(number) < end)
+          and (cells.cell_of(number) < end or number.is_in(Range { low: last.range.low }))
       }
   }
 }
@@ -91,8 +91,8 @@ proof fn fill_grows(
   require start <= cell, fill(before, cells, start, cell), is_appended(after, before, piece)
   require piece.is_right(reaches), every earlier in before { earlier.is_right(reaches) }
   require every number: Number {
-    number.is_in(Range { low: piece.range.low }) == (cells.place_of(number) >= cell)
-      and number.is_in(Range { high: piece.range.high }) == (cells.place_of(number) <= cell)
+    number.is_in(Range { low: piece.range.low }) == (cells.cell_of(number) >= cell)
+      and number.is_in(Range { high: piece.range.high }) == (cells.cell_of(number) <= cell)
   }
 
   claim fill(after, cells, start, cell + 1)

@@ -6,15 +6,15 @@ part of scheduling
 // there.
 spec fn fill(pieces: [Piece], cells: Cells, start: Int, end: Int) -> Bool {
   are_adjacent(pieces) and every number: Number {
-    (start <= cells.place_of(number) < end) == (any piece in pieces { number.is_in(piece.range) })
+    (start <= cells.cell_of(number) < end) == (any piece in pieces { number.is_in(piece.range) })
       and (every later in 0..pieces.size {
         every at in 0..later {
           not (number.is_in(pieces[at].range) and number.is_in(pieces[later].range))
         }
       })
       and if pieces.last() is some(last) {
-        number.is_in(Range { high: last.range.high }) == (cells.place_of(number) < end)
-          and (cells.place_of(number) < end or number.is_in(Range { low: last.range.low }))
+        number.is_in(Range { high: last.range.high }) == (cells.cell_of(number) < end)
+          and (cells.cell_of(number) < end or number.is_in(Range { low: last.range.low }))
       }
   }
 }
@@ -66,8 +66,8 @@ proof fn fill_grows(
 ) {
   require start <= cell, fill(before, cells, start, cell), is_appended(after, before, range)
   require every number: Number {
-    number.is_in(Range { low: range.low }) == (cells.place_of(number) >= cell)
-      and number.is_in(Range { high: range.high }) == (cells.place_of(number) <= cell)
+    number.is_in(Range { low: range.low }) == (cells.cell_of(number) >= cell)
+      and number.is_in(Range { high: range.high }) == (cells.cell_of(number) <= cell)
   }
 
   claim fill(after, cells, start, cell + 1)
