@@ -209,7 +209,7 @@ These hold for every call that returns. They start from rules that have been rea
 tested that your text is read as you meant it. Many also rely on the checks in the next section.
 
 The main claims are on `Rules`, in outcomes.stet, and those that compare two calls are in
-proved.stet. Their terms are in rules/promises.stet, and rules/meaning.stet says what "consistent"
+proved.stet. Their terms are in rules/promises/, and rules/meaning.stet says what "consistent"
 means.
 
 **Rules and inputs**

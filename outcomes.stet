@@ -11,10 +11,14 @@ import ./rules/layout
 import ./rules/mapping
 import ./rules/meaning { are_complete, follows, is_input }
 import ./rules/model { Model }
-import ./rules/promises {
-  accounts_for_all, are_true_gaps, are_true_outcomes, are_true_rejections, divide, divide_in_places,
-  gaps_among, has_grounds, have_true_gaps_in_places, have_true_jumps, have_true_jumps_in_places,
-  hide_no_rows, hides_nothing, is_fair,
+import ./rules/promises/maps { hide_no_rows }
+import ./rules/promises/ranges { are_true_gaps, divide }
+import ./rules/promises/schedules {
+  divide_in_places, gaps_among, have_true_gaps_in_places, have_true_jumps,
+  have_true_jumps_in_places,
+}
+import ./rules/promises/solving {
+  accounts_for_all, are_true_outcomes, are_true_rejections, has_grounds, hides_nothing, is_fair,
 }
 import ./rules/scheduling
 import ./rules/search

@@ -5,7 +5,7 @@ import ./math/number { Number, equals_lie_alike }
 import ./outcomes { Fraction, Range, Rules }
 import ./rules/meaning { has_inputs, is_input, value_of }
 import ./rules/model { Model }
-import ./rules/promises { keep_choices }
+import ./rules/promises/schedules { keep_choices }
 
 // Solving for any value in a gap finds no outcome.
 pub proof fn a_gap_has_no_outcome(

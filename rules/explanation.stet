@@ -6,7 +6,8 @@ import ./answer { Broken, Reason, RowCondition }
 import ./judge { Demands, Misfit }
 import ./meaning { conditions_of, has_inputs }
 import ./model { Model, ParsedTable }
-import ./promises { is_true_reason, names_condition, shows_sides, shows_values }
+import ./promises/naming { shows_values }
+import ./promises/solving { is_true_reason, names_condition, shows_sides }
 import ./syntax { Condition }
 
 pub fn explain(model: Model, combination: [Size], misfit: Misfit) -> Reason {

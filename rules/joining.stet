@@ -7,7 +7,7 @@ import ../math/range { Range }
 import ./answer { Kind, Piece, Settled }
 import ./model { Model }
 import ./probing { best_values }
-import ./promises { choose_alike }
+import ./promises/schedules { choose_alike }
 
 // Formulas only have to suit the values that the input can have, which `places` may limit.
 pub data Joiner { model: read Model, input: Str, others: [(Str, Fraction)], places: Size? }

@@ -16,7 +16,8 @@ import ./answer { Count, InvalidInput, Stretch }
 import ./judge { judge }
 import ./meaning { are_complete, has_inputs, is_consistent, is_input, picks_from, value_of }
 import ./model { Combination, Model }
-import ./promises { are_true_gaps, divide, hide_no_rows, suits }
+import ./promises/maps { hide_no_rows, suits }
+import ./promises/ranges { are_true_gaps, divide }
 
 // `given` fixes every input but the one in `column`.
 pub data Question { given: List<Constraint>, column: Size, within: Range }

@@ -11,7 +11,7 @@ import ./meaning {
   adds_up, after, after_rows, are_complete, conditions_of, follows, has_inputs, has_rows_of,
   is_adjusted, picks_from, rows_allow, stands_for,
 }
-import ./promises { names_rows, shows_value, shows_values }
+import ./promises/naming { names_rows, shows_value, shows_values }
 import ./syntax { Adjustment, Columns, Condition }
 
 // The inputs have the first columns, and the quantities have the rest.

@@ -6,7 +6,8 @@ import ./answer { Rows, Values }
 import ./judge { Demands, judge }
 import ./model { Model }
 import ./preference { Match, best }
-import ./promises { are_forced, shows_some_values }
+import ./promises/naming { shows_some_values }
+import ./promises/schedules { are_forced }
 
 // Sets the rows' conditions aside. A quantity is left out if circular formulas then give it many
 // values, or none.

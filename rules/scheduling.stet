@@ -14,9 +14,10 @@ import ./mapping { ask, find_reaches }
 import ./meaning { are_complete, is_input }
 import ./model { Model }
 import ./probing { unconditional_values }
-import ./promises {
-  are_continued, are_true_gaps, are_true_jumps, choose_alike, divide, divide_in_places, gaps_among,
-  have_true_gaps_in_places, keep_choices, have_true_jumps, have_true_jumps_in_places, is_jump,
+import ./promises/ranges { are_true_gaps, divide }
+import ./promises/schedules {
+  are_continued, are_true_jumps, choose_alike, divide_in_places, gaps_among,
+  have_true_gaps_in_places, have_true_jumps, have_true_jumps_in_places, is_jump, keep_choices,
   origin,
 }
 import ./ranking { Lead, leads_by_cell, rank }

@@ -10,10 +10,11 @@ import ./explanation { explain, reason_is_true }
 import ./judge { judge }
 import ./meaning { Candidate, are_complete, beats, is_outcome, picks_from, ties }
 import ./model { Model, ParsedPreference }
-import ./preference { Match, are_parts_of, have_no_leeway, best, is_among }
-import ./promises {
+import ./preference { Match, are_parts_of, best, have_no_leeway, is_among }
+import ./promises/naming { names_rows, shows_values }
+import ./promises/solving {
   accounts_for_all, are_several, are_the_best, are_true_outcomes, are_true_rejections, discloses,
-  has_grounds, hides_nothing, is_fair, names_rows, shows_values, wins,
+  has_grounds, hides_nothing, is_fair, wins,
 }
 
 pub fn solve(model: Model, inputs: [(Str, Fraction)]) -> Answer fails InvalidInput {
