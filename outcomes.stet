@@ -20,6 +20,7 @@ import ./rules/promises/schedules {
 import ./rules/promises/solving {
   accounts_for_all, are_true_outcomes, are_true_rejections, has_grounds, hides_nothing, is_fair,
 }
+import ./rules/question { Question }
 import ./rules/scheduling
 import ./rules/search
 
@@ -94,7 +95,7 @@ pub fn Rules.gaps(
   claim succeeds == (are_complete(@model, others, input) and is_input(@model, input))
   claim if succeeds { are_true_gaps(result, @model, input, others, within) }
 
-  mapping.gaps(@model, input, others, within)
+  mapping.gaps(Question(@model, input, others, within))
 }
 
 // Divides the whole of `within` into stretches with no outcome, one or several, in order.
@@ -108,7 +109,7 @@ pub fn Rules.map(
   claim if succeeds { divide(result.map(stretch => stretch.range), within) }
   claim if succeeds { hide_no_rows(result, @model, input, others) }
 
-  mapping.map(@model, input, others, within)
+  mapping.map(Question(@model, input, others, within))
 }
 
 // Divides the whole of `within` into pieces that say what solving chooses and what it comes to, in
@@ -138,5 +139,5 @@ pub fn Rules.schedule(
     have_true_jumps_in_places(result, @model, input, others)
   }
 
-  scheduling.schedule(@model, input, others, within, places)
+  scheduling.schedule(Question(@model, input, others, within), places)
 }

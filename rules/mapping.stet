@@ -1,88 +1,43 @@
 // Finds how many outcomes there are at every value of one input, without sampling.
 //
-// That input is left as a variable. Each combination of rows is then consistent on one range of it,
-// and the ends of those ranges are the only values at which anything changes.
+// The ends of the combinations' reaches are the only values at which anything changes.
 
 part proofs/mapping
 
 import ../math/cells { Cells, uncovered }
-import ../math/elimination { range_of }
 import ../math/formula { fixed_at }
-import ../math/fraction { Fraction }
-import ../math/linear { Constraint, Point, meets_all }
+import ../math/linear { Point }
 import ../math/number { Number, equals_lie_alike }
 import ../math/range { Range }
-import ./answer { Count, InvalidInput, Stretch }
+import ./answer { Count, Stretch }
 import ./judge { judge }
-import ./meaning { are_complete, has_inputs, is_consistent, is_input, picks_from, value_of }
-import ./model { Combination, Model }
+import ./meaning { picks_from }
 import ./promises/maps { hide_no_rows, suits }
 import ./promises/ranges { are_true_gaps, divide }
-
-// `given` fixes every input but the one in `column`.
-pub data Question { given: List<Constraint>, column: Size, within: Range }
-
-// The values of the input at which a combination is consistent.
-pub data Reach { combination: Combination, range: Range }
+import ./question { Question, Reach, are_combinations }
 
 // A stretch that refers to its combinations by their positions among the reaches.
 data Piece { range: Range, count: Count, members: List<Size> }
 
-pub fn map(model: Model, input: Str, others: [(Str, Fraction)], within: Range) -> List<Stretch>
-    fails InvalidInput {
-  claim succeeds == (are_complete(model, others, input) and is_input(model, input))
-  claim if succeeds { divide(result.map(stretch => stretch.range), within) }
-  claim if succeeds { hide_no_rows(result, model, input, others) }
+pub fn map(question: Question) -> List<Stretch> {
+  claim divide(result.map(stretch => stretch.range), question.within)
+  claim hide_no_rows(result, question.model, question.input, question.others)
 
-  question = ask(model, input, others, within)
-  reaches = find_reaches(model, question)
-  find_pieces(model, question, reaches).map(piece => {
-    rows = piece.members.map(member => model.row_names(reaches[member].combination))
+  reaches = question.reaches()
+  find_pieces(question, reaches).map(piece => {
+    rows = piece.members.map(member => question.model.row_names(reaches[member].combination))
     Stretch { range: piece.range, count: piece.count, rows }
   })
 }
 
-pub fn gaps(model: Model, input: Str, others: [(Str, Fraction)], within: Range) -> List<Range>
-    fails InvalidInput {
-  claim succeeds == (are_complete(model, others, input) and is_input(model, input))
-  claim if succeeds { are_true_gaps(result, model, input, others, within) }
+pub fn gaps(question: Question) -> List<Range> {
+  claim are_true_gaps(result, question.model, question.input, question.others, question.within)
 
-  question = ask(model, input, others, within)
-  uncovered(find_reaches(model, question).map(reach => reach.range), within)
+  uncovered(question.reaches().map(reach => reach.range), question.within)
 }
 
-pub fn ask(model: Model, input: Str, others: [(Str, Fraction)], within: Range) -> Question {
-  claim succeeds == (are_complete(model, others, input) and is_input(model, input))
-  claim if succeeds { result.within == within and result.column < model.width() }
-  claim if succeeds {
-    every point: Point {
-      meets_all(result.given, point) == has_inputs(model, others, point)
-        and point.exact(result.column) == value_of(model, input, point)
-    }
-  }
-
-  Question { column: model.input_column(input), given: model.given(others, input), within }
-}
-
-pub fn find_reaches(model: Model, question: Question) -> List<Reach> {
-  claim are_combinations(result, model)
-  claim every combination: Combination { is_reached(combination, result, model, question) }
-
-  var reaches = List<Reach>()
-  combinations = model.combinations()
-  for at, combination in combinations {
-    invariant every done in combinations[..at] { is_reached(done, reaches, model, question) }
-
-    system = model.demands(combination, question.given).all()
-    range = range_of(system, model.width(), question.column) else continue
-    reaches.push(Reach { combination, range: range.intersection(question.within) })
-  }
-
-  reaches
-}
-
-fn find_pieces(model: Model, question: Question, reaches: [Reach]) -> List<Piece> {
-  proved require question.column < model.width() and are_combinations(reaches, model)
+fn find_pieces(question: Question, reaches: [Reach]) -> List<Piece> {
+  proved require are_combinations(reaches, question.model)
   claim divide(result.map(piece => piece.range), question.within)
   claim every piece in result { piece.is_right(reaches) }
 
@@ -98,7 +53,7 @@ fn find_pieces(model: Model, question: Question, reaches: [Reach]) -> List<Piece
     range = cells.range(cell)
     count = match members[cell][..] {
       [] => Count.no_outcome
-      [only] => count_in(model, question, reaches[only].combination, range)
+      [only] => count_in(question, reaches[only].combination, range)
       else => Count.several
     }
 
@@ -131,26 +86,26 @@ fn members_by_cell(cells: Cells, reaches: [Reach]) -> List<List<Size>> {
 
 // Says whether one combination has one outcome or infinitely many in a cell. Its solutions form a
 // convex set, so that can only change at the ends of its reach, and one value settles it.
-fn count_in(model: Model, question: Question, combination: [Size], cell: Range) -> Count {
-  proved require question.column < model.width() and picks_from(model.tables, combination)
+fn count_in(question: Question, combination: [Size], cell: Range) -> Count {
+  proved require picks_from(question.model.tables, combination)
   claim result != :no_outcome
 
   // It's settled at a true outcome in the cell, with the other inputs as the caller gave them.
   claim any point: Point {
-    question.fits(model, combination, point)
+    question.fits(combination, point)
       and point.exact(question.column).is_in(cell)
       and every other: Point {
         if result == :one
-            and question.fits(model, combination, other)
+            and question.fits(combination, other)
             and other.exact(question.column).equals(point.exact(question.column)) {
-          other.agrees_with(point, model.width())
+          other.agrees_with(point, question.model.width())
         }
       }
   }
 
   value = cell.example() else panic("a cell isn't empty")
-  given = question.given + [fixed_at(model.width(), question.column, value)]
-  :fits(fit) = judge(model.demands(combination, given))
+  given = question.given + [fixed_at(question.model.width(), question.column, value)]
+  :fits(fit) = judge(question.model.demands(combination, given))
     else panic("a combination is consistent all through its reach")
   proof equals_lie_alike(fit.point.exact(question.column), Number.of(value), cell)
   prove every other: Point {

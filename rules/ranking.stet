@@ -8,8 +8,7 @@ import ../math/fraction { Fraction }
 import ../math/limits { Limit }
 import ../math/range { Range }
 import ./answer { Rows }
-import ./mapping { Question, Reach }
-import ./model { Model }
+import ./question { Question, Reach }
 import ./standing { Standing, standings }
 
 // The best combinations all through a cell. `is_alone` says that only one is consistent there.
@@ -57,21 +56,16 @@ pub fn Leaders.list_rows(self, edit rows: List<Frozen<Rows>>) {
 }
 
 // Divides the values that are in some reach into cells with one lead each, in no particular order.
-pub fn rank(model: Model, question: Question, reaches: [Reach]) -> List<Lead> {
+pub fn rank(question: Question, reaches: [Reach]) -> List<Lead> {
   var numbering = Numbering {}
-  ranked(model, question, reaches, edit numbering)
+  ranked(question, reaches, edit numbering)
 }
 
-fn ranked(
-  model: Model,
-  question: Question,
-  reaches: [Reach],
-  edit numbering: Numbering,
-) -> List<Lead> {
+fn ranked(question: Question, reaches: [Reach], edit numbering: Numbering) -> List<Lead> {
   if reaches.is_empty() { return [] }
   if reaches is [only] {
     number = numbering.of_one()
-    return standings(model, question, only).map(standing => {
+    return standings(question, only).map(standing => {
       leaders = Frozen.of(Leaders.one(Frozen.of(standing)))
       Lead { cell: standing.cell, leaders, number, is_alone: true }
     })
@@ -80,8 +74,8 @@ fn ranked(
   half = reaches.size / 2
 
   // allow(may-not-terminate): each call has half of the reaches, so there are under 64 levels.
-  earlier = ranked(model, question, reaches[..half], edit numbering)
-  later = ranked(model, question, reaches[half..], edit numbering)
+  earlier = ranked(question, reaches[..half], edit numbering)
+  later = ranked(question, reaches[half..], edit numbering)
   merged(earlier, later, edit numbering)
 }
 

@@ -1,5 +1,5 @@
 import ./layout
-import ./mapping { ask, find_reaches }
+import ./model { Model }
 
 fn Lead.names(self) -> Text {
   var listed = List<Frozen<Rows>>()
@@ -11,8 +11,8 @@ fn Lead.names(self) -> Text {
 fn leaders(rows: Str, preferences: Str) -> List<Text> {
   text = "input x\nquantity y = y\nquantity z = z\ntable t\n{rows}\n{preferences}"
   model = Model.new(layout.parse(text))
-  question = ask(model, "x", [], Range {})
-  rank(model, question, find_reaches(model, question)).map(lead => {
+  question = Question(model, "x", [], Range {})
+  rank(question, question.reaches()).map(lead => {
     "{lead.cell.describe("x")}: {lead.names()}{if lead.is_alone { " alone" } else { "" }}"
   })
 }
@@ -46,8 +46,8 @@ test "neighbors have the same number exactly when they have the same leaders" (
   }
 
   model = Model.new(layout.parse("{text}prefer lowest y"))
-  question = ask(model, "x", [], Range {})
-  leads = rank(model, question, find_reaches(model, question))
+  question = Question(model, "x", [], Range {})
+  leads = rank(question, question.reaches())
   for at in 1..leads.size {
     (earlier, later) = (leads[at - 1], leads[at])
     if earlier.cell.high.limit() != later.cell.low.limit() { continue }

@@ -8,10 +8,8 @@ import ../math/line { Line, height_at }
 import ../math/number { Number, equals_chains }
 import ../math/places { ends_fit, lies_alike, to_places }
 import ../math/range { Range }
-import ./answer { InvalidInput, Kind, Piece, Rows, Settled, Values }
-import ./joining { Joiner }
-import ./mapping { ask, find_reaches }
-import ./meaning { are_complete, is_input }
+import ./answer { Kind, Piece, Rows, Settled, Values }
+import ./joining { joint_kind }
 import ./model { Model }
 import ./probing { unconditional_values }
 import ./promises/ranges { are_true_gaps, divide }
@@ -20,33 +18,29 @@ import ./promises/schedules {
   have_true_gaps_in_places, have_true_jumps, have_true_jumps_in_places, is_jump, keep_choices,
   origin,
 }
+import ./question { Question }
 import ./ranking { Lead, leads_by_cell, rank }
 import ./standing { are_reached }
 
-pub fn schedule(
-  model: Model,
-  input: Str,
-  others: [(Str, Fraction)],
-  within: Range,
-  places: Size?,
-) -> List<Piece> fails InvalidInput {
-  claim succeeds == (are_complete(model, others, input) and is_input(model, input))
-  claim if succeeds and places is none { divide(result.map(piece => piece.range), within) }
-  claim if succeeds and places is none {
+pub fn schedule(question: Question, places: Size?) -> List<Piece> {
+  spec model = question.model
+  spec input = question.input
+  spec others = question.others
+  spec within = question.within
+
+  claim if places is none { divide(result.map(piece => piece.range), within) }
+  claim if places is none {
     are_true_gaps(gaps_among(result), model, input, others, within)
   }
 
-  claim if succeeds and places is some(count) {
+  claim if places is some(count) {
     divide_in_places(result, within, count)
       and have_true_gaps_in_places(result, model, input, others, count)
   }
 
-  claim if succeeds and places is none { have_true_jumps(result) }
-  claim if succeeds and places is not none {
-    have_true_jumps_in_places(result, model, input, others)
-  }
-
-  claim if succeeds and exact_pieces(model, input, others, within) returns exact {
+  claim if places is none { have_true_jumps(result) }
+  claim if places is not none { have_true_jumps_in_places(result, model, input, others) }
+  claim if exact_pieces(question) returns exact {
     if places is some(count) {
       keep_choices(result, exact, count)
     } else {
@@ -54,7 +48,7 @@ pub fn schedule(
     }
   }
 
-  pieces = exact_pieces(model, input, others, within)
+  pieces = exact_pieces(question)
   prove every piece in pieces {
     if piece.kind is :no_outcome { gaps_among(pieces).has(piece.range) }
   }
@@ -63,41 +57,33 @@ pub fn schedule(
     have_true_gaps_in_places(pieces, model, input, others, count)
   }
 
-  joiner = Joiner { model, input, others, places }
-  shown = if places is some(count) { in_places(pieces, count, joiner) } else { pieces }
-  with_jumps(shown, model, input, others, is_rounded: places is not none)
+  shown = if places is some(count) { in_places(pieces, question, count) } else { pieces }
+  with_jumps(shown, question, is_rounded: places is not none)
 }
 
 // Returns the pieces with no rounding and no jumps.
-fn exact_pieces(model: Model, input: Str, others: [(Str, Fraction)], within: Range) -> List<Piece>
-    fails InvalidInput {
-  claim succeeds == (are_complete(model, others, input) and is_input(model, input))
-  claim if succeeds {
-    divide(result.map(piece => piece.range), within) and are_adjacent(result)
-  }
+fn exact_pieces(question: Question) -> List<Piece> {
+  spec within = question.within
 
-  claim if succeeds {
-    are_true_gaps(gaps_among(result), model, input, others, within)
-  }
+  claim divide(result.map(piece => piece.range), within) and are_adjacent(result)
+  claim are_true_gaps(gaps_among(result), question.model, question.input, question.others, within)
 
-  question = ask(model, input, others, within)
-  reaches = find_reaches(model, question)
-  joiner = Joiner { model, input, others, places: none }
-  pieces = find_pieces(model, rank(model, question, reaches), within, joiner)
+  reaches = question.reaches()
+  pieces = find_pieces(question, rank(question, reaches))
   gaps = pieces.filter(piece => piece.kind is :no_outcome).map(piece => piece.range)
-  if gaps != uncovered(reaches.map(reach => reach.range), within) {
+  if gaps != uncovered(reaches.map(reach => reach.range), question.within) {
     panic("some combination leads wherever one is consistent, and nowhere else")
   }
 
   pieces
 }
 
-fn find_pieces(model: Model, leads: [Lead], within: Range, joiner: Joiner) -> List<Piece> {
-  claim divide(result.map(piece => piece.range), within) and are_adjacent(result)
+fn find_pieces(question: Question, leads: [Lead]) -> List<Piece> {
+  claim divide(result.map(piece => piece.range), question.within) and are_adjacent(result)
 
-  cells = Cells.new(leads.map(lead => lead.cell) + [within])
+  cells = Cells.new(leads.map(lead => lead.cell) + [question.within])
   positions = leads_by_cell(cells, leads)
-  (start, end) = cells.run_of(within)
+  (start, end) = cells.run_of(question.within)
   var pieces = List<Piece>()
   if end < start { return pieces }
   for cell in start..end + 1 {
@@ -113,8 +99,13 @@ fn find_pieces(model: Model, leads: [Lead], within: Range, joiner: Joiner) -> Li
         and is_same_tie(leads[previous], leads[at]) {
       pieces[pieces.size - 1].range.high = range.high
     } else {
-      kind = if positions[cell] is some(at) { kind_of(leads[at], model) } else { Kind.no_outcome }
-      append_piece(edit pieces, Piece { range, kind: narrowed_to(range, kind) }, joiner)
+      kind = if positions[cell] is some(at) {
+        kind_of(leads[at], question.model)
+      } else {
+        Kind.no_outcome
+      }
+
+      append_piece(edit pieces, Piece { range, kind: narrowed_to(range, kind) }, question, none)
     }
 
     proof fill_grows(pieces, before, added, cells, start, cell)
@@ -161,7 +152,7 @@ fn narrowed_to(range: Range, take kind: Kind) -> Kind {
 
 // Rounds the ends of the pieces, and leaves out any that has no value with these places. That can
 // bring two pieces together that say the same.
-fn in_places(take pieces: List<Piece>, places: Size, joiner: Joiner) -> List<Piece> {
+fn in_places(take pieces: List<Piece>, question: Question, places: Size) -> List<Piece> {
   proved require are_adjacent(pieces)
   claim every whole: Range {
     if divide((old pieces).map(piece => piece.range), whole) {
@@ -180,7 +171,7 @@ fn in_places(take pieces: List<Piece>, places: Size, joiner: Joiner) -> List<Pie
     range = to_places(piece.range, places) else continue
     spec before = kept
     spec added = range
-    append_piece(edit kept, Piece { range, kind: narrowed_to(range, piece.kind) }, joiner)
+    append_piece(edit kept, Piece { range, kind: narrowed_to(range, piece.kind) }, question, places)
     proof one_more_is_kept(kept, before, added, old pieces, at, places)
   }
 
@@ -189,28 +180,22 @@ fn in_places(take pieces: List<Piece>, places: Size, joiner: Joiner) -> List<Pie
 
 // Joins a piece to the one before it, if one kind suits both. The pieces come in order, so a
 // value that would suit the pieces on both sides of it goes with the lower one.
-fn append_piece(edit pieces: List<Piece>, take piece: Piece, joiner: Joiner) {
+fn append_piece(edit pieces: List<Piece>, take piece: Piece, question: Question, places: Size?) {
   claim is_appended(pieces, old pieces, (old piece).range)
   claim keeps_kinds(pieces, old pieces, (old piece).kind)
 
-  if edit pieces.last() is some(last) and joiner.joint_kind(last, piece) is some(kind) {
+  if edit pieces.last() is some(last) and joint_kind(last, piece, question, places) is some(kind) {
     last = Piece { range: Range { low: last.range.low, high: piece.range.high }, kind }
   } else {
     pieces.push(piece)
   }
 }
 
-fn with_jumps(
-  take pieces: List<Piece>,
-  model: Model,
-  input: Str,
-  others: [(Str, Fraction)],
-  is_rounded: Bool,
-) -> List<Piece> {
+fn with_jumps(take pieces: List<Piece>, question: Question, is_rounded: Bool) -> List<Piece> {
   claim result.map(piece => piece.range) == (old pieces).map(piece => piece.range)
   claim differ_only_in_jumps(result, old pieces)
   claim if is_rounded {
-    have_true_jumps_in_places(result, model, input, others)
+    have_true_jumps_in_places(result, question.model, question.input, question.others)
   } else {
     have_true_jumps(result)
   }
@@ -223,7 +208,7 @@ fn with_jumps(
       jumps(
         earlier,
         later,
-        if is_rounded { continued_values(earlier, later, model, input, others) } else { Values() },
+        if is_rounded { continued_values(earlier, later, question) } else { Values() },
       )
     }
   }
@@ -233,21 +218,15 @@ fn with_jumps(
 
 // A piece of one value shows no slope, and with places the next one can start a step later. So
 // this returns what such a piece's rows come to there.
-fn continued_values(
-  earlier: Piece,
-  later: Piece,
-  model: Model,
-  input: Str,
-  others: [(Str, Fraction)],
-) -> Values {
-  claim are_continued(result, earlier, later, model, input, others)
+fn continued_values(earlier: Piece, later: Piece, question: Question) -> Values {
+  claim are_continued(result, earlier, later, question.model, question.input, question.others)
 
   if earlier.range.is_single()
       and earlier.kind.settled() is some(before)
       and later.kind.settled() is not none
       and later.range.low.limit() is some(start)
       and not earlier.range.has(start) {
-    unconditional_values(model, before.rows, others + [(input, start)])
+    unconditional_values(question.model, before.rows, question.others + [(question.input, start)])
   } else {
     Values()
   }

@@ -8,8 +8,8 @@ import ../math/line { Line }
 import ../math/range { Range }
 import ./answer { Rows }
 import ./judge { Demands, Fit, judge }
-import ./mapping { Question, Reach }
 import ./model { Model, ParsedPreference }
+import ./question { Question, Reach }
 
 // What's true of a combination all through a cell, which is one value or a range with open ends.
 pub data Standing {
@@ -28,7 +28,8 @@ pub data Standing {
 data Narrowing { range: Range, demands: Demands, scores: List<Limit> }
 
 // Divides a reach into cells with one standing each, in no particular order.
-pub fn standings(model: Model, question: Question, reach: Reach) -> List<Standing> {
+pub fn standings(question: Question, reach: Reach) -> List<Standing> {
+  model = question.model
   rows = Frozen.of(model.row_names(reach.combination))
   demands = model.demands(reach.combination, question.given)
   var found = List<Standing>()

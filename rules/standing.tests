@@ -1,12 +1,11 @@
 import ./layout
-import ./mapping { ask, find_reaches }
 
 // The rules have one row, and the quantities y and z, which only its conditions limit.
 fn summary(conditions: Str, preferences: Str) -> List<Text> {
   text = "input x\nquantity y = y\nquantity z = z\ntable t\nrow | {conditions}\n{preferences}"
   model = Model.new(layout.parse(text))
-  question = ask(model, "x", [], Range {})
-  found = standings(model, question, find_reaches(model, question)[0])
+  question = Question(model, "x", [], Range {})
+  found = standings(question, question.reaches()[0])
   found.map(standing => standing.brief()).sorted()
 }
 

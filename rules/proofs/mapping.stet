@@ -2,31 +2,6 @@
 
 part of mapping
 
-spec fn Question.fits(self, model: Model, combination: [Size], point: Point) -> Bool {
-  meets_all(@given, point) and is_consistent(model, combination, point)
-}
-
-spec fn are_combinations(reaches: [Reach], model: Model) -> Bool {
-  every reach in reaches { picks_from(model.tables, reach.combination) }
-}
-
-// Says whether the reaches have each value that's asked about at which a combination is consistent.
-spec fn is_reached(
-  combination: [Size],
-  reaches: [Reach],
-  model: Model,
-  question: Question,
-) -> Bool {
-  every point: Point {
-    if question.fits(model, combination, point)
-        and point.exact(question.column).is_in(question.within) {
-      any reach in reaches {
-        reach.combination == combination and point.exact(question.column).is_in(reach.range)
-      }
-    }
-  }
-}
-
 // Says whether these are the positions of exactly the reaches that have a number.
 spec fn are_members_at(members: [Size], number: Number, reaches: [Reach]) -> Bool {
   (every member in members {
