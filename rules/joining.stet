@@ -75,8 +75,7 @@ fn find_bridges(
   between = Range { low: :excluding(first), high: :excluding(second) }
   halfway = between.example() else panic("the pieces are in order")
   var lines = Map<Text, Line>()
-  inputs = question.others + [(question.input, halfway)]
-  for name, value in best_values(question.model, before.rows, inputs) {
+  for name, value in best_values(question, before.rows, halfway) {
     (from, to) = (before.formulas[name].value_at(first), after.formulas[name].value_at(second))
     line = Line.through(first, from, second, to)
     if line.value_at(halfway) == value { lines[name] = line }

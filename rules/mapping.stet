@@ -5,12 +5,10 @@
 part proofs/mapping
 
 import ../math/cells { Cells, uncovered }
-import ../math/formula { fixed_at }
 import ../math/linear { Point }
 import ../math/number { Number, equals_lie_alike }
 import ../math/range { Range }
 import ./answer { Count, Stretch }
-import ./judge { judge }
 import ./meaning { picks_from }
 import ./promises/maps { hide_no_rows, suits }
 import ./promises/ranges { are_true_gaps, divide }
@@ -104,8 +102,7 @@ fn count_in(question: Question, combination: [Size], cell: Range) -> Count {
   }
 
   value = cell.example() else panic("a cell isn't empty")
-  given = question.given + [fixed_at(question.model.width(), question.column, value)]
-  :fits(fit) = judge(question.model.demands(combination, given))
+  fit = question.trial(combination).at(value)?.fit
     else panic("a combination is consistent all through its reach")
   proof equals_lie_alike(fit.point.exact(question.column), Number.of(value), cell)
   prove every other: Point {

@@ -1,38 +1,34 @@
 // Finds what some rows come to at inputs that aren't in their piece of a schedule.
 
 import ../math/fraction { Fraction }
-import ../math/linear { Constraint, Point }
+import ../math/linear { Point }
 import ./answer { Rows, Values }
-import ./judge { Demands, judge }
 import ./model { Model }
 import ./preference { Match, best }
 import ./promises/naming { shows_some_values }
 import ./promises/schedules { are_forced }
+import ./question { Question }
 
 // Sets the rows' conditions aside. A quantity is left out if circular formulas then give it many
 // values, or none.
-pub fn unconditional_values(model: Model, rows: Rows, inputs: [(Str, Fraction)]) -> Values {
-  claim are_forced(result, model, rows, inputs)
+pub fn unconditional_values(question: Question, rows: Rows, value: Fraction) -> Values {
+  claim are_forced(result, question.model, rows, question.others + [(question.input, value)])
 
-  combination = model.combination_of(rows)
-  demands = Demands { ..model.demands(combination, given(model, inputs)), conditions: [] }
-  :fits(fit) = judge(demands) else return Values()
-  values_without_leeway(model, Match(combination, demands, fit))
+  var trial = question.trial(question.model.combination_of(rows))
+  trial.demands.conditions.clear()
+  found = trial.at(value) else return Values()
+  values_without_leeway(question.model, found)
 }
 
-// The rows have to be consistent at these inputs. A quantity is left out if it still has leeway in
+// The rows have to be consistent at this value. A quantity is left out if it still has leeway in
 // the outcomes of theirs that the preferences like best.
-pub fn best_values(model: Model, rows: Rows, inputs: [(Str, Fraction)]) -> Values {
-  combination = model.combination_of(rows)
-  demands = model.demands(combination, given(model, inputs))
-  :fits(fit) = judge(demands) else panic("rows that fit at two values fit between them")
-  var left: List<Match> = [Match(combination, demands, fit)]
+pub fn best_values(question: Question, rows: Rows, value: Fraction) -> Values {
+  model = question.model
+  found = question.trial(model.combination_of(rows)).at(value)
+    else panic("rows that fit at two values fit between them")
+  var left: List<Match> = [found]
   for preference in model.preferences { left = best(left, preference) else break }
   values_without_leeway(model, left[0])
-}
-
-fn given(model: Model, inputs: [(Str, Fraction)]) -> List<Constraint> {
-  model.given(inputs) catch _ { panic("a schedule has checked its inputs") }
 }
 
 fn values_without_leeway(model: Model, found: Match) -> Values {

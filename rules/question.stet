@@ -4,12 +4,16 @@
 // which is its reach.
 
 import ../math/elimination { range_of }
+import ../math/formula { fixed_at }
 import ../math/fraction { Fraction }
 import ../math/linear { Constraint, Point, meets_all }
+import ../math/number { Number }
 import ../math/range { Range }
 import ./answer { InvalidInput }
+import ./judge { Demands, judge }
 import ./meaning { are_complete, has_inputs, is_input, is_outcome, picks_from, value_of }
 import ./model { Combination, Model }
+import ./preference { Match }
 
 // The varied input is in `column`, and `given` fixes the others.
 pub type Question {
@@ -37,6 +41,30 @@ pub fn Question.new(model: Model, input: Str, others: [(Str, Fraction)], within:
 // Says whether these rows at this point are an outcome, with any value of the varied input.
 pub spec fn Question.fits(self, combination: [Size], point: Point) -> Bool {
   is_outcome(@model, @others, combination, point)
+}
+
+// A combination of rows, and what it demands while the input in the column `varied` is left open.
+pub data Trial { combination: Combination, demands: Demands, varied: Size }
+
+pub fn Question.trial(self, take combination: Combination) -> Trial {
+  demands = @model.demands(combination, @given)
+  Trial { combination, demands, varied: @column }
+}
+
+// Judges the rows at one value of the input, and returns none if nothing meets their demands there.
+pub fn Trial.at(take self, value: Fraction) -> Match? {
+  claim if result is some(found) {
+    found.demands.width == (old @demands).width and every point: Point {
+      if (old @varied) < found.demands.width {
+        found.demands.are_met(point)
+          == ((old @demands).are_met(point) and point.exact(old @varied).equals(Number.of(value)))
+      }
+    }
+  }
+
+  @demands.given.push(fixed_at(@demands.width, @varied, value))
+  :fits(fit) = judge(@demands) else return none
+  Match(take @combination, take @demands, fit)
 }
 
 // The values of the input at which a combination is consistent.

@@ -226,7 +226,7 @@ fn continued_values(earlier: Piece, later: Piece, question: Question) -> Values 
       and later.kind.settled() is not none
       and later.range.low.limit() is some(start)
       and not earlier.range.has(start) {
-    unconditional_values(question.model, before.rows, question.others + [(question.input, start)])
+    unconditional_values(question, before.rows, start)
   } else {
     Values()
   }

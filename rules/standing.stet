@@ -1,15 +1,13 @@
 // Finds what one combination of rows comes to, and how the preferences rate it, all along an input.
 
 import ../math/cells { cells_of }
-import ../math/formula { fixed_at }
 import ../math/fraction { Fraction }
 import ../math/limits { Axes, Extreme, Limit, limits }
 import ../math/line { Line }
 import ../math/range { Range }
 import ./answer { Rows }
-import ./judge { Demands, Fit, judge }
 import ./model { Model, ParsedPreference }
-import ./question { Question, Reach }
+import ./question { Question, Reach, Trial }
 
 // What's true of a combination all through a cell, which is one value or a range with open ends.
 pub data Standing {
@@ -25,29 +23,29 @@ pub data Standing {
 }
 
 // The outcomes of a combination that the preferences so far like best, in part of its reach.
-data Narrowing { range: Range, demands: Demands, scores: List<Limit> }
+data Narrowing { range: Range, trial: Trial, scores: List<Limit> }
 
 // Divides a reach into cells with one standing each, in no particular order.
 pub fn standings(question: Question, reach: Reach) -> List<Standing> {
   model = question.model
   rows = Frozen.of(model.row_names(reach.combination))
-  demands = model.demands(reach.combination, question.given)
+  trial = question.trial(reach.combination)
   var found = List<Standing>()
   for whole in cells_of(reach.range) {
-    if only_outcome(model, demands, question.column, whole) is some(formulas) {
+    if only_outcome(model, trial, whole) is some(formulas) {
       scores = model.preferences.map(wish => score(wish, model, reach.combination, formulas))
       found.push(Standing { cell: whole, rows, is_only: true, scores, formulas })
       continue
     }
 
-    var parts: List<Narrowing> = [Narrowing { range: whole, demands, scores: [] }]
+    var parts: List<Narrowing> = [Narrowing { range: whole, trial, scores: [] }]
     for preference in model.preferences {
-      parts = parts.flat_map(part => part.narrowed(preference, reach.combination, question.column))
+      parts = parts.flat_map(part => part.narrowed(preference))
     }
 
     for part in parts {
       for cell in cells_of(part.range) {
-        formulas = only_outcome(model, part.demands, question.column, cell)
+        formulas = only_outcome(model, part.trial, cell)
         found.push(Standing { cell, rows, is_only: false, scores: part.scores, formulas })
       }
     }
@@ -62,22 +60,16 @@ pub fn are_reached(scores: [Limit]) -> Bool { scores.all(score => score is :reac
 // Returns a formula for each quantity, or none if the demands leave leeway in the cell. Their
 // solutions form a convex set. So if there's just one at some value between a cell's open ends,
 // there's just one at each, and they lie on a straight line.
-fn only_outcome(model: Model, demands: Demands, varied: Size, cell: Range) -> List<Line>? {
+fn only_outcome(model: Model, trial: Trial, cell: Range) -> List<Line>? {
   x = cell.example() else panic("a cell isn't empty")
-  fit = fit_at(demands, varied, x)
+  fit = trial.at(x)?.fit else panic("a combination is consistent all through its reach")
   if not fit.is_only { return none }
   later = Range { low: :excluding(x), high: cell.high }.example()
     else return model.quantities.map(quantity => Line.flat(fit.point.value(quantity.column)))
-  other = fit_at(demands, varied, later).point
+  other = trial.at(later)?.fit.point else panic("a combination is consistent all through its reach")
   model.quantities.map(quantity => {
     Line.through(x, fit.point.value(quantity.column), later, other.value(quantity.column))
   })
-}
-
-fn fit_at(take demands: Demands, varied: Size, value: Fraction) -> Fit {
-  demands.given.push(fixed_at(demands.width, varied, value))
-  :fits(fit) = judge(demands) else panic("a combination is consistent all through its reach")
-  fit
 }
 
 // Rates an outcome that has no leeway.
@@ -98,28 +90,24 @@ fn score(
 fn position_score(row: Size) -> Limit { :reached(Line.flat(Fraction.from_int(row))) }
 
 // Applies one more preference.
-fn Narrowing.narrowed(
-  self,
-  preference: ParsedPreference,
-  combination: [Size],
-  varied: Size,
-) -> List<Narrowing> {
+fn Narrowing.narrowed(self, preference: ParsedPreference) -> List<Narrowing> {
   if not are_reached(@scores) { return [self] }
   match preference {
-    :lowest(column) => @pushed_to(:lowest, Axes { width: @demands.width, x: varied, y: column })
-    :highest(column) => @pushed_to(:highest, Axes { width: @demands.width, x: varied, y: column })
+    :lowest(column) => @pushed_to(:lowest, column)
+    :highest(column) => @pushed_to(:highest, column)
     :earliest(table) => [
-      Narrowing { ..self, scores: @scores + [position_score(combination[table])] },
+      Narrowing { ..self, scores: @scores + [position_score(@trial.combination[table])] },
     ]
   }
 }
 
 // Keeps the outcomes in which a quantity goes furthest. Where none does, they're all kept.
-fn Narrowing.pushed_to(self, extreme: Extreme, axes: Axes) -> List<Narrowing> {
-  limits(@demands.all(), axes, extreme, @range).map(((range, limit)) => {
+fn Narrowing.pushed_to(self, extreme: Extreme, column: Size) -> List<Narrowing> {
+  axes = Axes { width: @trial.demands.width, x: @trial.varied, y: column }
+  limits(@trial.demands.all(), axes, extreme, @range).map(((range, limit)) => {
     var part = Narrowing { ..self, range }
     part.scores.push(if extreme == :lowest { limit } else { limit.negated() })
-    if limit is :reached(line) { part.demands.conditions.push(axes.equation(line)) }
+    if limit is :reached(line) { part.trial.demands.conditions.push(axes.equation(line)) }
     part
   })
 }
