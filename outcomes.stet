@@ -11,12 +11,10 @@ import ./rules/layout
 import ./rules/mapping
 import ./rules/meaning { are_complete, follows, is_input }
 import ./rules/model { Model }
+import ./rules/promises/jumps { have_true_jumps, meet }
 import ./rules/promises/maps { hide_no_rows }
 import ./rules/promises/ranges { are_true_gaps, divide }
-import ./rules/promises/schedules {
-  divide_in_places, gaps_among, have_true_gaps_in_places, have_true_jumps,
-  have_true_jumps_in_places,
-}
+import ./rules/promises/schedules { divide_in_places, gaps_among, have_true_gaps_in_places }
 import ./rules/promises/solving {
   accounts_for_all, are_true_outcomes, are_true_rejections, has_grounds, hides_nothing, is_fair,
 }
@@ -134,10 +132,8 @@ pub fn Rules.schedule(
       and have_true_gaps_in_places(result, @model, input, others, count)
   }
 
-  claim if succeeds and places is none { have_true_jumps(result) }
-  claim if succeeds and places is not none {
-    have_true_jumps_in_places(result, @model, input, others)
-  }
+  claim if succeeds { have_true_jumps(result, @model, input, others) }
+  claim if succeeds and places is none { meet(result) }
 
   scheduling.schedule(Question(@model, input, others, within), places)
 }

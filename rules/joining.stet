@@ -4,8 +4,8 @@ import ../math/fraction { Fraction }
 import ../math/line { Line }
 import ../math/places { only_value }
 import ../math/range { Range }
-import ./answer { Kind, Piece, Settled }
-import ./probing { best_values }
+import ./answer { Kind, Piece, Rows, Settled, Values }
+import ./preference { Match, best }
 import ./promises/schedules { choose_alike }
 import ./question { Question }
 
@@ -82,4 +82,15 @@ fn find_bridges(
   }
 
   lines
+}
+
+// The rows have to be consistent at this value. A quantity is left out if it still has leeway in
+// the outcomes of theirs that the preferences like best.
+fn best_values(question: Question, rows: Rows, value: Fraction) -> Values {
+  model = question.model
+  found = question.trial(model.combination_of(rows)).at(value)
+    else panic("rows that fit at two values fit between them")
+  var left: List<Match> = [found]
+  for preference in model.preferences { left = best(left, preference) else break }
+  left[0].values_without_leeway(model)
 }

@@ -6,9 +6,11 @@ import ../math/fraction { Fraction }
 import ../math/linear { Point }
 import ../math/number { Number, equals_compare_alike, equals_lie_alike, has_its_closed_end }
 import ../math/range { Range }
+import ./answer { Values }
 import ./judge { Demands, Fit, judge }
 import ./meaning { Candidate, favors }
-import ./model { Combination, ParsedPreference }
+import ./model { Combination, Model, ParsedPreference }
+import ./promises/naming { is_value_of }
 
 // A combination that's consistent.
 pub type Match {
@@ -95,6 +97,23 @@ pub fn Match.range(self, column: Size) -> Range {
 
   value = @fit.point.value(column)
   Range.between(value, value)
+}
+
+// Returns the quantities that have just one value in this combination's outcomes.
+pub fn Match.values_without_leeway(self, model: Model) -> Values {
+  claim every point: Point {
+    if @demands.width == model.width() and @demands.are_met(point) {
+      every name, value in result { is_value_of(value, name, model, point) }
+    }
+  }
+
+  var values = Values()
+  for quantity in model.quantities {
+    range = @range(quantity.column)
+    if range.is_single() and range.low.limit() is some(value) { values[quantity.name] = value }
+  }
+
+  values
 }
 
 type Direction = down | up

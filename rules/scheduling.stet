@@ -3,20 +3,18 @@
 part proofs/scheduling
 
 import ../math/cells { Cells, uncovered }
-import ../math/fraction { Fraction }
-import ../math/line { Line, height_at }
-import ../math/number { Number, equals_chains }
+import ../math/line { Line }
+import ../math/number { Number }
 import ../math/places { ends_fit, lies_alike, to_places }
 import ../math/range { Range }
-import ./answer { Kind, Piece, Rows, Settled, Values }
+import ./answer { Kind, Piece, Rows, Settled }
 import ./joining { joint_kind }
+import ./jumping { differ_only_in_jumps, with_jumps }
 import ./model { Model }
-import ./probing { unconditional_values }
+import ./promises/jumps { have_true_jumps, meet }
 import ./promises/ranges { are_true_gaps, divide }
 import ./promises/schedules {
-  are_continued, are_true_jumps, choose_alike, divide_in_places, gaps_among,
-  have_true_gaps_in_places, have_true_jumps, have_true_jumps_in_places, is_jump, keep_choices,
-  origin,
+  choose_alike, divide_in_places, gaps_among, have_true_gaps_in_places, keep_choices,
 }
 import ./question { Question }
 import ./ranking { Lead, leads_by_cell, rank }
@@ -38,8 +36,8 @@ pub fn schedule(question: Question, places: Size?) -> List<Piece> {
       and have_true_gaps_in_places(result, model, input, others, count)
   }
 
-  claim if places is none { have_true_jumps(result) }
-  claim if places is not none { have_true_jumps_in_places(result, model, input, others) }
+  claim have_true_jumps(result, model, input, others)
+  claim if places is none { meet(result) }
   claim if exact_pieces(question) returns exact {
     if places is some(count) {
       keep_choices(result, exact, count)
@@ -58,7 +56,7 @@ pub fn schedule(question: Question, places: Size?) -> List<Piece> {
   }
 
   shown = if places is some(count) { in_places(pieces, question, count) } else { pieces }
-  with_jumps(shown, question, is_rounded: places is not none)
+  with_jumps(shown, question)
 }
 
 // Returns the pieces with no rounding and no jumps.
@@ -189,88 +187,4 @@ fn append_piece(edit pieces: List<Piece>, take piece: Piece, question: Question,
   } else {
     pieces.push(piece)
   }
-}
-
-fn with_jumps(take pieces: List<Piece>, question: Question, is_rounded: Bool) -> List<Piece> {
-  claim result.map(piece => piece.range) == (old pieces).map(piece => piece.range)
-  claim differ_only_in_jumps(result, old pieces)
-  claim if is_rounded {
-    have_true_jumps_in_places(result, question.model, question.input, question.others)
-  } else {
-    have_true_jumps(result)
-  }
-
-  for at in 0..pieces.size {
-    pieces[at].jumps = if at == 0 {
-      Values()
-    } else {
-      (earlier, later) = (pieces[at - 1], pieces[at])
-      jumps(
-        earlier,
-        later,
-        if is_rounded { continued_values(earlier, later, question) } else { Values() },
-      )
-    }
-  }
-
-  pieces
-}
-
-// A piece of one value shows no slope, and with places the next one can start a step later. So
-// this returns what such a piece's rows come to there.
-fn continued_values(earlier: Piece, later: Piece, question: Question) -> Values {
-  claim are_continued(result, earlier, later, question.model, question.input, question.others)
-
-  if earlier.range.is_single()
-      and earlier.kind.settled() is some(before)
-      and later.kind.settled() is not none
-      and later.range.low.limit() is some(start)
-      and not earlier.range.has(start) {
-    unconditional_values(question, before.rows, start)
-  } else {
-    Values()
-  }
-}
-
-fn jumps(earlier: Piece, later: Piece, continued: Values) -> Values {
-  claim are_true_jumps(result, earlier, later, continued)
-
-  var found = Values()
-  before = earlier.kind.settled() else return found
-  after = later.kind.settled() else return found
-  boundary = later.range.low.limit() else panic("a piece starts where the one before it ends")
-  for name, formula in after.formulas {
-    invariant every known, _ in found { after.formulas.has(known) and not _rest.has(known) }
-    invariant every done, line in after.formulas {
-      _rest.has(done)
-        or (before.formulas.get(done) is some(former)
-          and is_jump(
-            found.get(done),
-            origin(continued.get(done), former, boundary),
-            height_at(line, boundary),
-          ))
-    }
-
-    if jump(continued.get(name), before.formulas[name], formula, boundary) is some(amount) {
-      found[name] = amount
-    }
-  }
-
-  found
-}
-
-fn jump(continued: Fraction?, before: Line, after: Line, boundary: Fraction) -> Fraction? {
-  claim is_jump(result, origin(continued, before, boundary), height_at(after, boundary))
-
-  (from, to) = (continued else before.value_at(boundary), after.value_at(boundary))
-  amount = to.sub(from)
-  spec landing = origin(continued, before, boundary).plus(Number.of(amount))
-  prove Number.of(from).plus(Number.of(amount)).equals(Number.of(to))
-  proof equals_chains(Number.of(from).plus(Number.of(amount)), landing, Number.of(to))
-  if amount.numerator.is_zero() {
-    proof equals_chains(landing, origin(continued, before, boundary), height_at(after, boundary))
-    return none
-  }
-
-  amount
 }

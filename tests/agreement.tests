@@ -158,11 +158,11 @@ pub fn expect_rounded_schedule_to_agree(
 
     // Whatever the earlier piece shows, a jump is from what its rows come to, if that isn't open.
     start = after.range.low.limit() else panic("only the first has no start")
-    continued = before.kind.settled().map(settled => {
+    baselines = before.kind.settled().map(settled => {
       solved_values(unconditional(text), [(varied, start), other], settled.rows)
     })
 
-    expect_jumps(before, after, start, continued else Values())
+    expect_jumps(before, after, start, baselines else Values())
   }
 }
 
@@ -194,11 +194,11 @@ fn expect_a_change(
   })
 }
 
-fn expect_jumps(before: Piece, after: Piece, boundary: Fraction, continued: Values = Values()) {
+fn expect_jumps(before: Piece, after: Piece, boundary: Fraction, baselines: Values = Values()) {
   expect after.jumps.all((_, jump) => jump != number("0"))
   if before.kind.settled() is some(earlier) and after.kind.settled() is some(later) {
     for name, formula in earlier.formulas {
-      from = continued.get(name) else formula.value_at(boundary)
+      from = baselines.get(name) else formula.value_at(boundary)
       expect from.add(after.jumps.get(name) else number("0"))
         == later.formulas[name].value_at(boundary)
     }

@@ -1,5 +1,6 @@
 // How the names in an answer stand for rows and values.
 
+import ../../math/fraction { Fraction }
 import ../../math/linear { Point }
 import ../../math/number { Number }
 import ../answer { Rows, Values }
@@ -17,11 +18,9 @@ pub spec fn shows_values(values: Values, model: Model, point: Point) -> Bool {
     and every quantity in model.quantities { shows_value(values, quantity, point) }
 }
 
-pub spec fn shows_some_values(values: Values, model: Model, point: Point) -> Bool {
-  every name, value in values {
-    any quantity in model.quantities {
-      quantity.name == name and Number.of(value).equals(point.exact(quantity.column))
-    }
+pub spec fn is_value_of(value: Fraction, name: Str, model: Model, point: Point) -> Bool {
+  any quantity in model.quantities {
+    quantity.name == name and Number.of(value).equals(point.exact(quantity.column))
   }
 }
 

@@ -39,12 +39,6 @@ spec fn is_before_end(number: Number, piece: Piece) -> Bool {
   number.is_in(Range { high: piece.range.high })
 }
 
-spec fn differ_only_in_jumps(pieces: [Piece], others: [Piece]) -> Bool {
-  pieces.size == others.size and every at, other in others {
-    pieces[at].range == other.range and identical(pieces[at].kind, other.kind)
-  }
-}
-
 // The range has become a new piece, or the last piece has grown to its end.
 spec fn is_appended(after: [Piece], before: [Piece], range: Range) -> Bool {
   last = after.last() else return false

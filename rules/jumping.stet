@@ -1,0 +1,97 @@
+// Measures how far each quantity jumps from one piece of a schedule to the next.
+//
+// A jump is measured where the later piece starts, from a baseline: what the quantity would have
+// come to there if the earlier piece had gone on.
+
+import ../math/fraction { Fraction }
+import ../math/line { Line, height_at }
+import ../math/number { Number, equals_chains }
+import ../math/range { Range }
+import ./answer { Piece, Settled, Values }
+import ./promises/jumps { are_baselines, are_jumps_from, are_true_jumps, have_true_jumps, is_jump }
+import ./question { Question }
+
+pub fn with_jumps(take pieces: List<Piece>, question: Question) -> List<Piece> {
+  claim result.map(piece => piece.range) == (old pieces).map(piece => piece.range)
+  claim differ_only_in_jumps(result, old pieces)
+  claim have_true_jumps(result, question.model, question.input, question.others)
+
+  for at in 0..pieces.size {
+    pieces[at].jumps = if at == 0 {
+      Values()
+    } else {
+      jumps_between(pieces[at - 1], pieces[at], question)
+    }
+  }
+
+  pieces
+}
+
+pub spec fn differ_only_in_jumps(pieces: [Piece], others: [Piece]) -> Bool {
+  pieces.size == others.size and every at, other in others {
+    pieces[at].range == other.range and identical(pieces[at].kind, other.kind)
+  }
+}
+
+fn jumps_between(earlier: Piece, later: Piece, question: Question) -> Values {
+  claim are_true_jumps(result, earlier, later, question.model, question.input, question.others)
+
+  before = earlier.kind.settled() else return Values()
+  after = later.kind.settled() else return Values()
+  start = later.range.low.limit() else panic("a piece starts where the one before it ends")
+  jumps_from(find_baselines(before, earlier.range, start, question), after, start)
+}
+
+fn find_baselines(before: Settled, earlier: Range, start: Fraction, question: Question) -> Values {
+  spec model = question.model
+
+  claim are_baselines(result, before, earlier, start, model, question.input, question.others)
+
+  var baselines = Values()
+  for name, formula in before.formulas { baselines[name] = formula.value_at(start) }
+
+  // A piece of one value shows no slope, and with places the next one can start a step later. So
+  // its rows are asked instead, for each quantity that circular formulas don't leave open.
+  if earlier.is_single() and not earlier.has(start) {
+    var trial = question.trial(question.model.combination_of(before.rows))
+    trial.demands.conditions.clear()
+    if trial.at(start) is some(found) {
+      values = found.values_without_leeway(question.model)
+      for name, edit baseline in baselines {
+        if values.get(name) is some(value) { baseline = value }
+      }
+    }
+  }
+
+  baselines
+}
+
+fn jumps_from(baselines: Values, after: Settled, start: Fraction) -> Values {
+  claim are_jumps_from(result, baselines, after, start)
+
+  var found = Values()
+  for name, formula in after.formulas {
+    invariant every known, _ in found { after.formulas.has(known) and not _rest.has(known) }
+    invariant every done, line in after.formulas {
+      _rest.has(done)
+        or (baselines.get(done) is some(baseline)
+          and is_jump(found.get(done), Number.of(baseline), height_at(line, start)))
+    }
+
+    if jump(baselines[name], formula, start) is some(amount) { found[name] = amount }
+  }
+
+  found
+}
+
+fn jump(baseline: Fraction, formula: Line, start: Fraction) -> Fraction? {
+  claim is_jump(result, Number.of(baseline), height_at(formula, start))
+
+  value = formula.value_at(start)
+  amount = value.sub(baseline)
+  spec landing = Number.of(baseline).plus(Number.of(amount))
+  prove landing.equals(Number.of(value))
+  proof equals_chains(Number.of(value), height_at(formula, start), landing)
+  proof equals_chains(Number.of(value), height_at(formula, start), Number.of(baseline))
+  if amount.numerator.is_zero() { none } else { amount }
+}
