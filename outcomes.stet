@@ -14,7 +14,7 @@ import ./rules/model { Model }
 import ./rules/promises/jumps { have_true_jumps, meet }
 import ./rules/promises/maps { hide_no_rows }
 import ./rules/promises/ranges { are_true_gaps, divide }
-import ./rules/promises/schedules { divide_in_places, gaps_among, have_true_gaps_in_places }
+import ./rules/promises/schedules { are_rounded, gaps_among, ranges_of }
 import ./rules/promises/solving {
   accounts_for_all, are_true_outcomes, are_true_rejections, has_grounds, hides_nothing, is_fair,
 }
@@ -91,7 +91,7 @@ pub fn Rules.gaps(
   within: Range = Range {},
 ) -> List<Range> fails InvalidInput {
   claim succeeds == (are_complete(@model, others, input) and is_input(@model, input))
-  claim if succeeds { are_true_gaps(result, @model, input, others, within) }
+  claim if succeeds { are_true_gaps(result, @model, input, others, within, none) }
 
   mapping.gaps(Question(@model, input, others, within))
 }
@@ -104,7 +104,7 @@ pub fn Rules.map(
   within: Range = Range {},
 ) -> List<Stretch> fails InvalidInput {
   claim succeeds == (are_complete(@model, others, input) and is_input(@model, input))
-  claim if succeeds { divide(result.map(stretch => stretch.range), within) }
+  claim if succeeds { divide(result.map(stretch => stretch.range), within, none) }
   claim if succeeds { hide_no_rows(result, @model, input, others) }
 
   mapping.map(Question(@model, input, others, within))
@@ -122,16 +122,12 @@ pub fn Rules.schedule(
   places: Size? = none,
 ) -> List<Piece> fails InvalidInput {
   claim succeeds == (are_complete(@model, others, input) and is_input(@model, input))
-  claim if succeeds and places is none { divide(result.map(piece => piece.range), within) }
-  claim if succeeds and places is none {
-    are_true_gaps(gaps_among(result), @model, input, others, within)
+  claim if succeeds { divide(ranges_of(result), within, places) }
+  claim if succeeds {
+    are_true_gaps(gaps_among(result), @model, input, others, within, places)
   }
 
-  claim if succeeds and places is some(count) {
-    divide_in_places(result, within, count)
-      and have_true_gaps_in_places(result, @model, input, others, count)
-  }
-
+  claim if succeeds and places is some(count) { are_rounded(ranges_of(result), count) }
   claim if succeeds { have_true_jumps(result, @model, input, others) }
   claim if succeeds and places is none { meet(result) }
 

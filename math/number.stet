@@ -26,6 +26,11 @@ pub spec fn Number.has_places(self, places: Size) -> Bool {
   any decimal: Number { decimal.bottom == power(10, places) and @equals(decimal) }
 }
 
+// Says whether a variable can have this value, if it's limited to any `places` that are given.
+pub spec fn Number.is_possible(self, places: Size?) -> Bool {
+  if places is some(count) { @has_places(count) } else { true }
+}
+
 pub spec fn Number.plus(self, other: Number) -> Number {
   Number { top: @top * other.bottom + other.top * @bottom, bottom: @bottom * other.bottom }
 }

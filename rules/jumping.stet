@@ -9,10 +9,11 @@ import ../math/number { Number, equals_chains }
 import ../math/range { Range }
 import ./answer { Piece, Settled, Values }
 import ./promises/jumps { are_baselines, are_jumps_from, are_true_jumps, have_true_jumps, is_jump }
+import ./promises/schedules { ranges_of }
 import ./question { Question }
 
 pub fn with_jumps(take pieces: List<Piece>, question: Question) -> List<Piece> {
-  claim result.map(piece => piece.range) == (old pieces).map(piece => piece.range)
+  claim ranges_of(result) == ranges_of(old pieces)
   claim differ_only_in_jumps(result, old pieces)
   claim have_true_jumps(result, question.model, question.input, question.others)
 

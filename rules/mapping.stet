@@ -18,7 +18,7 @@ import ./question { Question, Reach, are_combinations }
 data Piece { range: Range, count: Count, members: List<Size> }
 
 pub fn map(question: Question) -> List<Stretch> {
-  claim divide(result.map(stretch => stretch.range), question.within)
+  claim divide(result.map(stretch => stretch.range), question.within, none)
   claim hide_no_rows(result, question.model, question.input, question.others)
 
   reaches = question.reaches()
@@ -29,14 +29,16 @@ pub fn map(question: Question) -> List<Stretch> {
 }
 
 pub fn gaps(question: Question) -> List<Range> {
-  claim are_true_gaps(result, question.model, question.input, question.others, question.within)
+  claim are_true_gaps(
+    result, question.model, question.input, question.others, question.within, none,
+  )
 
   uncovered(question.reaches().map(reach => reach.range), question.within)
 }
 
 fn find_pieces(question: Question, reaches: [Reach]) -> List<Piece> {
   proved require are_combinations(reaches, question.model)
-  claim divide(result.map(piece => piece.range), question.within)
+  claim divide(result.map(piece => piece.range), question.within, none)
   claim every piece in result { piece.is_right(reaches) }
 
   cells = Cells.new(reaches.map(reach => reach.range) + [question.within])

@@ -13,9 +13,7 @@ import ./jumping { differ_only_in_jumps, with_jumps }
 import ./model { Model }
 import ./promises/jumps { have_true_jumps, meet }
 import ./promises/ranges { are_true_gaps, divide }
-import ./promises/schedules {
-  choose_alike, divide_in_places, gaps_among, have_true_gaps_in_places, keep_choices,
-}
+import ./promises/schedules { are_rounded, choose_alike, gaps_among, keep_choices, ranges_of }
 import ./question { Question }
 import ./ranking { Lead, leads_by_cell, rank }
 import ./standing { are_reached }
@@ -26,16 +24,9 @@ pub fn schedule(question: Question, places: Size?) -> List<Piece> {
   spec others = question.others
   spec within = question.within
 
-  claim if places is none { divide(result.map(piece => piece.range), within) }
-  claim if places is none {
-    are_true_gaps(gaps_among(result), model, input, others, within)
-  }
-
-  claim if places is some(count) {
-    divide_in_places(result, within, count)
-      and have_true_gaps_in_places(result, model, input, others, count)
-  }
-
+  claim divide(ranges_of(result), within, places)
+  claim are_true_gaps(gaps_among(result), model, input, others, within, places)
+  claim if places is some(count) { are_rounded(ranges_of(result), count) }
   claim have_true_jumps(result, model, input, others)
   claim if places is none { meet(result) }
   claim if exact_pieces(question) returns exact {
@@ -51,10 +42,6 @@ pub fn schedule(question: Question, places: Size?) -> List<Piece> {
     if piece.kind is :no_outcome { gaps_among(pieces).has(piece.range) }
   }
 
-  prove if places is some(count) {
-    have_true_gaps_in_places(pieces, model, input, others, count)
-  }
-
   shown = if places is some(count) { in_places(pieces, question, count) } else { pieces }
   with_jumps(shown, question)
 }
@@ -63,8 +50,15 @@ pub fn schedule(question: Question, places: Size?) -> List<Piece> {
 fn exact_pieces(question: Question) -> List<Piece> {
   spec within = question.within
 
-  claim divide(result.map(piece => piece.range), within) and are_adjacent(result)
-  claim are_true_gaps(gaps_among(result), question.model, question.input, question.others, within)
+  claim divide(ranges_of(result), within, none) and are_adjacent(result)
+  claim are_true_gaps(
+    gaps_among(result),
+    question.model,
+    question.input,
+    question.others,
+    within,
+    none,
+  )
 
   reaches = question.reaches()
   pieces = find_pieces(question, rank(question, reaches))
@@ -77,7 +71,7 @@ fn exact_pieces(question: Question) -> List<Piece> {
 }
 
 fn find_pieces(question: Question, leads: [Lead]) -> List<Piece> {
-  claim divide(result.map(piece => piece.range), question.within) and are_adjacent(result)
+  claim divide(ranges_of(result), question.within, none) and are_adjacent(result)
 
   cells = Cells.new(leads.map(lead => lead.cell) + [question.within])
   positions = leads_by_cell(cells, leads)
@@ -153,11 +147,10 @@ fn narrowed_to(range: Range, take kind: Kind) -> Kind {
 fn in_places(take pieces: List<Piece>, question: Question, places: Size) -> List<Piece> {
   proved require are_adjacent(pieces)
   claim every whole: Range {
-    if divide((old pieces).map(piece => piece.range), whole) {
-      divide_in_places(result, whole, places)
-    }
+    if divide(ranges_of(old pieces), whole, none) { divide(ranges_of(result), whole, places) }
   }
 
+  claim are_rounded(ranges_of(result), places)
   claim keep_choices(result, old pieces, places)
 
   var kept = List<Piece>()
