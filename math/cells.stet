@@ -146,8 +146,11 @@ pub fn uncovered(ranges: [Range], whole: Range) -> List<Range> {
   parts
 }
 
-fn Cells.range_of_run(self, first: Size, last: Size) -> Range {
-  claim every number: Number { number.is_in(result) == (first <= @cell_of(number) <= last) }
+pub fn Cells.range_of_run(self, first: Size, last: Size) -> Range {
+  claim every number: Number {
+    number.is_in(Range { low: result.low }) == (@cell_of(number) >= first)
+      and number.is_in(Range { high: result.high }) == (@cell_of(number) <= last)
+  }
 
   Range { low: @range(first).low, high: @range(last).high }
 }

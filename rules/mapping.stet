@@ -10,21 +10,31 @@ import ../math/number { Number, equals_lie_alike }
 import ../math/range { Range }
 import ./answer { Count, Stretch }
 import ./meaning { picks_from }
-import ./promises/maps { hide_no_rows, suits }
+import ./promises/maps { hide_no_rows }
 import ./promises/ranges { are_true_gaps, divide }
-import ./question { Question, Reach, are_combinations }
-
-// A stretch that refers to its combinations by their positions among the reaches.
-data Piece { range: Range, count: Count, members: List<Size> }
+import ./question { Question, Reach }
+import ./runs { find_runs }
 
 pub fn map(question: Question) -> List<Stretch> {
   claim divide(result.map(stretch => stretch.range), question.within, none)
   claim hide_no_rows(result, question.model, question.input, question.others)
 
   reaches = question.reaches()
-  find_pieces(question, reaches).map(piece => {
-    rows = piece.members.map(member => question.model.row_names(reaches[member].combination))
-    Stretch { range: piece.range, count: piece.count, rows }
+  cells = Cells.new(reaches.map(reach => reach.range) + [question.within])
+  members = members_by_cell(cells, reaches)
+  counts = List.filled_by(members.size, cell => match members[cell][..] {
+    [] => Count.no_outcome
+    [only] => count_in(question, reaches[only].combination, cells.range(cell))
+    else => Count.several
+  })
+
+  runs = find_runs(cells, question.within, (first, cell) => {
+    counts[first] == counts[cell] and members[first] == members[cell]
+  })
+
+  runs.map(run => {
+    rows = members[run.first].map(member => question.model.row_names(reaches[member].combination))
+    Stretch { range: run.range, count: counts[run.first], rows }
   })
 }
 
@@ -34,37 +44,6 @@ pub fn gaps(question: Question) -> List<Range> {
   )
 
   uncovered(question.reaches().map(reach => reach.range), question.within)
-}
-
-fn find_pieces(question: Question, reaches: [Reach]) -> List<Piece> {
-  proved require are_combinations(reaches, question.model)
-  claim divide(result.map(piece => piece.range), question.within, none)
-  claim every piece in result { piece.is_right(reaches) }
-
-  cells = Cells.new(reaches.map(reach => reach.range) + [question.within])
-  var members = members_by_cell(cells, reaches), pieces = List<Piece>()
-  (start, end) = cells.run_of(question.within)
-  if end < start { return pieces }
-  for cell in start..end + 1 {
-    // The pieces so far are right, and cover each earlier cell once.
-    invariant every piece in pieces { piece.is_right(reaches) }
-    invariant fill(pieces, cells, start, cell)
-
-    range = cells.range(cell)
-    count = match members[cell][..] {
-      [] => Count.no_outcome
-      [only] => count_in(question, reaches[only].combination, range)
-      else => Count.several
-    }
-
-    piece = Piece { range, count, members: replace(edit members[cell], []) }
-    spec before = pieces
-    spec added = piece
-    append_piece(edit pieces, piece)
-    proof fill_grows(pieces, before, added, cells, start, cell, reaches)
-  }
-
-  pieces
 }
 
 // Lists the positions of the reaches that each cell is in.
@@ -114,17 +93,4 @@ fn count_in(question: Question, combination: [Size], cell: Range) -> Count {
   }
 
   if fit.is_only { :one } else { :several }
-}
-
-// Joins the piece to the one before it, if they only differ in their ranges.
-fn append_piece(edit pieces: List<Piece>, take piece: Piece) {
-  claim is_appended(pieces, old pieces, old piece)
-
-  if edit pieces.last() is some(last)
-      and last.count == piece.count
-      and last.members == piece.members {
-    last.range.high = piece.range.high
-  } else {
-    pieces.push(piece)
-  }
 }
