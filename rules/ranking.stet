@@ -7,92 +7,60 @@ import ../math/cells { Cells }
 import ../math/fraction { Fraction }
 import ../math/limits { Limit }
 import ../math/range { Range }
-import ./answer { Rows }
+import ./leaders { Leaders, Roster }
 import ./question { Question, Reach }
-import ./standing { Standing, standings }
+import ./standing { Standing, are_reached, standings }
 
-// The best combinations all through a cell. `is_alone` says that only one is consistent there.
-// Neighbors have the same `number` exactly when the same combinations lead in both. That tells
-// whether a tie goes on, without going through it.
-pub data Lead { cell: Range, leaders: Frozen<Leaders>, number: Size, is_alone: Bool }
+// The best combinations all through a cell. `standing` is the first one's, whose scores they all
+// have. `is_alone` says that only one is consistent there.
+pub data Lead { cell: Range, leaders: Frozen<Leaders>, standing: Frozen<Standing>, is_alone: Bool }
 
-// `count` is the last number that was given. If that went to a tie, `last_tie` has its halves'.
-type Numbering { count: Size = 0, last_tie: (Size, Size)? = none }
-
-fn Numbering.of_one(edit self) -> Size {
-  @last_tie = none
-  @count += 1
-  @count
-}
-
-// Ties are made in the order of their cells, so one that goes on has the same halves as the last.
-fn Numbering.of_tie(edit self, earlier: Lead, later: Lead) -> Size {
-  halves = (earlier.number, later.number)
-  if @last_tie != halves { @count += 1 }
-  @last_tie = halves
-  @count
-}
-
-// A tie shares its two halves, since many cells can have a large one that's later beaten.
-pub type Leaders = one(Frozen<Standing>) | tie(Frozen<Leaders>, Frozen<Leaders>)
-
-// Any of the leaders has the scores of them all.
-pub fn Leaders.first(self) -> read Standing {
-  match self {
-    :one(standing) => standing
-    :tie(earlier, _) => earlier.first()
-  }
-}
-
-// Adds the rows of each leader, in solving's order.
-pub fn Leaders.list_rows(self, edit rows: List<Frozen<Rows>>) {
-  match self {
-    :one(standing) => rows.push(standing.rows)
-    :tie(earlier, later) => {
-      earlier.list_rows(edit rows)
-      later.list_rows(edit rows)
-    }
-  }
+// Says whether the same combinations tie in both, and in the same way. Where their scores are only
+// approached they have no best, so the same ones can be a tie in one cell and not in the next.
+pub fn Lead.is_same_tie(self, other: Lead) -> Bool {
+  @leaders.only() is none
+    and @leaders.is_same_as(other.leaders)
+    and are_reached(@standing.scores) == are_reached(other.standing.scores)
 }
 
 // Divides the values that are in some reach into cells with one lead each, in no particular order.
 pub fn rank(question: Question, reaches: [Reach]) -> List<Lead> {
-  var numbering = Numbering {}
-  ranked(question, reaches, edit numbering)
+  var roster = Roster()
+  ranked(question, reaches, edit roster)
 }
 
-fn ranked(question: Question, reaches: [Reach], edit numbering: Numbering) -> List<Lead> {
+fn ranked(question: Question, reaches: [Reach], edit roster: Roster) -> List<Lead> {
   if reaches.is_empty() { return [] }
   if reaches is [only] {
-    number = numbering.of_one()
+    leaders = roster.one(Frozen.of(question.model.row_names(only.combination)))
     return standings(question, only).map(standing => {
-      leaders = Frozen.of(Leaders.one(Frozen.of(standing)))
-      Lead { cell: standing.cell, leaders, number, is_alone: true }
+      Lead { cell: standing.cell, leaders, standing: Frozen.of(standing), is_alone: true }
     })
   }
 
   half = reaches.size / 2
 
   // allow(may-not-terminate): each call has half of the reaches, so there are under 64 levels.
-  earlier = ranked(question, reaches[..half], edit numbering)
-  later = ranked(question, reaches[half..], edit numbering)
-  merged(earlier, later, edit numbering)
+  earlier = ranked(question, reaches[..half], edit roster)
+  later = ranked(question, reaches[half..], edit roster)
+  merged(earlier, later, edit roster)
 }
 
-fn merged(earlier: [Lead], later: [Lead], edit numbering: Numbering) -> List<Lead> {
+fn merged(earlier: [Lead], later: [Lead], edit roster: Roster) -> List<Lead> {
   cells = Cells.new(earlier.map(lead => lead.cell) + later.map(lead => lead.cell))
   (ours, theirs) = (leads_by_cell(cells, earlier), leads_by_cell(cells, later))
   var leads = List<Lead>()
   for at in 0..cells.count() {
     cell = cells.range(at)
     match (ours[at], theirs[at]) {
-      (some(a), some(b)) => leads.append(contest(earlier[a], later[b], cell, edit numbering))
+      (some(a), some(b)) => leads.append(contest(earlier[a], later[b], cell, edit roster))
       (some(a), none) => leads.push(Lead { ..earlier[a], cell })
       (none, some(b)) => leads.push(Lead { ..later[b], cell })
       (none, none) => {}
     }
   }
 
+  roster.forget_ties()
   leads
 }
 
@@ -108,19 +76,19 @@ pub fn leads_by_cell(cells: Cells, leads: [Lead]) -> List<Size?> {
 }
 
 // Says who leads in each part of a cell in which both of these are consistent.
-fn contest(earlier: Lead, later: Lead, cell: Range, edit numbering: Numbering) -> List<Lead> {
-  (ours, theirs) = (earlier.leaders.first().scores, later.leaders.first().scores)
+fn contest(earlier: Lead, later: Lead, cell: Range, edit roster: Roster) -> List<Lead> {
+  (ours, theirs) = (earlier.standing.scores, later.standing.scores)
   parts_of(cell, turning_point(ours, theirs)).map(part => {
     order = compare_scores(ours, theirs, part.example() else panic("a cell isn't empty"))
-    (leaders, number) = if order < 0 {
-      (earlier.leaders, earlier.number)
+    (leaders, standing) = if order < 0 {
+      (earlier.leaders, earlier.standing)
     } else if order > 0 {
-      (later.leaders, later.number)
+      (later.leaders, later.standing)
     } else {
-      (Frozen.of(Leaders.tie(earlier.leaders, later.leaders)), numbering.of_tie(earlier, later))
+      (roster.tie(earlier.leaders, later.leaders), earlier.standing)
     }
 
-    Lead { cell: part, leaders, number, is_alone: false }
+    Lead { cell: part, leaders, standing, is_alone: false }
   })
 }
 

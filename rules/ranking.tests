@@ -1,3 +1,4 @@
+import ./answer { Rows }
 import ./layout
 import ./model { Model }
 
@@ -36,7 +37,7 @@ test "a score that isn't reached loses to one that is, unless it's lower" {
 }
 
 // Any of these rows can beat a tie, join it, or just put a boundary in it.
-test "neighbors have the same number exactly when they have the same leaders" (
+test "two leads have the same leaders exactly when they list the same rows" (
   rows: [(u8, u8, Bool); 7],
 ) {
   var text = "input x\nquantity y\ntable t\n"
@@ -48,9 +49,9 @@ test "neighbors have the same number exactly when they have the same leaders" (
   model = Model.new(layout.parse("{text}prefer lowest y"))
   question = Question(model, "x", [], Range {})
   leads = rank(question, question.reaches())
-  for at in 1..leads.size {
-    (earlier, later) = (leads[at - 1], leads[at])
-    if earlier.cell.high.limit() != later.cell.low.limit() { continue }
-    expect (earlier.number == later.number) == (earlier.names() == later.names())
+  for ours in leads {
+    for theirs in leads {
+      expect ours.leaders.is_same_as(theirs.leaders) == (ours.names() == theirs.names())
+    }
   }
 }

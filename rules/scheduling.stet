@@ -88,7 +88,7 @@ fn find_pieces(question: Question, leads: [Lead]) -> List<Piece> {
     if cell > start
         and positions[cell - 1] is some(previous)
         and positions[cell] is some(at)
-        and is_same_tie(leads[previous], leads[at]) {
+        and leads[previous].is_same_tie(leads[at]) {
       pieces[pieces.size - 1].range.high = range.high
     } else {
       kind = if positions[cell] is some(at) {
@@ -106,23 +106,16 @@ fn find_pieces(question: Question, leads: [Lead]) -> List<Piece> {
   pieces
 }
 
-// A large tie can go on through many cells, so it's only listed in the first.
-fn is_same_tie(earlier: Lead, later: Lead) -> Bool {
-  earlier.number == later.number
-    and later.leaders is :tie(_, _)
-    and are_reached(earlier.leaders.first().scores) == are_reached(later.leaders.first().scores)
-}
-
 fn kind_of(lead: Lead, model: Model) -> Kind {
-  first = lead.leaders.first()
-  if lead.leaders is :one(_) and first.formulas is some(lines) {
-    var settled = Settled { rows: first.rows.value, formulas: Map() }
+  standing = lead.standing
+  if lead.leaders.only() is some(rows) and standing.formulas is some(lines) {
+    var settled = Settled { rows, formulas: Map() }
     for at, quantity in model.quantities { settled.formulas[quantity.name] = lines[at] }
-    return if lead.is_alone and first.is_only { :only(settled) } else { :preferred(settled) }
+    return if lead.is_alone and standing.is_only { :only(settled) } else { :preferred(settled) }
   }
 
   if model.preferences.is_empty() { return :no_preference }
-  if not are_reached(first.scores) { return :no_best }
+  if not are_reached(standing.scores) { return :no_best }
   var tied = List<Frozen<Rows>>()
   lead.leaders.list_rows(edit tied)
   tied.shrink_to_fit()  // Many pieces can each keep a long list, so spare room adds up.

@@ -5,14 +5,12 @@ import ../math/fraction { Fraction }
 import ../math/limits { Axes, Extreme, Limit, limits }
 import ../math/line { Line }
 import ../math/range { Range }
-import ./answer { Rows }
 import ./model { Model, ParsedPreference }
 import ./question { Question, Reach, Trial }
 
 // What's true of a combination all through a cell, which is one value or a range with open ends.
 pub data Standing {
   cell: Range,
-  rows: Frozen<Rows>,
   // This is false if the rows have leeway, even if the preferences take it away.
   is_only: Bool,
   // How well the combination can do by each preference in turn, where lower is better. The list
@@ -28,13 +26,12 @@ data Narrowing { range: Range, trial: Trial, scores: List<Limit> }
 // Divides a reach into cells with one standing each, in no particular order.
 pub fn standings(question: Question, reach: Reach) -> List<Standing> {
   model = question.model
-  rows = Frozen.of(model.row_names(reach.combination))
   trial = question.trial(reach.combination)
   var found = List<Standing>()
   for whole in cells_of(reach.range) {
     if only_outcome(model, trial, whole) is some(formulas) {
       scores = model.preferences.map(wish => score(wish, model, reach.combination, formulas))
-      found.push(Standing { cell: whole, rows, is_only: true, scores, formulas })
+      found.push(Standing { cell: whole, is_only: true, scores, formulas })
       continue
     }
 
@@ -46,7 +43,7 @@ pub fn standings(question: Question, reach: Reach) -> List<Standing> {
     for part in parts {
       for cell in cells_of(part.range) {
         formulas = only_outcome(model, part.trial, cell)
-        found.push(Standing { cell, rows, is_only: false, scores: part.scores, formulas })
+        found.push(Standing { cell, is_only: false, scores: part.scores, formulas })
       }
     }
   }

@@ -131,6 +131,15 @@ test "there's no best where the best value is never reached" {
   ]
 }
 
+test "the same rows can have no best up to a boundary, and tie after it" {
+  row = "credit <= 20 and credit < cart"
+  rules = credit.replace("use | 0 <= credit <= 20 and credit <= 25% * cart", "a | {row}\nb | {row}")
+  expect schedule(rules) == [
+    "0 <= cart <= 20: several outcomes, with no best",
+    "cart > 20: several outcomes, tied [store: a] and [store: b]",
+  ]
+}
+
 test "one combination ties with itself if the preferences leave it leeway" {
   expect printed(Rules.parse("{shares}\nprefer earliest split").schedule("pot"), "pot") == [
     "pot < 10: no outcome",
