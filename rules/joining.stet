@@ -1,17 +1,54 @@
-// Decides whether two neighbors in a schedule can be one piece.
+// Adds pieces to a schedule, and joins neighbors that can be one piece.
+
+part proofs/joining
 
 import ../math/fraction { Fraction }
 import ../math/line { Line }
-import ../math/places { only_value }
+import ../math/number { Number }
+import ../math/places { lies_alike, only_value }
 import ../math/range { Range }
 import ./answer { Kind, Piece, Rows, Settled, Values }
 import ./preference { Match, best }
 import ./promises/schedules { choose_alike }
 import ./question { Question }
+import ./runs { are_adjacent, is_before_end, is_past_start }
+
+// Adds a piece, or joins it to the one before it if one kind suits both. Formulas only have to suit
+// the values that the input can have, which `places` may limit. The pieces come in order, so a
+// value that would suit the pieces on both sides of it goes with the lower one.
+pub fn append_piece(
+  edit pieces: List<Piece>,
+  take range: Range,
+  take kind: Kind,
+  question: Question,
+  places: Size?,
+) {
+  claim is_appended(pieces, old pieces, old range)
+  claim keeps_kinds(pieces, old pieces, old kind)
+
+  piece = Piece { kind: narrowed_to(range, kind), range }
+  if edit pieces.last() is some(last) and joint_kind(last, piece, question, places) is some(both) {
+    last = Piece { range: Range { low: last.range.low, high: piece.range.high }, kind: both }
+  } else {
+    pieces.push(piece)
+  }
+}
+
+// Where the range has just one value, this works that value into the formulas.
+fn narrowed_to(range: Range, take kind: Kind) -> Kind {
+  claim choose_alike(result, old kind)
+
+  if range.is_single()
+      and range.low.limit() is some(value)
+      and edit kind is :only(settled) | :preferred(settled) {
+    for _, edit formula in settled.formulas { formula = Line.flat(formula.value_at(value)) }
+  }
+
+  kind
+}
 
 // Returns a kind that suits both pieces, or none if the kind, the rows or a formula has to change.
-// Formulas only have to suit the values that the input can have, which `places` may limit.
-pub fn joint_kind(earlier: Piece, later: Piece, question: Question, places: Size?) -> Kind? {
+fn joint_kind(earlier: Piece, later: Piece, question: Question, places: Size?) -> Kind? {
   claim if result is some(kind) {
     choose_alike(kind, earlier.kind) and choose_alike(kind, later.kind)
   }

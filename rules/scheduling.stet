@@ -1,21 +1,17 @@
 // Finds what solving chooses at every value of one input, and what that comes to, without sampling.
 
-part proofs/scheduling
-
 import ../math/cells { Cells, uncovered }
-import ../math/line { Line }
-import ../math/number { Number }
-import ../math/places { ends_fit, lies_alike, to_places }
-import ../math/range { Range }
 import ./answer { Kind, Piece, Rows, Settled }
-import ./joining { joint_kind }
+import ./joining { append_piece, one_more_is_kept, stand_for }
 import ./jumping { differ_only_in_jumps, with_jumps }
 import ./model { Model }
 import ./promises/jumps { have_true_jumps, meet }
 import ./promises/ranges { are_true_gaps, divide }
-import ./promises/schedules { are_rounded, choose_alike, gaps_among, keep_choices, ranges_of }
+import ./promises/schedules { are_rounded, gaps_among, keep_choices, ranges_of }
 import ./question { Question }
 import ./ranking { Lead, leads_by_cell, rank }
+import ./rounding { in_places }
+import ./runs { are_adjacent, find_runs }
 import ./standing { are_reached }
 
 pub fn schedule(question: Question, places: Size?) -> List<Piece> {
@@ -50,7 +46,7 @@ pub fn schedule(question: Question, places: Size?) -> List<Piece> {
 fn exact_pieces(question: Question) -> List<Piece> {
   spec within = question.within
 
-  claim divide(ranges_of(result), within, none) and are_adjacent(result)
+  claim divide(ranges_of(result), within, none) and are_adjacent(ranges_of(result))
   claim are_true_gaps(
     gaps_among(result),
     question.model,
@@ -71,36 +67,30 @@ fn exact_pieces(question: Question) -> List<Piece> {
 }
 
 fn find_pieces(question: Question, leads: [Lead]) -> List<Piece> {
-  claim divide(ranges_of(result), question.within, none) and are_adjacent(result)
+  claim divide(ranges_of(result), question.within, none) and are_adjacent(ranges_of(result))
 
   cells = Cells.new(leads.map(lead => lead.cell) + [question.within])
   positions = leads_by_cell(cells, leads)
-  (start, end) = cells.run_of(question.within)
+
+  // A large tie can go on through many cells, so those are one run, for which it's listed once.
+  runs = find_runs(cells, question.within, (first, cell) => {
+    positions[first] is some(a) and positions[cell] is some(b) and leads[a].is_same_tie(leads[b])
+  })
+
+  spec parts = runs.map(run => run.range)
   var pieces = List<Piece>()
-  if end < start { return pieces }
-  for cell in start..end + 1 {
-    // The pieces so far cover each earlier cell once.
-    invariant fill(pieces, cells, start, cell)
+  for at, run in take runs {
+    invariant stand_for(pieces, parts, at, none)
+    invariant are_adjacent(ranges_of(pieces)) and (at > 0) == (pieces.size > 0)
 
-    range = cells.range(cell)
-    spec before = pieces
-    spec added = range
-    if cell > start
-        and positions[cell - 1] is some(previous)
-        and positions[cell] is some(at)
-        and leads[previous].is_same_tie(leads[at]) {
-      pieces[pieces.size - 1].range.high = range.high
-    } else {
-      kind = if positions[cell] is some(at) {
-        kind_of(leads[at], question.model)
-      } else {
-        Kind.no_outcome
-      }
-
-      append_piece(edit pieces, Piece { range, kind: narrowed_to(range, kind) }, question, none)
+    kind = match positions[run.first] {
+      some(position) => kind_of(leads[position], question.model)
+      none => Kind.no_outcome
     }
 
-    proof fill_grows(pieces, before, added, cells, start, cell)
+    spec before = pieces
+    append_piece(edit pieces, run.range, kind, question, none)
+    proof one_more_is_kept(pieces, before, parts[at], parts, at, none)
   }
 
   pieces
@@ -120,57 +110,4 @@ fn kind_of(lead: Lead, model: Model) -> Kind {
   lead.leaders.list_rows(edit tied)
   tied.shrink_to_fit()  // Many pieces can each keep a long list, so spare room adds up.
   :tied(tied)
-}
-
-// Where the range has just one value, this works that value into the formulas.
-fn narrowed_to(range: Range, take kind: Kind) -> Kind {
-  claim choose_alike(result, old kind)
-
-  if range.is_single()
-      and range.low.limit() is some(value)
-      and edit kind is :only(settled) | :preferred(settled) {
-    for _, edit formula in settled.formulas { formula = Line.flat(formula.value_at(value)) }
-  }
-
-  kind
-}
-
-// Rounds the ends of the pieces, and leaves out any that has no value with these places. That can
-// bring two pieces together that say the same.
-fn in_places(take pieces: List<Piece>, question: Question, places: Size) -> List<Piece> {
-  proved require are_adjacent(pieces)
-  claim every whole: Range {
-    if divide(ranges_of(old pieces), whole, none) { divide(ranges_of(result), whole, places) }
-  }
-
-  claim are_rounded(ranges_of(result), places)
-  claim keep_choices(result, old pieces, places)
-
-  var kept = List<Piece>()
-  for at, piece in take pieces {
-    invariant stand_for(kept, old pieces, at, places)
-    invariant keep_choices(kept, old pieces, places)
-    invariant every done in kept { ends_fit(done.range, places) }
-
-    range = to_places(piece.range, places) else continue
-    spec before = kept
-    spec added = range
-    append_piece(edit kept, Piece { range, kind: narrowed_to(range, piece.kind) }, question, places)
-    proof one_more_is_kept(kept, before, added, old pieces, at, places)
-  }
-
-  kept
-}
-
-// Joins a piece to the one before it, if one kind suits both. The pieces come in order, so a
-// value that would suit the pieces on both sides of it goes with the lower one.
-fn append_piece(edit pieces: List<Piece>, take piece: Piece, question: Question, places: Size?) {
-  claim is_appended(pieces, old pieces, (old piece).range)
-  claim keeps_kinds(pieces, old pieces, (old piece).kind)
-
-  if edit pieces.last() is some(last) and joint_kind(last, piece, question, places) is some(kind) {
-    last = Piece { range: Range { low: last.range.low, high: piece.range.high }, kind }
-  } else {
-    pieces.push(piece)
-  }
 }
