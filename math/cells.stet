@@ -4,7 +4,7 @@ part proofs/cells
 
 import ./fraction { Fraction }
 import ./number { Number, are_chained, equals_compare_alike }
-import ./range { Range }
+import ./range { Bound, Range }
 
 // Cell 2n + 1 is just cuts[n], and the even cells are what lies between, before and after the cuts.
 pub type Cells { cuts: List<Fraction> }
@@ -50,19 +50,32 @@ pub fn Cells.count(self) -> Size {
   2 * @cuts.size + 1
 }
 
-pub fn Cells.range(self, cell: Size) -> Range {
+pub fn Cells.range(self, cell: Size) -> Range { @range_of_run(cell, cell) }
+
+pub fn Cells.range_of_run(self, first: Size, last: Size) -> Range {
   claim every number: Number {
-    number.is_in(Range { low: result.low }) == (@cell_of(number) >= cell)
-      and number.is_in(Range { high: result.high }) == (@cell_of(number) <= cell)
+    number.is_in(Range { low: result.low }) == (@cell_of(number) >= first)
+      and number.is_in(Range { high: result.high }) == (@cell_of(number) <= last)
   }
 
-  next = cell / 2
   proof cells_follow_each_cut(@cuts)
-  if cell % 2 == 1 { return Range.between(@cuts[next], @cuts[next]) }
-  Range {
-    low: if next == 0 { :unbounded } else { :excluding(@cuts[next - 1]) },
-    high: if next == @cuts.size { :unbounded } else { :excluding(@cuts[next]) },
+  low: Bound = if first == 0 {
+    :unbounded
+  } else if first % 2 == 1 {
+    :including(@cuts[first / 2])
+  } else {
+    :excluding(@cuts[first / 2 - 1])
   }
+
+  high: Bound = if last == 2 * @cuts.size {
+    :unbounded
+  } else if last % 2 == 1 {
+    :including(@cuts[last / 2])
+  } else {
+    :excluding(@cuts[last / 2])
+  }
+
+  Range { low, high }
 }
 
 // Returns the first and last cells of a range that the line was cut for. If the range is empty, the
@@ -70,6 +83,12 @@ pub fn Cells.range(self, cell: Size) -> Range {
 pub fn Cells.run_of(self, range: Range) -> (Size, Size) {
   claim every number: Number {
     number.is_in(range) == (result.0 <= @cell_of(number) <= result.1)
+  }
+
+  // Many ranges have one value, and one search does for both of their ends.
+  if range.low is :including(cut) and range.high == range.low {
+    cell = @cell_of_cut(cut)
+    return (cell, cell)
   }
 
   first = match range.low {
@@ -144,13 +163,4 @@ pub fn uncovered(ranges: [Range], whole: Range) -> List<Range> {
 
   if next <= end { parts.push(cells.range_of_run(next, end)) }
   parts
-}
-
-pub fn Cells.range_of_run(self, first: Size, last: Size) -> Range {
-  claim every number: Number {
-    number.is_in(Range { low: result.low }) == (@cell_of(number) >= first)
-      and number.is_in(Range { high: result.high }) == (@cell_of(number) <= last)
-  }
-
-  Range { low: @range(first).low, high: @range(last).high }
 }

@@ -7,8 +7,10 @@ import ../math/fraction { Fraction }
 import ../math/line { Line, height_at }
 import ../math/number { Number, equals_chains }
 import ../math/range { Range }
-import ./answer { Piece, Settled, Values }
-import ./promises/jumps { are_baselines, are_jumps_from, are_true_jumps, have_true_jumps, is_jump }
+import ./answer { Piece, Rows, Settled, Values }
+import ./promises/jumps {
+  are_baselines, are_jumps_from, are_true_jumps, have_true_jumps, is_jump, rows_come_to,
+}
 import ./promises/schedules { ranges_of }
 import ./question { Question }
 
@@ -48,23 +50,30 @@ fn find_baselines(before: Settled, earlier: Range, start: Fraction, question: Qu
 
   claim are_baselines(result, before, earlier, start, model, question.input, question.others)
 
+  // A piece of one value shows no slope, and with places the next one can start a step later.
+  stops_short = earlier.is_single() and not earlier.has(start)
+  of_rows = if stops_short { baselines_of_rows(before.rows, start, question) } else { none }
   var baselines = Values()
-  for name, formula in before.formulas { baselines[name] = formula.value_at(start) }
-
-  // A piece of one value shows no slope, and with places the next one can start a step later. So
-  // its rows are asked instead, for each quantity that circular formulas don't leave open.
-  if earlier.is_single() and not earlier.has(start) {
-    var trial = question.trial(question.model.combination_of(before.rows))
-    trial.demands.conditions.clear()
-    if trial.at(start) is some(found) {
-      values = found.values_without_leeway(question.model)
-      for name, edit baseline in baselines {
-        if values.get(name) is some(value) { baseline = value }
-      }
-    }
+  for name, formula in before.formulas {
+    baselines[name] = of_rows?.get(name) else formula.value_at(start)
   }
 
   baselines
+}
+
+// Returns what the rows come to with their conditions aside, or none if their formulas have no
+// solution there. A quantity is left out if circular formulas give it many values.
+fn baselines_of_rows(rows: Rows, start: Fraction, question: Question) -> Values? {
+  claim if result is some(baselines) {
+    every name, baseline in baselines {
+      rows_come_to(baseline, name, rows, start, question.model, question.input, question.others)
+    }
+  }
+
+  var trial = question.trial(question.model.combination_of(rows))
+  trial.demands.conditions.clear()
+  found = try trial.at(start)
+  found.values_without_leeway(question.model)
 }
 
 fn jumps_from(baselines: Values, after: Settled, start: Fraction) -> Values {

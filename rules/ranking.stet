@@ -33,9 +33,13 @@ fn ranked(question: Question, reaches: [Reach], edit roster: Roster) -> List<Lea
   if reaches.is_empty() { return [] }
   if reaches is [only] {
     leaders = roster.one(Frozen.of(question.model.row_names(only.combination)))
-    return standings(question, only).map(standing => {
-      Lead { cell: standing.cell, leaders, standing: Frozen.of(standing), is_alone: true }
-    })
+    var leads = List<Lead>()
+    for standing in take standings(question, only) {
+      cell = standing.cell
+      leads.push(Lead { cell, leaders, standing: Frozen.of(standing), is_alone: true })
+    }
+
+    return leads
   }
 
   half = reaches.size / 2
