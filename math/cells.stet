@@ -81,6 +81,7 @@ pub fn Cells.range_of_run(self, first: Size, last: Size) -> Range {
 // Returns the first and last cells of a range that the line was cut for. If the range is empty, the
 // last comes before the first.
 pub fn Cells.run_of(self, range: Range) -> (Size, Size) {
+  claim result.1 < @count()
   claim every number: Number {
     number.is_in(range) == (result.0 <= @cell_of(number) <= result.1)
   }

@@ -9,10 +9,12 @@ import ../math/number { Number, equals_chains }
 import ../math/range { Range }
 import ./answer { Piece, Rows, Settled, Values }
 import ./promises/jumps {
-  are_baselines, are_jumps_from, are_true_jumps, have_true_jumps, is_jump, rows_come_to,
+  are_baselines, are_jumps_from, are_true_jumps, ends_at, have_true_jumps, is_jump, meet,
+  rows_come_to,
 }
 import ./promises/schedules { ranges_of }
 import ./question { Question }
+import ./runs { are_adjacent, is_before_end, is_past_start }
 
 pub fn with_jumps(take pieces: List<Piece>, question: Question) -> List<Piece> {
   claim ranges_of(result) == ranges_of(old pieces)
@@ -104,4 +106,38 @@ fn jump(baseline: Fraction, formula: Line, start: Fraction) -> Fraction? {
   proof equals_chains(Number.of(value), height_at(formula, start), landing)
   proof equals_chains(Number.of(value), height_at(formula, start), Number.of(baseline))
   if amount.numerator.is_zero() { none } else { amount }
+}
+
+pub proof fn adjacent_pieces_meet(pieces: [Piece]) {
+  require are_adjacent(ranges_of(pieces))
+  claim meet(pieces)
+
+  prove every at in 1..pieces.size {
+    if pieces[at].range.low is :including(start) | :excluding(start) {
+      ends_at(pieces[at - 1].range, start)
+    }
+  } by {
+    neighbors_meet(pieces[at - 1].range, pieces[at].range)
+  }
+}
+
+// Ends that differed would leave a number between them in both ranges, or in neither.
+proof fn neighbors_meet(earlier: Range, later: Range) {
+  require every number: Number {
+    is_past_start(number, later) != is_before_end(number, earlier)
+  }
+
+  claim if later.low is :including(start) | :excluding(start) { ends_at(earlier, start) }
+
+  if later.low is :including(start) | :excluding(start) {
+    between = match earlier.high {
+      :unbounded => Number { top: start.top() + 1, bottom: start.bottom() }
+      :including(end) | :excluding(end) => Number {
+        top: start.top() + end.top(),
+        bottom: start.bottom() + end.bottom(),
+      }
+    }
+
+    prove is_past_start(between, later) != is_before_end(between, earlier)
+  }
 }

@@ -10,27 +10,42 @@ import ../math/number { Number, equals_lie_alike }
 import ../math/range { Range }
 import ./answer { Count, Stretch }
 import ./meaning { picks_from }
-import ./promises/maps { hide_no_rows }
+import ./promises/maps { hide_no_rows, suits }
 import ./promises/ranges { are_true_gaps, divide }
-import ./question { Question, Reach }
-import ./runs { find_runs }
+import ./question { Question, Reach, are_combinations }
+import ./runs { find_runs, go_on }
 
 pub fn map(question: Question) -> List<Stretch> {
   claim divide(result.map(stretch => stretch.range), question.within, none)
   claim hide_no_rows(result, question.model, question.input, question.others)
+  claim if question.reaches() returns reaches {
+    every stretch in result {
+      every number: Number {
+        if number.is_in(stretch.range) {
+          (stretch.count == :no_outcome) == every reach in reaches { not number.is_in(reach.range) }
+        }
+      }
+    }
+  }
 
   reaches = question.reaches()
   cells = Cells.new(reaches.map(reach => reach.range) + [question.within])
   members = members_by_cell(cells, reaches)
-  counts = List.filled_by(members.size, cell => match members[cell][..] {
-    [] => Count.no_outcome
-    [only] => count_in(question, reaches[only].combination, cells.range(cell))
-    else => Count.several
+  counts = counts_by_cell(cells, members, question, reaches)
+  goes_on = List.filled_by(cells.count(), cell => {
+    cell > 0 and counts[cell - 1] == counts[cell] and members[cell - 1] == members[cell]
   })
 
-  runs = find_runs(cells, question.within, (first, cell) => {
-    counts[first] == counts[cell] and members[first] == members[cell]
-  })
+  runs = find_runs(cells, question.within, goes_on)
+  prove every run in runs {
+    every number: Number {
+      if number.is_in(run.range) {
+        number.is_in(question.within) and are_members_at(members[run.first], number, reaches)
+      }
+    }
+  } by {
+    members_go_on(members, goes_on, run.first, cells.cell_of(number))
+  }
 
   runs.map(run => {
     rows = members[run.first].map(member => question.model.row_names(reaches[member].combination))
@@ -48,6 +63,7 @@ pub fn gaps(question: Question) -> List<Range> {
 
 // Lists the positions of the reaches that each cell is in.
 fn members_by_cell(cells: Cells, reaches: [Reach]) -> List<List<Size>> {
+  claim result.size == cells.count()
   claim every cell in 0..result.size { are_members_of(result[cell], cell, cells, reaches) }
 
   var members = List.filled(cells.count(), List<Size>())
@@ -61,6 +77,28 @@ fn members_by_cell(cells: Cells, reaches: [Reach]) -> List<List<Size>> {
   }
 
   members
+}
+
+fn counts_by_cell(
+  cells: Cells,
+  members: [List<Size>],
+  question: Question,
+  reaches: [Reach],
+) -> List<Count> {
+  proved require are_combinations(reaches, question.model)
+  claim result.size == members.size
+  claim every cell, count in result { suits(count, members[cell].size) }
+
+  var counts = List<Count>()
+  for cell, consistent in members {
+    counts.push(match consistent[..] {
+      [] => :no_outcome
+      [only] => count_in(question, reaches[only].combination, cells.range(cell))
+      else => :several
+    })
+  }
+
+  counts
 }
 
 // Says whether one combination has one outcome or infinitely many in a cell. Its solutions form a

@@ -7,7 +7,8 @@ fn between(low: Int, high: Int) -> Range {
 // The line is cut at 1, 2 and 3, and each of its seven cells has a letter.
 fn summary(letters: Str, whole: Range) -> List<Text> {
   cells = Cells.new([between(1, 2), between(2, 3)])
-  find_runs(cells, whole, (first, cell) => letters[first] == letters[cell])
+  goes_on = List.filled_by(7, cell => cell > 0 and letters[cell - 1] == letters[cell])
+  find_runs(cells, whole, goes_on)
     .map(run => { "{run.range.describe("x")}: {Char(letters[run.first])}" })
 }
 

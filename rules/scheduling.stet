@@ -1,10 +1,11 @@
 // Finds what solving chooses at every value of one input, and what that comes to, without sampling.
 
 import ../math/cells { Cells, uncovered }
+import ../math/linear { Point }
 import ./answer { Kind, Piece, Rows, Settled }
 import ./joining { append_piece, one_more_is_kept, stand_for }
-import ./jumping { differ_only_in_jumps, with_jumps }
-import ./model { Model }
+import ./jumping { adjacent_pieces_meet, differ_only_in_jumps, with_jumps }
+import ./model { Combination, Model }
 import ./promises/jumps { have_true_jumps, meet }
 import ./promises/ranges { are_true_gaps, divide }
 import ./promises/schedules { are_rounded, gaps_among, keep_choices, ranges_of }
@@ -38,8 +39,26 @@ pub fn schedule(question: Question, places: Size?) -> List<Piece> {
     if piece.kind is :no_outcome { gaps_among(pieces).has(piece.range) }
   }
 
+  prove have_empty_gaps(pieces, question, none)
+  proof adjacent_pieces_meet(pieces)
   shown = if places is some(count) { in_places(pieces, question, count) } else { pieces }
+  prove have_empty_gaps(shown, question, places)
   with_jumps(shown, question)
+}
+
+// Nothing is consistent at a possible value that's in a piece with no outcome.
+spec fn have_empty_gaps(pieces: [Piece], question: Question, places: Size?) -> Bool {
+  every piece in pieces {
+    every combination: Combination {
+      every point: Point {
+        if piece.kind is :no_outcome
+            and question.fits(combination, point)
+            and point.exact(question.column).is_possible(places) {
+          not point.exact(question.column).is_in(piece.range)
+        }
+      }
+    }
+  }
 }
 
 // Returns the pieces with no rounding and no jumps.
@@ -73,10 +92,14 @@ fn find_pieces(question: Question, leads: [Lead]) -> List<Piece> {
   positions = leads_by_cell(cells, leads)
 
   // A large tie can go on through many cells, so those are one run, for which it's listed once.
-  runs = find_runs(cells, question.within, (first, cell) => {
-    positions[first] is some(a) and positions[cell] is some(b) and leads[a].is_same_tie(leads[b])
+  goes_on = List.filled_by(cells.count(), cell => {
+    cell > 0
+      and positions[cell - 1] is some(previous)
+      and positions[cell] is some(at)
+      and leads[previous].is_same_tie(leads[at])
   })
 
+  runs = find_runs(cells, question.within, goes_on)
   spec parts = runs.map(run => run.range)
   var pieces = List<Piece>()
   for at, run in take runs {

@@ -59,11 +59,12 @@ pub fn are_reached(scores: [Limit]) -> Bool { scores.all(score => score is :reac
 // there's just one at each, and they lie on a straight line.
 fn only_outcome(model: Model, trial: Trial, cell: Range) -> List<Line>? {
   x = cell.example() else panic("a cell isn't empty")
-  fit = trial.at(x)?.fit else panic("a combination is consistent all through its reach")
+  fit = (copy trial).at(x)?.fit else panic("a combination is consistent all through its reach")
   if not fit.is_only { return none }
   later = Range { low: :excluding(x), high: cell.high }.example()
     else return model.quantities.map(quantity => Line.flat(fit.point.value(quantity.column)))
-  other = trial.at(later)?.fit.point else panic("a combination is consistent all through its reach")
+  other = (copy trial).at(later)?.fit.point
+    else panic("a combination is consistent all through its reach")
   model.quantities.map(quantity => {
     Line.through(x, fit.point.value(quantity.column), later, other.value(quantity.column))
   })

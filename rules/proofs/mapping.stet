@@ -19,3 +19,14 @@ spec fn are_members_of(members: [Size], cell: Int, cells: Cells, reaches: [Reach
     if cells.cell_of(number) == cell { are_members_at(members, number, reaches) }
   }
 }
+
+proof fn members_go_on(members: [List<Size>], goes_on: [Bool], first: Int, last: Int) {
+  require first <= last, members.size == goes_on.size, go_on(goes_on, first, last)
+  require every cell in 1..members.size {
+    if goes_on[cell] { members[cell - 1] == members[cell] }
+  }
+
+  claim members[first] == members[last]
+
+  if first < last { members_go_on(members, goes_on, first, last - 1) }
+}
