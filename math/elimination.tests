@@ -3,11 +3,7 @@ import random
 import tasks
 import ./formula { fixed_at }
 import ./fraction { Fraction }
-
-// The terms are a constant, and then the coefficients of x, y and so on.
-fn says(terms: [Int], relation: Relation) -> Constraint {
-  Constraint { terms: terms.map(term => Integer.from_int(term)), relation }
-}
+import ./shorthand { says }
 
 fn summary(system: [Constraint]) -> Text {
   match solve(system, 3) {

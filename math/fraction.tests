@@ -1,7 +1,7 @@
+import ./shorthand { number }
+
 type Usd = Decimal(2)
 type NonZero = i16 where it != 0
-
-fn number(text: Str) -> Fraction { Fraction.read(text) else panic("not a number: {text}") }
 
 fn over(top: Int, bottom: Int) -> Fraction {
   ratio(Integer.from_int(top), Integer.from_int(bottom))

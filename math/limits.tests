@@ -4,11 +4,7 @@ import ./formula { fixed_at }
 import ./fraction { Fraction }
 import ./linear { Relation }
 import ./range { Bound }
-
-// The terms are a constant, and then the coefficients of x, y and so on.
-fn says(terms: [Int], relation: Relation) -> Constraint {
-  Constraint { terms: terms.map(term => Integer.from_int(term)), relation }
-}
+import ./shorthand { says }
 
 fn summary(system: [Constraint], extreme: Extreme) -> List<Text> {
   range = range_of(system, 3, 1) else panic("there's a solution")

@@ -1,4 +1,4 @@
-fn number(text: Str) -> Fraction { Fraction.read(text) else panic("not a number: {text}") }
+import ./shorthand { number }
 
 fn line(slope: Str, intercept: Str) -> Line {
   Line { slope: number(slope), intercept: number(intercept) }

@@ -1,4 +1,4 @@
-fn number(text: Str) -> Fraction { Fraction.read(text) else panic("not a number: {text}") }
+import ./shorthand { number }
 
 fn written(range: Range, places: Size) -> Text {
   to_places(range, places)?.describe("x") else "nothing"

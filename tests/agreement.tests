@@ -3,7 +3,7 @@
 import outcomes {
   Bound, Fraction, Kind, Line, Outcome, Piece, Range, Rows, Rules, Settled, Values, Verdict,
 }
-import ./samples { number }
+import ../math/shorthand { number }
 
 // Returns some numbers, with one at and on both sides of each end of these ranges.
 pub fn probes_for(ranges: [Range]) -> List<Fraction> {

@@ -1,7 +1,7 @@
 // A declaration with a stray | is refused, and isn't taken for a row that always fits.
 
 import outcomes { Definition, Row, Rules, Table }
-import ./samples { brief, refusal, solve }
+import ./samples { brief, discounts, refusal, solve }
 
 fn with_postage(table: Str, preference: Str = "prefer lowest total") -> Text {
   """
@@ -28,14 +28,7 @@ test "a | in a comment doesn't count" {
 }
 
 test "a # in a row's name starts a comment" {
-  rules = """
-    input cart
-    quantity total = cart
-    table discount
-      #1 | cart >= 100 | total -= 5
-      none | |
-    """
-
+  rules = discounts("#1 | cart >= 100 | total -= 5\nnone | |")
   expect solve(rules, "cart", "200").verdict is :one(outcome) and brief(outcome) == "none: 200"
   expect refusal(rules.replace("#1", "deal #1")).starts_with("line 4: ")
 }

@@ -3,8 +3,8 @@
 
 import outcomes { Range, Rules }
 import random
+import ../math/shorthand { number }
 import ./agreement { expect_rounded_schedule_to_agree, expect_schedule_to_agree }
-import ./samples { number }
 
 fn one_of(edit rng: random.Rng, options: [Str]) -> Text { options[rng.below(options.size)] }
 

@@ -1,5 +1,6 @@
 import outcomes { Fraction, Line }
-import ./samples { number, solve }
+import ../math/shorthand { number }
+import ./samples { solve }
 
 type Bottom = Int where 1 <= it <= 1_000_000
 data Ratio { top: Int, bottom: Bottom }

@@ -1,5 +1,6 @@
 import outcomes { Range, Rules }
-import ./samples { number, post, shares, shop }
+import ../math/shorthand { number }
+import ./samples { post, shares, shop }
 
 fn gaps(rules: Str, input: Str, within: Range = Range {}) -> List<Text> {
   Rules.parse(rules).gaps(input, within: within).map(gap => gap.describe(input))

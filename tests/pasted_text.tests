@@ -1,7 +1,8 @@
 // The same rules give the same answers, whichever line endings and spaces their text has.
 
 import outcomes { Definition, InvalidRules, Quantity, Row, Rules, Table }
-import ./samples { brief, number, refusal, shop, solve }
+import ../math/shorthand { number }
+import ./samples { brief, refusal, shop, solve }
 
 test "a comment ends with its line" {
   ending = each("\n", "\r\n", "\r", "\u{2028}", "\u{2029}")

@@ -2,15 +2,12 @@
 // on drawn formulas. Nor can a percentage follow a plain number and a /.
 
 import outcomes { Definition, Quantity, Row, Rules, Table }
-import ./samples { brief, number, refusal, solve }
-
-fn discount(rows: Str, start: Str = "cart") -> Text {
-  "input cart\nquantity total = {start}\ntable discount\n{rows}"
-}
+import ../math/shorthand { number }
+import ./samples { brief, discounts, refusal, solve }
 
 // Returns why these rules are refused, which has to be the same as text and as data.
 fn refusal_of(start: Str = "cart", conditions: Str = "", adjustments: Str = "") -> Text {
-  as_text = refusal(discount("bulk | {conditions} | {adjustments}\nnone | total < 100", start))
+  as_text = refusal(discounts("bulk | {conditions} | {adjustments}\nnone | total < 100", start))
   rows: List<Row> = [
     Row { name: "bulk", conditions, adjustments },
     Row { name: "none", conditions: "total < 100" },
@@ -29,7 +26,7 @@ fn refusal_of(start: Str = "cart", conditions: Str = "", adjustments: Str = "") 
 }
 
 fn total_of_240(adjustments: Str) -> Text {
-  :one(outcome) = solve(discount("only | | {adjustments}"), "cart", "240").verdict
+  :one(outcome) = solve(discounts("only | | {adjustments}"), "cart", "240").verdict
     else panic("the row always fits")
   outcome.values["total"].text()
 }
@@ -69,7 +66,7 @@ test total_of_240 {
 }
 
 test "a percentage that's taken from a plain number is a plain number too" {
-  rules = discount("near | total >= 100 - 10%")
+  rules = discounts("near | total >= 100 - 10%")
   expect solve(rules, "cart", "99.9").verdict is :one(outcome) and brief(outcome) == "near: 99.9"
   answer = solve(rules, "cart", "95")
   expect answer.verdict is :no_outcome

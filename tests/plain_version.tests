@@ -3,9 +3,9 @@
 // no code with the package.
 
 import outcomes { Answer, Bound, Count, Fraction, Outcome, Range, Reason, RowCondition, Rules }
+import ../math/shorthand { number }
 import ./agreement { expect_rounded_schedule_to_agree, expect_schedule_to_agree, probes_for }
 import ./regions { Axis, Direction, Level, Region, Side }
-import ./samples { number }
 
 type Weight = Int where -2 <= it <= 2
 type Amount = Int where -4 <= it <= 4

@@ -1,6 +1,7 @@
 // Rules and helpers that several tests share.
 
-import outcomes { Answer, Fraction, Outcome, Rules }
+import outcomes { Answer, Fraction, Outcome, Range, Rules }
+import ../math/shorthand { number }
 
 // A discount can drop an order below the threshold that earned it.
 pub const shop = """
@@ -33,7 +34,23 @@ pub const shares = """
     fair | mine >= 3 and yours >= 7
   """
 
-pub fn number(text: Str) -> Fraction { Fraction.read(text) else panic("not a number: {text}") }
+// Rules in which these rows adjust the total of a cart.
+pub fn discounts(rows: Str, start: Str = "cart") -> Text {
+  "input cart\nquantity total = {start}\ntable discount\n{rows}"
+}
+
+pub fn at_least(low: Int) -> Range { Range { low: :including(Fraction.from_int(low)) } }
+
+// Returns each piece as it prints.
+pub fn schedule(
+  rules: Str,
+  input: Str = "cart",
+  others: [(Str, Fraction)] = [],
+  within: Range = at_least(0),
+  places: Size? = none,
+) -> List<Text> {
+  Rules.parse(rules).schedule(input, others, within, places).map(piece => piece.describe(input))
+}
 
 pub fn solve(rules: Str, input: Str, value: Str) -> Answer {
   Rules.parse(rules).solve([(input, number(value))])

@@ -1,15 +1,6 @@
-import outcomes { Line, Piece, Range, Rules }
-import ./samples { number, shares, shop }
-
-fn from_zero() -> Range { Range { low: :including(number("0")) } }
-
-fn printed(pieces: [Piece], input: Str) -> List<Text> { pieces.map(piece => piece.describe(input)) }
-
-fn schedule(rules: Str, within: Range = from_zero()) -> List<Text> {
-  printed(Rules.parse(rules).schedule("cart", within: within), "cart")
-}
-
-fn discounts(rows: Str) -> Text { "input cart\nquantity total = cart\ntable discount\n{rows}" }
+import outcomes { Line, Range, Rules }
+import ../math/shorthand { number }
+import ./samples { at_least, discounts, schedule, shares, shop }
 
 test "the shop has a gap between its two prices" {
   expect schedule(shop) == [
@@ -23,7 +14,7 @@ test "the shop has a gap between its two prices" {
 }
 
 test "a program can read a formula's numbers, and get its value" {
-  pieces = Rules.parse(shop).schedule("cart", within: from_zero())
+  pieces = Rules.parse(shop).schedule("cart", within: at_least(0))
   :only(settled) = pieces[2].kind else panic("only bulk fits")
   expect settled.rows == Map.of_pairs([("discount", "bulk")])
   expect settled.formulas["total"] == Line { slope: number("0.9"), intercept: number("0") }
@@ -33,10 +24,10 @@ test "a program can read a formula's numbers, and get its value" {
 
 test "a range of one value has one piece with no slope, and an empty one has no pieces" {
   (low, high) = (number("200"), number("300"))
-  expect schedule(shop, Range.between(low, low))
+  expect schedule(shop, within: Range.between(low, low))
     == ["cart = 200: one outcome, [discount: bulk] gives total = 180"]
-  expect schedule(shop, Range.between(high, low)).is_empty()
-  expect schedule(shop, Range { low: :excluding(low), high: :excluding(low) }).is_empty()
+  expect schedule(shop, within: Range.between(high, low)).is_empty()
+  expect schedule(shop, within: Range { low: :excluding(low), high: :excluding(low) }).is_empty()
 }
 
 test "a fallback row with a preference closes the gap" {
@@ -89,7 +80,7 @@ const parcel = """
 
 test "the other inputs are worked into the formulas" {
   within = Range { low: :excluding(number("0")) }
-  expect printed(Rules.parse(parcel).schedule("kg", [("cart", number("30"))], within), "kg") == [
+  expect schedule(parcel, "kg", [("cart", number("30"))], within) == [
     "0 < kg <= 1.6: one outcome, [box: small] gives weight = kg + 0.15, total = 35",
     "1.6 < kg <= 1.85: several outcomes, preferred [box: small] gives weight = kg + 0.15, total = 35",
     "kg > 1.85: one outcome, [box: large] gives weight = kg + 0.4, total = 37; weight jumps by 0.25; total jumps by 2",
@@ -114,7 +105,7 @@ const credit = """
   """
 
 test "a preference picks the values of a row with leeway" {
-  expect schedule(credit, Range {}) == [
+  expect schedule(credit, within: Range {}) == [
     "cart < 0: no outcome",
     "cart = 0: one outcome, [store: use] gives credit = 0, total = 0",
     "0 < cart <= 80: several outcomes, preferred [store: use] gives credit = 0.25 * cart, total = 0.75 * cart",
@@ -123,7 +114,7 @@ test "a preference picks the values of a row with leeway" {
 }
 
 test "there's no best where the best value is never reached" {
-  expect schedule(credit.replace("credit <= 20", "credit < 20"), Range {}) == [
+  expect schedule(credit.replace("credit <= 20", "credit < 20"), within: Range {}) == [
     "cart < 0: no outcome",
     "cart = 0: one outcome, [store: use] gives credit = 0, total = 0",
     "0 < cart < 80: several outcomes, preferred [store: use] gives credit = 0.25 * cart, total = 0.75 * cart",
@@ -141,7 +132,7 @@ test "the same rows can have no best up to a boundary, and tie after it" {
 }
 
 test "one combination ties with itself if the preferences leave it leeway" {
-  expect printed(Rules.parse("{shares}\nprefer earliest split").schedule("pot"), "pot") == [
+  expect schedule("{shares}\nprefer earliest split", "pot", within: Range {}) == [
     "pot < 10: no outcome",
     "pot = 10: one outcome, [split: fair] gives mine = 3, yours = 7",
     "pot > 10: several outcomes, tied [split: fair]",
@@ -188,4 +179,4 @@ test "a piece of one value can jump, and so can the piece after it" {
     == ["none", "-3.5", "4.5"]
 }
 
-expect schedule("input cart", Range {}) == ["any cart: one outcome, []"]
+expect schedule("input cart", within: Range {}) == ["any cart: one outcome, []"]

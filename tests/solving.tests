@@ -1,5 +1,6 @@
 import outcomes { Broken, Definition, Quantity, Row, RowCondition, Rules, Table }
-import ./samples { brief, number, post, shares, shop, solve }
+import ../math/shorthand { number }
+import ./samples { brief, post, shares, shop, solve }
 
 fn only(rules: Str, input: Str, value: Str) -> Text {
   if solve(rules, input, value).verdict is :one(outcome) { brief(outcome) } else { "not one" }

@@ -1,20 +1,19 @@
 // With 0 places, many pieces have just one value, and many are left out.
 
-import outcomes { Range, Rules }
-import ./samples { number }
-
-fn from_one() -> Range { Range { low: :including(number("1")) } }
+import outcomes { Range }
+import ../math/shorthand { number }
+import ./samples { at_least, schedule }
 
 fn prices(rows: Str) -> Text {
   "input items\nquantity total = 6 * items\ntable price\n{rows}"
 }
 
-fn schedule(rules: Str, within: Range = from_one()) -> List<Text> {
-  Rules.parse(rules).schedule("items", [], within, 0).map(piece => piece.describe("items"))
+fn in_whole_items(rules: Str, within: Range = at_least(1)) -> List<Text> {
+  schedule(rules, "items", within: within, places: 0)
 }
 
 test "rows that charge alike have no jump between them" {
-  expect schedule(prices("one | items = 1 | total += 5\nmore | items >= 2 | total += 5")) == [
+  expect in_whole_items(prices("one | items = 1 | total += 5\nmore | items >= 2 | total += 5")) == [
     "items = 1: one outcome, [price: one] gives total = 11",
     "items >= 2: one outcome, [price: more] gives total = 6 * items + 5",
   ]
@@ -27,7 +26,7 @@ test "a jump after one value leaves out the price of an ordinary item" {
     more | items >= 3 | total += 3
     """
 
-  expect schedule(prices(rows)) == [
+  expect in_whole_items(prices(rows)) == [
     "items = 1: one outcome, [price: one] gives total = 11",
     "items = 2: one outcome, [price: two] gives total = 17",
     "items >= 3: one outcome, [price: more] gives total = 6 * items + 3; total jumps by -2",
@@ -41,7 +40,7 @@ test "a quantity that circular formulas leave open jumps from the value that's s
     quantity credit = credit
     """
 
-  expect schedule(prices(rows)) == [
+  expect in_whole_items(prices(rows)) == [
     "items = 1: one outcome, [price: one] gives total = 6, credit = 1",
     "items >= 2: one outcome, [price: more] gives total = 6 * items, credit = items; credit jumps by 1",
   ]
@@ -49,13 +48,13 @@ test "a quantity that circular formulas leave open jumps from the value that's s
 
 test "rows whose formulas only hold at their one value jump from what's shown" {
   rows = "one | credit = 0 | credit += credit + items - 1\nmore | items >= 2\nquantity credit"
-  expect schedule(prices(rows))[1]
+  expect in_whole_items(prices(rows))[1]
     == "items >= 2: one outcome, [price: more] gives total = 6 * items, credit = 0; total jumps by 6"
 }
 
 test "formulas that meet at a boundary show a small jump once it's rounded" {
   rows = "few | total <= 100\nmany | total > 100 | total += 10% * (6 * items - 100)"
-  expect schedule(prices(rows), Range { low: :including(number("0")) }) == [
+  expect in_whole_items(prices(rows), at_least(0)) == [
     "0 <= items <= 16: one outcome, [price: few] gives total = 6 * items",
     "items > 16: one outcome, [price: many] gives total = 6.6 * items - 10; total jumps by -0.4",
   ]
@@ -63,7 +62,7 @@ test "formulas that meet at a boundary show a small jump once it's rounded" {
 
 test "a piece with an open end keeps its slope, though it has one possible value" {
   rows = "odd | 100 <= total < 105 | total += 1"
-  expect schedule(prices(rows), Range { low: :including(number("0")) }) == [
+  expect in_whole_items(prices(rows), at_least(0)) == [
     "0 <= items < 17: no outcome",
     "17 <= items < 18: one outcome, [price: odd] gives total = 6 * items + 1",
     "items >= 18: no outcome",
@@ -80,9 +79,9 @@ const fractions = """
 fn one_to_two() -> Range { Range.between(number("1"), number("2")) }
 
 test "one row at one rate is one piece, however many were left out" {
-  expect schedule(prices(fractions))
+  expect in_whole_items(prices(fractions))
     == ["items >= 1: one outcome, [price: whole] gives total = 6 * items"]
-  expect schedule(prices(fractions), one_to_two())
+  expect in_whole_items(prices(fractions), one_to_two())
     == ["1 <= items <= 2: one outcome, [price: whole] gives total = 6 * items"]
 }
 
@@ -93,15 +92,15 @@ fn with_credit(conditions: Str) -> Text {
 }
 
 test "a rate that conditions or a preference settle is one piece too" {
-  expect schedule(with_credit("credit = 2 * items"), one_to_two())
+  expect in_whole_items(with_credit("credit = 2 * items"), one_to_two())
     == ["1 <= items <= 2: one outcome, [price: whole] gives total = 6 * items, credit = 2 * items"]
-  expect schedule(with_credit("credit <= 2 * items"), one_to_two()) == [
+  expect in_whole_items(with_credit("credit <= 2 * items"), one_to_two()) == [
     "1 <= items <= 2: several outcomes, preferred [price: whole] gives total = 6 * items, credit = 2 * items",
   ]
 }
 
 test "two values aren't joined by a rate that their rows don't have" {
-  expect schedule(with_credit("credit <= 2 * items and credit <= 3")) == [
+  expect in_whole_items(with_credit("credit <= 2 * items and credit <= 3")) == [
     "items = 1: several outcomes, preferred [price: whole] gives total = 6, credit = 2",
     "items >= 2: several outcomes, preferred [price: whole] gives total = 6 * items, credit = 3; credit jumps by 1",
   ]
@@ -110,7 +109,7 @@ test "two values aren't joined by a rate that their rows don't have" {
 test "a piece with a slope and one possible value is joined to a formula that suits that value" {
   within = Range { low: :including(number("0")), high: :excluding(number("2.5")) }
   rules = with_credit("credit <= 2 * items and credit <= 4").replace("2 < items < 3", "items = 9")
-  expect schedule(rules, within) == [
+  expect in_whole_items(rules, within) == [
     "0 <= items < 3: several outcomes, preferred [price: whole] gives total = 6 * items, credit = 2 * items",
   ]
 }
@@ -118,7 +117,7 @@ test "a piece with a slope and one possible value is joined to a formula that su
 test "values are joined if their rows have leeway between them, and the same formulas at both" {
   rules =
     prices("whole | 0 <= credit <= items - 1 and credit <= 2 - items\nquantity credit = credit")
-  expect schedule(rules) == [
+  expect in_whole_items(rules) == [
     "1 <= items <= 2: one outcome, [price: whole] gives total = 6 * items, credit = 0",
     "items > 2: no outcome",
   ]
