@@ -2,10 +2,13 @@
 // a and b. The plain version uses Cramer's rule and regions of the plane, all on Ints, and shares
 // no code with the package.
 
-import outcomes { Answer, Bound, Count, Fraction, Outcome, Range, Reason, RowCondition, Rules }
+import outcomes { Answer, Bound, Fraction, Outcome, Range, Reason, RowCondition, Rules }
 import ../math/shorthand { number }
-import ./agreement { expect_rounded_schedule_to_agree, expect_schedule_to_agree, probes_for }
+import ./agreement {
+  expect_map_to_agree, expect_rounded_schedule_to_agree, expect_schedule_to_agree,
+}
 import ./regions { Axis, Direction, Level, Region, Side }
+import ./samples { count_of, outcomes_of }
 
 type Weight = Int where -2 <= it <= 2
 type Amount = Int where -4 <= it <= 4
@@ -185,22 +188,6 @@ fn discloses(outcome: Outcome, name: Str, top: Int, bottom: Int) -> Bool {
     range.has(value)
   } else {
     outcome.values[name] == value
-  }
-}
-
-fn outcomes_of(answer: Answer) -> List<Outcome> {
-  match answer.verdict {
-    :no_outcome => []
-    :one(outcome) => [outcome]
-    :several(all, _) => all
-  }
-}
-
-fn count_of(answer: Answer) -> Count {
-  match answer.verdict {
-    :no_outcome => :no_outcome
-    :one(_) => :one
-    :several(_, _) => :several
   }
 }
 
@@ -434,29 +421,6 @@ fn End.bound(self) -> Bound {
     :unbounded => :unbounded
     :including(limit) => :including(Fraction.from_int(limit))
     :excluding(limit) => :excluding(Fraction.from_int(limit))
-  }
-}
-
-fn expect_map_to_agree(rules: Rules, varied: Str, other: (Str, Fraction), within: Range) {
-  stretches = rules.map(varied, [other], within)
-  expect rules.gaps(varied, [other], within)
-    == stretches.filter(it => it.count == :no_outcome).map(it => it.range)
-  expect stretches.all(stretch => not stretch.range.is_empty())
-
-  // Each stretch starts where the one before it ends, and differs from it.
-  for at in 1..stretches.size {
-    (before, after) = (stretches[at - 1], stretches[at])
-    expect before.range.high.limit() is some(end) and after.range.low.limit() == end
-    expect before.count != after.count or before.rows != after.rows
-  }
-
-  for value in probes_for(stretches.map(stretch => stretch.range) + [within]) {
-    around = stretches.filter(stretch => stretch.range.has(value))
-    expect around.size == if within.has(value) { 1 } else { 0 }
-    stretch = around.first() else continue
-    answer = rules.solve([(varied, value), other])
-    expect stretch.count == count_of(answer)
-    expect stretch.rows == outcomes_of(answer).map(outcome => outcome.rows)
   }
 }
 

@@ -1,6 +1,6 @@
 // Rules and helpers that several tests share.
 
-import outcomes { Answer, Fraction, Outcome, Range, Rules }
+import outcomes { Answer, Count, Fraction, Outcome, Range, Rules }
 import ../math/shorthand { number }
 
 // A discount can drop an order below the threshold that earned it.
@@ -59,6 +59,22 @@ pub fn solve(rules: Str, input: Str, value: Str) -> Answer {
 pub fn refusal(rules: Str) -> Text {
   _ = Rules.parse(rules) catch e { return e.text() }
   "accepted"
+}
+
+pub fn outcomes_of(answer: Answer) -> List<Outcome> {
+  match answer.verdict {
+    :no_outcome => []
+    :one(outcome) => [outcome]
+    :several(all, _) => all
+  }
+}
+
+pub fn count_of(answer: Answer) -> Count {
+  match answer.verdict {
+    :no_outcome => :no_outcome
+    :one(_) => :one
+    :several(_, _) => :several
+  }
 }
 
 // For example, "box, light: 2.1, 6".
