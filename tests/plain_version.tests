@@ -118,23 +118,6 @@ fn cramer(rows: [[Int; 3]; 2]) -> Spot? {
   }
 }
 
-fn is_consistent(lines: [Line], inputs: Inputs, spot: Spot) -> Bool {
-  equations(lines, inputs)
-      .all(row => row[0] * spot.a + row[1] * spot.b == row[2] * spot.denominator)
-    and lines.all(line => line.present_tests().all(test => test.passes(inputs, spot)))
-}
-
-// Returns the one solution if it's consistent. If the equations are singular, it returns those that
-// are consistent on a grid of halves, which may miss some.
-fn consistent_spots(lines: [Line], inputs: Inputs) -> List<Spot> {
-  if cramer(equations(lines, inputs)) is some(spot) {
-    return if is_consistent(lines, inputs, spot) { [spot] } else { [] }
-  }
-
-  grid = List.filled_by(625, at => Spot { a: at / 25 - 12, b: at % 25 - 12, denominator: 2 })
-  grid.filter(spot => is_consistent(lines, inputs, spot))
-}
-
 fn Test.sides(self, inputs: Inputs) -> List<Side> {
   side = Side { constant: @sum.fixed_part(inputs), weights: [@sum.a, @sum.b] }
   match @sign {
@@ -182,8 +165,8 @@ fn spot_of(outcome: Outcome) -> Spot {
   Spot { a: p * s, b: r * q, denominator: q * s }
 }
 
-fn discloses(outcome: Outcome, name: Str, top: Int, bottom: Int) -> Bool {
-  value = number("{top}/{bottom}")
+fn discloses(outcome: Outcome, name: Str, level: Level) -> Bool {
+  value = number("{level.top}/{level.bottom}")
   if outcome.leeway.get(name) is some(range) {
     range.has(value)
   } else {
@@ -191,40 +174,16 @@ fn discloses(outcome: Outcome, name: Str, top: Int, bottom: Int) -> Bool {
   }
 }
 
-test "the outcomes and rejections are those of the plain version" (world: World, inputs: Inputs) {
-  answer = world.solve(inputs)
-  found = outcomes_of(answer)
-  expect found.size + answer.rejections.size == 6
-  expect (count_of(answer) == :one) == (found.size == 1 and found[0].leeway.is_empty())
-  for at in 0..6 {
-    lines = [world.first[at / 2], world.second[at % 2]]
-    names: List<Text> = ["{at / 2}", "{at % 2}"]
-    if found.first_where(outcome => outcome.rows.values() == names) is some(outcome) {
-      expect is_consistent(lines, inputs, spot_of(outcome))
-      for spot in consistent_spots(lines, inputs) {
-        expect discloses(outcome, "a", spot.a, spot.denominator)
-        expect discloses(outcome, "b", spot.b, spot.denominator)
-      }
-
-      continue
-    }
-
-    expect consistent_spots(lines, inputs).is_empty()
-    rejection =
-      answer.rejections.first_where(it => it.rows.values() == names) else panic("it's lost")
-    match rejection.reason {
-      :breaks(_, broken) => {
-        spot =
-          cramer(equations(lines, inputs)) else panic("singular equations have no one solution")
-        failed =
-          lines.flat_map(line => line.present_tests()).filter(test => not test.passes(inputs, spot))
-        expect broken.map(it => it.condition.text) == failed.map(test => test.written())
-      }
-      :conflict(blamed) => expect cramer(equations(lines, inputs)) is none and not blamed.is_empty()
-      :unsolvable(blamed) =>
-        expect cramer(equations(lines, inputs)) is none and not blamed.is_empty()
+// Returns the halves from -6 to 6, and levels at and on both sides of 0 and of the region's ends.
+fn levels_to_try(region: Region, axis: Axis) -> List<Level> {
+  var levels = List.filled_by(25, at => Level { top: at - 12, bottom: 2 })
+  for limit in region.limits(axis) + [Level { top: 0, bottom: 1 }] {
+    for step in [-1, 0, 1] {
+      levels.push(Level { top: limit.top * 1000 + step, bottom: limit.bottom * 1000 })
     }
   }
+
+  levels
 }
 
 // The outcomes have to be these candidates, in order, with all of their values and no others.
@@ -235,14 +194,11 @@ fn expect_outcomes(found: [Outcome], candidates: [Candidate]) {
     (region, spot) = (candidates[at].region, spot_of(outcome))
     expect region.at(:a, Level { top: spot.a, bottom: spot.denominator })
       .reaches(:b, Level { top: spot.b, bottom: spot.denominator })
+    expect outcome.leeway.is_empty() == region.is_point()
     for axis in Axis.all {
       expect outcome.leeway.has(axis.name) == not region.has_one_level(axis)
-      for limit in region.limits(axis) + [Level { top: 0, bottom: 1 }] {
-        for step in [-1, 0, 1] {
-          level = Level { top: limit.top * 1000 + step, bottom: limit.bottom * 1000 }
-          expect discloses(outcome, axis.name, level.top, level.bottom)
-            == region.reaches(axis, level)
-        }
+      for level in levels_to_try(region, axis) {
+        expect discloses(outcome, axis.name, level) == region.reaches(axis, level)
       }
     }
   }
@@ -292,6 +248,7 @@ fn expect_true_reason(reason: Reason, world: World, rows: [Int; 2], inputs: Inpu
         named.first_where(it => it.0 == name)?.1 else panic("{name} isn't in these rows")
       })
 
+      expect cramer(system) is none
       expect region_of(system, tests, inputs).is_empty()
       expect not region_of(system, [], inputs).is_empty()
       for at in 0..tests.size {
@@ -398,20 +355,12 @@ test "the earliest row of the second table is chosen as in the plain version" (
   expect_choice(world, inputs, [:earliest(:second), :earliest(:first)])
 }
 
-test "nothing beats or equals the preferred outcome" (world: World, inputs: Inputs) {
-  answer = world.solve(inputs, "prefer lowest a\nprefer highest b")
-  :several(_, :preferred(chosen)) = answer.verdict else return
-  best = spot_of(chosen)
-  for at in 0..6 {
-    lines = [world.first[at / 2], world.second[at % 2]]
-    is_chosen = chosen.rows.values().join(" ") == "{at / 2} {at % 2}"
-    if is_chosen { expect is_consistent(lines, inputs, best) }
-    for spot in consistent_spots(lines, inputs) {
-      ours = (best.a * spot.denominator, -best.b * spot.denominator)
-      theirs = (spot.a * best.denominator, -spot.b * best.denominator)
-      expect ours < theirs or (is_chosen and ours == theirs)
-    }
-  }
+// A drawn list seldom has just these two, in which the second often has a tie to break.
+test "the lowest a and then the highest b are chosen as in the plain version" (
+  world: World,
+  inputs: Inputs,
+) {
+  expect_choice(world, inputs, [:lowest(:a), :highest(:b)])
 }
 
 type End = unbounded | including(Amount) | excluding(Amount)
