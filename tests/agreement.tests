@@ -5,6 +5,7 @@ import outcomes {
 }
 import ../math/shorthand { number }
 import ./samples { count_of, outcomes_of }
+import ./worlds { Amount, Inputs, Wishes, World }
 
 // Some rules, one input that varies within a range, and the value of the other.
 data Sweep { rules: read Rules, varied: Str, other: (Str, Fraction), within: Range }
@@ -30,7 +31,7 @@ fn probes_for(ranges: [Range]) -> List<Fraction> {
   probes
 }
 
-pub fn expect_map_to_agree(rules: Rules, varied: Str, other: (Str, Fraction), within: Range) {
+fn expect_map_to_agree(rules: Rules, varied: Str, other: (Str, Fraction), within: Range) {
   sweep = Sweep { rules, varied, other, within }
   stretches = rules.map(varied, [other], within)
   ranges = stretches.map(stretch => stretch.range)
@@ -220,4 +221,58 @@ fn expect_jumps(before: Piece, after: Piece, boundary: Fraction, of_rows: Values
   } else {
     expect after.jumps.is_empty()
   }
+}
+
+type End = unbounded | including(Amount) | excluding(Amount)
+
+fn End.bound(self) -> Bound {
+  match self {
+    :unbounded => :unbounded
+    :including(limit) => :including(Fraction.from_int(limit))
+    :excluding(limit) => :excluding(Fraction.from_int(limit))
+  }
+}
+
+test "the map agrees with solving, at and on both sides of every boundary" (
+  world: World,
+  inputs: Inputs,
+) {
+  rules = world.rules()
+  expect_map_to_agree(rules, "x", ("y", Fraction.from_int(inputs.y)), Range {})
+  expect_map_to_agree(rules, "y", ("x", Fraction.from_int(inputs.x)), Range {})
+}
+
+test "a map of part of the line agrees with solving, and has nothing outside that part" (
+  world: World,
+  y: Amount,
+  low: End,
+  high: End,
+) {
+  within = Range { low: low.bound(), high: high.bound() }
+  expect_map_to_agree(world.rules(), "x", ("y", Fraction.from_int(y)), within)
+}
+
+test "a schedule agrees with solving, whatever the preferences and the range" (
+  world: World,
+  inputs: Inputs,
+  wishes: Wishes,
+  low: End,
+  high: End,
+) {
+  rules = world.rules(wishes)
+  within = Range { low: low.bound(), high: high.bound() }
+  expect_schedule_to_agree(rules, "x", ("y", Fraction.from_int(inputs.y)), within)
+  expect_schedule_to_agree(rules, "y", ("x", Fraction.from_int(inputs.x)), Range {})
+}
+
+test "a schedule with places agrees with solving, whatever the preferences and the range" (
+  world: World,
+  y: Amount,
+  wishes: Wishes,
+  low: End,
+  high: End,
+) {
+  rules = world.written(wishes)
+  within = Range { low: low.bound(), high: high.bound() }
+  expect_rounded_schedule_to_agree(rules, "x", ("y", Fraction.from_int(y)), within, each(0, 2))
 }

@@ -1,4 +1,4 @@
-// Draws rules in which rows overlap, cross and tie far more often than in plain_version.tests, and
+// Draws rules in which rows overlap, cross and tie far more often than in worlds.tests, and
 // in which preferences often have leeway to settle.
 
 import outcomes { Range, Rules }

@@ -1,4 +1,4 @@
-// Regions of the plane of two quantities, a and b, for the plain version. They're exact, use only
+// Regions of the plane of two quantities, a and b, for the plain solver. They're exact, use only
 // Ints, and share no code with the package.
 
 pub type Axis = a | b
