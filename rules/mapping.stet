@@ -102,12 +102,12 @@ fn counts_by_cell(
 }
 
 // Says whether one combination has one outcome or infinitely many in a cell. Its solutions form a
-// convex set, so that can only change at the ends of its reach, and one value settles it.
+// convex set, so that can only change at the ends of its reach, and one value shows which.
 fn count_in(question: Question, combination: [Size], cell: Range) -> Count {
   proved require picks_from(question.model.tables, combination)
   claim result != :no_outcome
 
-  // It's settled at a true outcome in the cell, with the other inputs as the caller gave them.
+  // It's judged at a true outcome in the cell, with the other inputs as the caller gave them.
   claim any point: Point {
     question.fits(combination, point)
       and point.exact(question.column).is_in(cell)

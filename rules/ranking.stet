@@ -34,8 +34,7 @@ fn ranked(question: Question, reaches: [Reach], edit roster: Roster) -> List<Lea
   if reaches is [only] {
     leaders = roster.one(Frozen.of(question.model.row_names(only.combination)))
     var leads = List<Lead>()
-    for standing in take standings(question, only) {
-      cell = standing.cell
+    for (cell, standing) in take standings(question, only) {
       leads.push(Lead { cell, leaders, standing: Frozen.of(standing), is_alone: true })
     }
 

@@ -10,7 +10,6 @@ import ./question { Question, Reach, Trial }
 
 // What's true of a combination all through a cell, which is one value or a range with open ends.
 pub data Standing {
-  cell: Range,
   // This is false if the rows have leeway, even if the preferences take it away.
   is_only: Bool,
   // How well the combination can do by each preference in turn, where lower is better. The list
@@ -24,14 +23,14 @@ pub data Standing {
 data Narrowing { range: Range, trial: Trial, scores: List<Limit> }
 
 // Divides a reach into cells with one standing each, in no particular order.
-pub fn standings(question: Question, reach: Reach) -> List<Standing> {
+pub fn standings(question: Question, reach: Reach) -> List<(Range, Standing)> {
   model = question.model
   trial = question.trial(reach.combination)
-  var found = List<Standing>()
+  var found = List<(Range, Standing)>()
   for whole in cells_of(reach.range) {
     if only_outcome(model, trial, whole) is some(formulas) {
       scores = model.preferences.map(wish => score(wish, model, reach.combination, formulas))
-      found.push(Standing { cell: whole, is_only: true, scores, formulas })
+      found.push((whole, Standing { is_only: true, scores, formulas }))
       continue
     }
 
@@ -43,7 +42,7 @@ pub fn standings(question: Question, reach: Reach) -> List<Standing> {
     for part in parts {
       for cell in cells_of(part.range) {
         formulas = only_outcome(model, part.trial, cell)
-        found.push(Standing { cell, is_only: false, scores: part.scores, formulas })
+        found.push((cell, Standing { is_only: false, scores: part.scores, formulas }))
       }
     }
   }

@@ -6,7 +6,7 @@ fn summary(conditions: Str, preferences: Str) -> List<Text> {
   model = Model.new(layout.parse(text))
   question = Question(model, "x", [], Range {})
   found = standings(question, question.reaches()[0])
-  found.map(standing => standing.brief()).sorted()
+  found.map(((cell, standing)) => "{cell.describe("x")}: {standing.brief()}").sorted()
 }
 
 fn Standing.brief(self) -> Text {
@@ -17,7 +17,7 @@ fn Standing.brief(self) -> Text {
   })
 
   best = @formulas.map(lines => lines.map(line => line.describe("x")).join(", ")) else "?"
-  "{@cell.describe("x")}: {if @is_only { "only" } else { "best" }} {best} ({scores.join(", ")})"
+  "{if @is_only { "only" } else { "best" }} {best} ({scores.join(", ")})"
 }
 
 test "an outcome with no leeway is rated by its formulas and its row" {
