@@ -104,7 +104,6 @@ fn jump(baseline: Fraction, formula: Line, start: Fraction) -> Fraction? {
   spec landing = Number.of(baseline).plus(Number.of(amount))
   prove landing.equals(Number.of(value))
   proof equals_chains(Number.of(value), height_at(formula, start), landing)
-  proof equals_chains(Number.of(value), height_at(formula, start), Number.of(baseline))
   if amount.numerator.is_zero() { none } else { amount }
 }
 

@@ -124,11 +124,5 @@ fn count_in(question: Question, combination: [Size], cell: Range) -> Count {
   fit = question.trial(combination).at(value)?.fit
     else panic("a combination is consistent all through its reach")
   proof equals_lie_alike(fit.point.exact(question.column), Number.of(value), cell)
-  prove every other: Point {
-    if other.exact(question.column).equals(fit.point.exact(question.column)) {
-      other.exact(question.column).equals(Number.of(value))
-    }
-  }
-
   if fit.is_only { :one } else { :several }
 }

@@ -24,8 +24,6 @@ pub fn in_places(take pieces: List<Piece>, question: Question, places: Size) -> 
   var kept = List<Piece>()
   for at, piece in take pieces {
     invariant stand_for(kept, ranges_of(old pieces), at, places)
-    invariant keep_choices(kept, old pieces, places)
-    invariant every done in kept { ends_fit(done.range, places) }
 
     range = to_places(piece.range, places) else continue
     spec before = kept

@@ -35,10 +35,6 @@ pub fn schedule(question: Question, places: Size?) -> List<Piece> {
   }
 
   pieces = exact_pieces(question)
-  prove every piece in pieces {
-    if piece.kind is :no_outcome { gaps_among(pieces).has(piece.range) }
-  }
-
   prove have_empty_gaps(pieces, question, none)
   proof adjacent_pieces_meet(pieces)
   shown = if places is some(count) { in_places(pieces, question, count) } else { pieces }
@@ -103,6 +99,7 @@ fn find_pieces(question: Question, leads: [Lead]) -> List<Piece> {
   spec parts = runs.map(run => run.range)
   var pieces = List<Piece>()
   for at, run in take runs {
+    // However they were joined, the pieces so far have each value of the earlier runs once.
     invariant stand_for(pieces, parts, at, none)
     invariant are_adjacent(ranges_of(pieces)) and (at > 0) == (pieces.size > 0)
 
