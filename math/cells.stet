@@ -50,7 +50,14 @@ pub fn Cells.count(self) -> Size {
   2 * @cuts.size + 1
 }
 
-pub fn Cells.range(self, cell: Size) -> Range { @range_of_run(cell, cell) }
+pub fn Cells.range(self, cell: Size) -> Range {
+  claim every number: Number {
+    number.is_in(Range { low: result.low }) == (@cell_of(number) >= cell)
+      and number.is_in(Range { high: result.high }) == (@cell_of(number) <= cell)
+  }
+
+  @range_of_run(cell, cell)
+}
 
 pub fn Cells.range_of_run(self, first: Size, last: Size) -> Range {
   claim every number: Number {
